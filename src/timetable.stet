@@ -1,0 +1,75 @@
+// The working minutes of a calendar over a stretch of time, in UTC. All of the clock arithmetic
+// rests on two questions: how many working minutes have passed by a given time, and at what time a
+// given number of them have passed.
+import ./minutes { Minute }
+
+// An unbroken run of working minutes, from `start` up to but not including `end`.
+data Span { start: Minute, end: Minute, worked_before: Int } where start < end
+
+pub type Timetable { spans: List<Span> = [] }
+  claim every i in 0..@spans.size {
+    every j in 0..i { @spans[j].end <= @spans[i].start }
+  }
+  claim every i in 0..@spans.size { @spans[i].worked_before == length_of(@spans[..i]) }
+
+spec fn length_of(spans: [Span]) -> Int { spans.sum(span => span.end - span.start) }
+
+spec fn length_before(spans: [Span], time: Int) -> Int {
+  spans.sum(span => max(0, min(time, span.end) - span.start))
+}
+
+pub spec fn Timetable.is_working(self, minute: Int) -> Bool {
+  any span in @spans { span.start <= minute < span.end }
+}
+
+// How many working minutes come before `time`. `counts_working_minutes` shows that it's that.
+pub spec fn Timetable.count_before(self, time: Int) -> Int { length_before(@spans, time) }
+
+pub fn Timetable.new() -> Timetable { Timetable {} }
+
+// Makes the minutes from `start` up to `end` working minutes. They come after all earlier ones.
+pub fn Timetable.add(edit self, start: Minute, end: Minute) {
+  require start < end
+  require if @spans.last() is some(last) { last.end <= start }
+  claim every minute: Int {
+    @is_working(minute) == ((old self).is_working(minute) or start <= minute < end)
+  }
+
+  @spans.push(Span { start, end, worked_before: @total() })
+}
+
+pub fn Timetable.total(self) -> Int {
+  claim result == length_of(@spans)
+
+  last = @spans.last() else return 0
+  last.worked_before + (last.end - last.start)
+}
+
+pub fn Timetable.worked_by(self, time: Minute) -> Int {
+  claim result == @count_before(time)
+
+  at = @spans.partition_point(span => span.end <= time)
+  span = @spans.get(at) else return @total()
+  span.worked_before + max(0, time - span.start)
+}
+
+// Returns the time at which the working minute number `count` ends, counting from 1.
+pub fn Timetable.end_of_minute(self, count: Int) -> Minute? {
+  claim (result is not none) == (1 <= count <= @total())
+  claim if result is some(end) { @count_before(end) == count and @is_working(end - 1) }
+
+  if count < 1 or count > @total() { return none }
+  span = @spans[@spans.partition_point(each => each.worked_before < count) - 1]
+  span.start + (count - span.worked_before)
+}
+
+pub proof fn counts_working_minutes(timetable: Timetable, minute: Int) {
+  claim timetable.count_before(minute + 1)
+    == timetable.count_before(minute) + if timetable.is_working(minute) { 1 } else { 0 }
+}
+
+pub proof fn count_never_falls(timetable: Timetable, earlier: Int, later: Int) {
+  claim if earlier <= later {
+    timetable.count_before(earlier) <= timetable.count_before(later)
+  }
+}
