@@ -2,6 +2,7 @@
 import json
 import time
 import ./calendar { Calendar }
+import ./desk { Desk, read_desk }
 import ./minutes { Minute, minute_of }
 
 // Reads a time in UTC, such as "2027-01-08 16:00".
@@ -24,3 +25,34 @@ pub const always_json = """
 pub fn office() -> Calendar { json.decode_strict<Calendar>(office_json) }
 
 pub fn always_open() -> Calendar { json.decode_strict<Calendar>(always_json) }
+
+const calendars_json = `"calendars": {"office": ` + office_json + `, "always": ` + always_json + "}"
+
+pub const old_desk_json = "\{" + calendars_json + `
+  , "policies": [
+    {"priority": "P1", "calendar": "always", "response_minutes": 30, "resolution_minutes": 240},
+    {"priority": "P2", "calendar": "office", "response_minutes": 60, "resolution_minutes": 480}
+  ], "statuses": [
+    {"name": "open"},
+    {"name": "waiting", "pauses": ["response", "resolution"]},
+    {"name": "parked", "pauses": ["resolution"]},
+    {"name": "vendor"}
+  ]}
+  `
+
+pub fn old_desk() -> Desk { read_desk(old_desk_json) }
+
+// Writes a ticket. Each entry of its history is a time in UTC and a status, such as
+// "2027-01-08 16:00 open".
+pub fn ticket_json(id: Str, priority: Str, history: [Str], responded: Str? = none) -> Text {
+  changes = history.map(entry => {
+    (when, status) = entry.cut_last(' ')
+    "\{\"at\": \"{when}:00Z\", \"status\": \"{status else panic("an entry has a status")}\"}"
+  })
+
+  response = if responded is some(when) { ", \"responded\": \"{when}:00Z\"" } else { "" }
+  "\{\"id\": \"{id}\", \"priority\": \"{priority}\", \"history\": [{changes.join(", ")}]{response}}"
+}
+
+// A Friday evening, after the office has closed.
+pub const cutover = at("2027-01-08 18:00")

@@ -1,0 +1,62 @@
+// How a service desk is set up. The old desk and the new one are described in the same way.
+import json { Json }
+import ./calendar { Calendar }
+import ./minutes { first_minute, last_minute }
+
+pub type ClockKind = response | resolution
+
+// The working minutes that a clock is allowed. No deadline could be written for a longer one.
+pub type Target = Int where 1 <= it <= last_minute - first_minute
+
+pub data Policy {
+  priority: Text,
+  calendar: Text,
+  response_minutes: Target?,
+  resolution_minutes: Target,
+}
+
+pub data Status {
+  name: Text,
+  pauses: List<ClockKind> = [],
+  replaces: List<Text> = [],  // On the new desk, the old statuses that become this one.
+}
+
+pub data Desk { calendars: Map<Text, Calendar>, policies: Policies, statuses: Statuses }
+
+pub type Policies = List<Policy> where it.size > 0, "must have at least one policy"
+
+pub type Statuses = List<Status>
+  where it.any(status => status.pauses.is_empty()), "must have a status that pauses no clock"
+
+Desk is Json
+
+pub data InvalidDesk { reason: Text }
+
+pub fn read_desk(source: [u8]) -> Desk {
+  desk = json.decode_strict<Desk>(source) catch e { fail InvalidDesk { reason: "{e}" } }
+  for policy in desk.policies {
+    if not desk.calendars.has(policy.calendar) {
+      fail InvalidDesk { reason: "there's no calendar {json.quote(policy.calendar)}" }
+    }
+  }
+
+  refuse_repeats(desk.policies.map(policy => policy.priority), "has more than one policy")
+  refuse_repeats(desk.statuses.map(status => status.name), "names more than one status")
+  refuse_repeats(desk.statuses.flat_map(status => status.replaces), "is replaced more than once")
+  desk
+}
+
+fn refuse_repeats(names: [Text], complaint: Str) {
+  var seen = Set<Text>()
+  for name in names {
+    if seen.has(name) {
+      fail InvalidDesk { reason: "{json.quote(name)} {complaint}" }
+    }
+
+    seen.add(name)
+  }
+}
+
+pub fn Desk.calendar_of(self, policy: Policy) -> read Calendar {
+  @calendars.get(policy.calendar) else panic("read_desk checks that a policy's calendar exists")
+}

@@ -1,0 +1,58 @@
+import ./minutes { timestamp_of }
+import ./samples { at, cutover, old_desk, ticket_json }
+
+fn read(tickets: [Text]) -> List<Ticket> {
+  read_tickets("[{tickets.join(",")}]", old_desk(), timestamp_of(cutover))
+}
+
+fn refusals(tickets: [Text]) -> List<Text> {
+  _ = read(tickets) catch InvalidTickets(e) { return e.reasons }
+  []
+}
+
+test "a history becomes stays that reach the cutover" {
+  history = ["2027-01-07 10:00 open", "2027-01-07 11:00 waiting"]
+  tickets = read([ticket_json("A", "P2", history, responded: "2027-01-07 10:20")])
+  expect tickets[0].policy.resolution_minutes == 480
+  expect tickets[0].responded == at("2027-01-07 10:20")
+  expect tickets[0].stays.map(stay => (stay.start, stay.end, stay.status.name)) == [
+    (at("2027-01-07 10:00"), at("2027-01-07 11:00"), "open"),
+    (at("2027-01-07 11:00"), cutover, "waiting"),
+  ]
+}
+
+test "a ticket may be opened, answered and paused at the cutover" {
+  history = ["2027-01-08 18:00 open", "2027-01-08 18:00 waiting"]
+  expect read([ticket_json("A", "P1", history, "2027-01-08 18:00")])[0].status().name == "waiting"
+}
+
+test "every ticket that's at fault is named" {
+  opened = "2027-01-07 10:00 open"
+  expect refusals([
+    ticket_json("A", "P1", [opened]),
+    ticket_json("A", "P1", [opened]),
+    ticket_json("B", "P9", [opened]),
+    ticket_json("C", "P1", []),
+    ticket_json("D", "P1", ["2027-01-07 10:00 lost"]),
+    ticket_json("E", "P1", [opened, "2027-01-07 09:59 waiting"]),
+    ticket_json("F", "P1", [opened, "2027-01-08 18:01 waiting"]),
+    ticket_json("G", "P1", [opened], responded: "2027-01-07 09:59"),
+    ticket_json("H", "P1", [opened], responded: "2027-01-08 18:01"),
+  ])
+    == [
+      `ticket "A": it's listed more than once`,
+      `ticket "B": the old desk has no priority "P9"`,
+      `ticket "C": its history is empty`,
+      `ticket "D": the old desk has no status "lost"`,
+      `ticket "E": its history isn't in order, oldest first`,
+      `ticket "F": its history goes on after the cutover`,
+      `ticket "G": its response isn't between its opening and the cutover`,
+      `ticket "H": its response isn't between its opening and the cutover`,
+    ]
+}
+
+test "a misspelled field, or a time with no offset, is refused" {
+  ticket = ticket_json("A", "P1", ["2027-01-07 10:00 open"], responded: "2027-01-07 10:30")
+  expect refusals([ticket.replace("responded", "replied")])[0].contains("isn't allowed here")
+  expect refusals([ticket.replace(":00Z", ":00")])[0].contains("[0].history[0].at")
+}
