@@ -15,6 +15,13 @@ pub data Policy {
   resolution_minutes: Target,
 }
 
+pub fn Policy.target(self, kind: ClockKind) -> Target? {
+  match kind {
+    :response => @response_minutes
+    :resolution => @resolution_minutes
+  }
+}
+
 pub data Status {
   name: Text,
   pauses: List<ClockKind> = [],

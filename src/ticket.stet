@@ -34,6 +34,8 @@ pub type Stays = List<Stay> where it.size > 0
 
 pub fn Ticket.opened(self) -> Minute { @stays[0].start }
 
+pub fn Ticket.cutover(self) -> Minute { @stays[@stays.size - 1].end }
+
 pub fn Ticket.status(self) -> read Status { @stays[@stays.size - 1].status }
 
 // If the file has the right shape, there's a line for each ticket at fault, so that one run finds

@@ -1,0 +1,58 @@
+// Works out where a ticket's clocks stand at the cutover, by the old desk's rules.
+import ./desk { ClockKind, Target }
+import ./minutes { Minute }
+import ./ticket { Stay, Ticket }
+import ./timetable { Timetable }
+
+pub type OldClock =
+  | absent                    // The policy has no such clock.
+  | finished(was_late: Bool)  // The ticket has had its response.
+  | running(deadline: Minute)
+  | paused(minutes_left: Int)
+
+// A clock is overdue once it has no working minute left.
+pub fn OldClock.is_overdue(self, cutover: Minute) -> Bool {
+  match self {
+    :absent | :finished(_) => false
+    :running(deadline) => deadline <= cutover
+    :paused(minutes_left) => minutes_left <= 0
+  }
+}
+
+// A deadline falls outside the years 0 to 9999, so it can't be written.
+pub data DeadlineOutOfRange {}
+
+data Usage { minutes: Int, ran_out: Minute? }
+
+fn add_up(stays: [Stay], kind: ClockKind, target: Target, timetable: Timetable) -> Usage {
+  var minutes = 0, ran_out: Minute? = none
+  for stay in stays {
+    if stay.status.pauses.has(kind) { continue }
+    before = timetable.worked_by(stay.start)
+    worked = timetable.worked_by(stay.end) - before
+    if minutes < target <= minutes + worked {
+      ran_out =
+        timetable.end_of_minute(before + target - minutes) else panic("that minute is in the stay")
+    }
+
+    minutes += worked
+  }
+
+  Usage { minutes, ran_out }
+}
+
+pub fn read_clock(ticket: Ticket, kind: ClockKind, timetable: Timetable) -> OldClock {
+  target = ticket.policy.target(kind) else return :absent
+  usage = add_up(ticket.stays, kind, target, timetable)
+  if kind == :response and ticket.responded is some(responded) {
+    return :finished(usage.ran_out is some(deadline) and deadline < responded)
+  }
+
+  minutes_left = target - usage.minutes
+  if ticket.status().pauses.has(kind) { return :paused(minutes_left) }
+  if usage.ran_out is some(deadline) { return :running(deadline) }
+  :running(
+    timetable.end_of_minute(timetable.worked_by(ticket.cutover()) + minutes_left)
+      else fail DeadlineOutOfRange {}
+  )
+}

@@ -1,0 +1,47 @@
+import ./minutes { timestamp_of }
+import ./samples { at, cutover, office, old_desk, ticket_json }
+import ./ticket { read_tickets }
+
+// P2 has an hour for the response and eight for the resolution, in office hours.
+fn clock(kind: ClockKind, history: [Str], responded: Str? = none) -> OldClock {
+  source = "[{ticket_json("A", "P2", history, responded)}]"
+  ticket = read_tickets(source, old_desk(), timestamp_of(cutover))[0]
+  read_clock(ticket, kind, office().timetable(ticket.opened(), cutover, before: 0, after: 480))
+}
+
+test "a running clock skips the weekend" {
+  expect clock(:resolution, ["2027-01-08 15:00 open"]) == :running(at("2027-01-11 15:00"))
+}
+
+test "a clock that runs out at closing time is due then, and not the next morning" {
+  expect clock(:resolution, ["2027-01-08 17:30 open"]) == :running(at("2027-01-11 17:00"))
+  expect clock(:resolution, ["2027-01-08 09:00 open"]) == :running(at("2027-01-08 17:00"))
+}
+
+test "time spent waiting isn't counted" {
+  history = ["2027-01-06 09:00 open", "2027-01-06 10:00 waiting", "2027-01-08 16:00 open"]
+  expect clock(:resolution, history) == :running(at("2027-01-11 15:00"))
+  expect clock(:resolution, history[..2]) == :paused(420)
+}
+
+test "a status may pause one clock and not the other" {
+  history = ["2027-01-08 16:30 open", "2027-01-08 16:40 parked"]
+  expect clock(:response, history) == :running(at("2027-01-11 09:30"))
+  expect clock(:resolution, history) == :paused(470)
+}
+
+test "a pause after the deadline doesn't move it" {
+  history = ["2027-01-04 10:00 open", "2027-01-05 11:00 waiting", "2027-01-08 16:00 open"]
+  expect clock(:resolution, history) == :running(at("2027-01-05 10:00"))
+  expect clock(:resolution, history[..2]) == :paused(-60)
+}
+
+test "a response is late from the minute after its deadline, even if the office is shut" {
+  history = ["2027-01-07 16:00 open"]
+  expect clock(:response, history, responded: "2027-01-07 17:00") == :finished(false)
+  expect clock(:response, history, responded: "2027-01-07 17:01") == :finished(true)
+}
+
+expect OldClock.running(cutover).is_overdue(cutover) and OldClock.paused(0).is_overdue(cutover)
+expect not OldClock.running(cutover + 1).is_overdue(cutover)
+expect not OldClock.paused(1).is_overdue(cutover)
