@@ -1,0 +1,60 @@
+fn policy(priority: Str, response: Int?, resolution: Int) -> Policy {
+  Policy {
+    priority,
+    calendar: "office",
+    response_minutes: response,
+    resolution_minutes: resolution,
+  }
+}
+
+fn chosen(response: Int?, resolution: Int, is_owed_response: Bool = false) -> Text {
+  policies: Policies = [
+    policy("low", none, 2400),
+    policy("normal", 120, 600),
+    policy("prompt", 30, 600),
+    policy("prompt again", 30, 600),
+    policy("quiet", none, 600),
+    policy("high", 120, 200),
+  ]
+
+  choose_policy(policy("old", response, resolution), policies, is_owed_response).priority
+}
+
+test "the resolution target counts first, and then the response target" {
+  expect chosen(30, 240) == "high"
+  expect chosen(100, 480) == "normal"
+  expect chosen(none, 480) == "quiet"
+}
+
+test "a tie goes to the stricter policy, and then to the first" {
+  expect chosen(120, 400) == "high"
+  expect chosen(30, 600) == "prompt"
+}
+
+test "a response that's owed keeps a clock, if any policy has one" {
+  expect chosen(240, 2400) == "low"
+  expect chosen(240, 2400, is_owed_response: true) == "normal"
+  without: Policies = [policy("high", none, 200), policy("low", none, 2400)]
+  expect choose_policy(policy("old", 240, 2400), without, true).priority == "low"
+}
+
+fn status_for(name: Str, must_run: [ClockKind]) -> Text {
+  statuses: Statuses = [
+    Status { name: "pending", pauses: [:resolution], replaces: ["waiting"] },
+    Status { name: "open" },
+    Status { name: "waiting" },
+    Status { name: "review" },
+  ]
+
+  choose_status(Status { name }, statuses, must_run).name
+}
+
+test "a status goes to the one that replaces it, or else keeps its name" {
+  expect status_for("waiting", [:response]) == "pending"
+  expect status_for("review", [:response, :resolution]) == "review"
+}
+
+test "a status that's missing, or would pause a running clock, gives way to one that runs" {
+  expect status_for("parked", []) == "open"
+  expect status_for("waiting", [:response, :resolution]) == "open"
+}
