@@ -42,10 +42,12 @@ fn add_up(stays: [Stay], kind: ClockKind, target: Target, timetable: Timetable) 
 }
 
 pub fn read_clock(ticket: Ticket, kind: ClockKind, timetable: Timetable) -> OldClock {
-  target = ticket.policy.target(kind) else return :absent
+  responded = if kind == :response { ticket.responded } else { none }
+  target = ticket.policy.target(kind)
+    else return if responded is none { :absent } else { :finished(false) }
   usage = add_up(ticket.stays, kind, target, timetable)
-  if kind == :response and ticket.responded is some(responded) {
-    return :finished(usage.ran_out is some(deadline) and deadline < responded)
+  if responded is some(response) {
+    return :finished(usage.ran_out is some(deadline) and deadline < response)
   }
 
   minutes_left = target - usage.minutes

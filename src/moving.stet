@@ -1,0 +1,68 @@
+// Moves one ticket: reads its old clocks, places it on the new desk and carries the clocks over.
+import ./desk { ClockKind, Desk, Policy, Status }
+import ./minutes { Minute }
+import ./new_clock { NewClock, Terms, carry }
+import ./old_clock { OldClock, read_clock }
+import ./placement { choose_policy, choose_status }
+import ./ticket { Ticket }
+
+pub data MovedClock { before: OldClock, after: NewClock }
+
+pub data MovedTicket {
+  ticket: Ticket,
+  policy: Policy,
+  status: Status,
+  response: MovedClock,
+  resolution: MovedClock,
+}
+
+pub fn MovedTicket.clock(self, kind: ClockKind) -> MovedClock {
+  match kind {
+    :response => @response
+    :resolution => @resolution
+  }
+}
+
+// A clock that the new desk can't track still makes its ticket overdue.
+pub fn MovedClock.is_overdue(self, cutover: Minute) -> Bool {
+  match @after {
+    :absent | :finished(_) => false
+    :untracked => @before.is_overdue(cutover)
+    :running(allowance, _) | :paused(allowance) => allowance.minutes_left() <= 0
+  }
+}
+
+pub fn MovedTicket.is_overdue(self) -> Bool {
+  @response.is_overdue(@ticket.cutover()) or @resolution.is_overdue(@ticket.cutover())
+}
+
+pub fn move_ticket(ticket: Ticket, old_desk: Desk, new_desk: Desk) -> MovedTicket {
+  cutover = ticket.cutover()
+  longest = max(ticket.policy.resolution_minutes, ticket.policy.response_minutes else 0)
+  old_timetable = old_desk.calendar_of(ticket.policy)
+    .timetable(ticket.opened(), cutover, before: 0, after: longest)
+  response = read_clock(ticket, :response, old_timetable)
+  resolution = read_clock(ticket, :resolution, old_timetable)
+
+  is_owed_response = response is :running(_) | :paused(_)
+  policy = choose_policy(ticket.policy, new_desk.policies, is_owed_response)
+  var must_run = List<ClockKind>()
+  if response is :running(_) and policy.response_minutes is not none { must_run.push(:response) }
+  if resolution is :running(_) { must_run.push(:resolution) }
+  status = choose_status(ticket.status(), new_desk.statuses, must_run)
+
+  calendar = new_desk.calendar_of(policy)
+  new_response = carry(response, terms(:response, policy, status), calendar, cutover)
+  new_resolution = carry(resolution, terms(:resolution, policy, status), calendar, cutover)
+  MovedTicket {
+    ticket,
+    policy,
+    status,
+    response: MovedClock { before: response, after: new_response },
+    resolution: MovedClock { before: resolution, after: new_resolution },
+  }
+}
+
+fn terms(kind: ClockKind, policy: Policy, status: Status) -> Terms {
+  Terms { target: policy.target(kind), is_paused: status.pauses.has(kind) }
+}

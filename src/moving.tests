@@ -1,0 +1,171 @@
+// Compares whole moves with a model that ticks each desk's clock one minute at a time.
+import json
+import ./calendar { Calendar, Hours, Shift }
+import ./minutes { timestamp_of }
+import ./samples { at, ticket_json }
+import ./ticket { read_tickets }
+
+table Rota | opens: Int | closes: Int | works_weekends: Bool {
+  office   | 9 * 60     | 17 * 60     | false
+  early    | 0          | 9 * 60      | true
+  evening  | 16 * 60    | 24 * 60     | false
+  all_day  | 0          | 24 * 60     | true
+}
+
+const monday = at("2027-01-04 00:00")
+
+fn Rota.is_open(self, minute: Int) -> Bool {
+  is_weekend = (minute - monday).floor_div(1440).floor_mod(7) >= 5
+  (@works_weekends or not is_weekend) and @opens <= minute.floor_mod(1440) < @closes
+}
+
+fn Rota.calendar(self) -> Calendar {
+  day: List<Shift> = [Shift { opens: @opens, closes: @closes }]
+  weekend = if @works_weekends { day } else { List<Shift>() }
+  Calendar {
+    zone: "UTC",
+    hours: Hours { mon: day, tue: day, wed: day, thu: day, fri: day, sat: weekend, sun: weekend },
+  }
+}
+
+// Lengths of time are near whole hours, so that they often meet each other and a shift's ends.
+data Length { hours: Hour, minutes: Nudge }
+type Hour = Int where 0 <= it <= 30
+type Nudge = Int where -1 <= it <= 1
+
+fn Length.total(self) -> Int { max(@hours * 60 + @minutes, 0) }
+
+type Phase = open | waiting | vendor
+
+data Setup {
+  rota: Rota,
+  response: Length?,
+  resolution: Length,
+  waiting_pauses: (Bool, Bool),
+  vendor_pauses: (Bool, Bool),
+}
+
+fn Setup.target(self, kind: ClockKind) -> Int? {
+  length = try if kind == :response { @response } else { some(@resolution) }
+  max(length.total(), 1)
+}
+
+fn Setup.pauses(self, phase: Phase, kind: ClockKind) -> Bool {
+  (response, resolution) = match phase {
+    :open => (false, false)
+    :waiting => @waiting_pauses
+    :vendor => @vendor_pauses
+  }
+
+  if kind == :response { response } else { resolution }
+}
+
+fn Setup.desk(self) -> Desk {
+  policy = Policy {
+    priority: "P",
+    calendar: "rota",
+    response_minutes: @target(:response),
+    resolution_minutes: max(@resolution.total(), 1),
+  }
+
+  statuses = Phase.all.map(phase => {
+    Status { name: phase.name, pauses: ClockKind.all.filter(kind => @pauses(phase, kind)) }
+  })
+
+  Desk { calendars: Map.of_pairs([("rota", @rota.calendar())]), policies: [policy], statuses }
+}
+
+type Steps = List<(Phase, Length)> where 1 <= it.size <= 5
+
+data Life { opened_after: Length, steps: Steps, responded_after: Length? }
+
+fn Life.opened(self) -> Int { monday + 3 * 1440 + @opened_after.total() }
+
+fn Life.cutover(self) -> Int { @opened() + @steps.sum(((_, length)) => length.total()) }
+
+fn Life.responded(self) -> Int? {
+  @responded_after.map(length => min(@opened() + length.total(), @cutover()))
+}
+
+fn Life.ticket(self, desk: Desk) -> Ticket {
+  var history = List<Text>(), now = @opened()
+  for (phase, length) in @steps {
+    history.push("{written(now)} {phase.name}")
+    now += length.total()
+  }
+
+  responded = @responded().map(minute => written(minute))
+  source = "[{ticket_json("A", "P", history.map(entry => entry[..]), responded)}]"
+  read_tickets(source, desk, timestamp_of(now))[0]
+}
+
+fn written(minute: Int) -> Text { "{timestamp_of(minute)}"[..16] }
+
+// Ticks a clock on from `now` until its minutes are gone, or back to when they were.
+fn tick_to_deadline(rota: Rota, now: Int, minutes_left: Int) -> Int {
+  var time = now, left = minutes_left
+  while left > 0 {
+    if rota.is_open(time) { left -= 1 }
+    time += 1
+  }
+
+  while left < 0 or not rota.is_open(time - 1) {
+    time -= 1
+    if rota.is_open(time) { left += 1 }
+  }
+
+  time
+}
+
+fn model_old_clock(life: Life, setup: Setup, kind: ClockKind) -> OldClock {
+  responded = if kind == :response { life.responded() } else { none }
+  var left = setup.target(kind)
+    else return if responded is none { :absent } else { :finished(false) }
+  var now = life.opened(), ran_out: Int? = none, is_paused = false
+  for (phase, length) in life.steps {
+    is_paused = setup.pauses(phase, kind)
+    for _ in 0..length.total() {
+      if setup.rota.is_open(now) and not is_paused { left -= 1 }
+      now += 1
+      if left == 0 and ran_out is none { ran_out = now }
+    }
+  }
+
+  if responded is some(time) { return :finished(time > (ran_out else time)) }
+  if is_paused {
+    :paused(left)
+  } else {
+    :running(ran_out else tick_to_deadline(setup.rota, now, left))
+  }
+}
+
+test "a move keeps the rules, by clocks that tick" (life: Life, from: Setup, to: Setup) {
+  moved = move_ticket(life.ticket(from.desk()), from.desk(), to.desk())
+  phase = Phase.from_name(moved.status.name) else panic("each status is a phase")
+  cutover = life.cutover()
+  for kind in ClockKind.all {
+    MovedClock { before, after } = moved.clock(kind)
+    expect before == model_old_clock(life, from, kind)
+    if before.is_overdue(cutover) { expect moved.is_overdue() }
+    match after {
+      :absent => expect before == :absent and to.target(kind) is none
+      :untracked => expect before is :running(_) | :paused(_) and to.target(kind) is none
+      :finished(was_late) => expect before == :finished(was_late)
+      :paused(allowance) => {
+        expect to.pauses(phase, kind) and allowance.target == to.target(kind)
+        expect before == :paused(allowance.target - allowance.credit)
+          or (before == :absent and allowance.credit == 0)
+      }
+      :running(allowance, deadline) => {
+        left = allowance.target - allowance.credit
+        expect not to.pauses(phase, kind) and allowance.target == to.target(kind)
+        expect deadline == tick_to_deadline(to.rota, cutover, left)
+        if before is :running(promised) {
+          expect deadline == tick_to_deadline(to.rota, promised, 0)
+        } else {
+          expect before == :paused(left) or (before == :absent and allowance.credit == 0)
+        }
+      }
+    }
+  }
+}
