@@ -37,6 +37,47 @@ pub fn MovedTicket.is_overdue(self) -> Bool {
 }
 
 pub fn move_ticket(ticket: Ticket, old_desk: Desk, new_desk: Desk) -> MovedTicket {
+  // No running deadline moves later, and the new status doesn't stop its clock.
+  claim if succeeds {
+    every kind: ClockKind {
+      if result.clock(kind).before is :running(promised) {
+        match result.clock(kind).after {
+          :running(_, deadline) => deadline <= promised and not result.status.pauses.has(kind)
+          :untracked => every policy in new_desk.policies { policy.target(kind) is none }
+          else => false
+        }
+      }
+    }
+  }
+
+  // A paused clock keeps exactly its minutes.
+  claim if succeeds {
+    every kind: ClockKind {
+      if result.clock(kind).before is :paused(minutes_left) {
+        match result.clock(kind).after {
+          :paused(allowance) | :running(allowance, _) => result.policy.target(kind)
+              == some(allowance.target)
+            and allowance.target - allowance.credit == minutes_left
+          :untracked => every policy in new_desk.policies { policy.target(kind) is none }
+          else => false
+        }
+      }
+    }
+  }
+
+  // An overdue ticket stays overdue: its credit uses up the whole of the new target.
+  claim if succeeds {
+    every kind: ClockKind {
+      if result.clock(kind).before.is_overdue(ticket.cutover()) {
+        result.is_overdue() and match result.clock(kind).after {
+          :paused(allowance) | :running(allowance, _) =>
+            result.policy.target(kind) is some(target) and allowance.credit >= target
+          else => result.clock(kind).after is :untracked
+        }
+      }
+    }
+  }
+
   cutover = ticket.cutover()
   longest = max(ticket.policy.resolution_minutes, ticket.policy.response_minutes else 0)
   old_timetable = old_desk.calendar_of(ticket.policy)

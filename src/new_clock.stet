@@ -55,6 +55,18 @@ fn keep_deadline(
   timetable: Timetable,
   cutover: Minute,
 ) -> NewClock {
+  claim fails == (timetable.count_before(deadline) == 0)
+  claim if succeeds {
+    result is :running(allowance, due)
+      and allowance.target == target
+      // The credit leaves just the working minutes that there are until the clock is due.
+      and target - allowance.credit == timetable.count_before(due) - timetable.count_before(cutover)
+      // It's due at the end of the last working minute before the old deadline.
+      and due <= deadline
+      and timetable.is_working(due - 1)
+      and every minute in due..deadline { not timetable.is_working(minute) }
+  }
+
   minutes_left = timetable.worked_by(deadline) - timetable.worked_by(cutover)
   start(Allowance { target, credit: target - minutes_left }, timetable, cutover)
 }

@@ -22,9 +22,26 @@ pub fn OldClock.is_overdue(self, cutover: Minute) -> Bool {
 // A deadline falls outside the years 0 to 9999, so it can't be written.
 pub data DeadlineOutOfRange {}
 
+// The working minutes that a ticket spent in statuses that don't pause this clock.
+spec fn minutes_used(stays: [Stay], kind: ClockKind, timetable: Timetable) -> Int {
+  stays.sum(stay => {
+    if stay.status.pauses.has(kind) {
+      0
+    } else {
+      timetable.count_before(stay.end) - timetable.count_before(stay.start)
+    }
+  })
+}
+
 data Usage { minutes: Int, ran_out: Minute? }
 
 fn add_up(stays: [Stay], kind: ClockKind, target: Target, timetable: Timetable) -> Usage {
+  claim result.minutes == minutes_used(stays, kind, timetable)
+  claim (result.ran_out is not none) == (result.minutes >= target)
+  claim if result.ran_out is some(deadline) {
+    any stay in stays { deadline <= stay.end }
+  }
+
   var minutes = 0, ran_out: Minute? = none
   for stay in stays {
     if stay.status.pauses.has(kind) { continue }
@@ -42,6 +59,17 @@ fn add_up(stays: [Stay], kind: ClockKind, target: Target, timetable: Timetable) 
 }
 
 pub fn read_clock(ticket: Ticket, kind: ClockKind, timetable: Timetable) -> OldClock {
+  claim if succeeds and ticket.policy.target(kind) is some(allowed) and result is not :finished(_) {
+    spec left = allowed - minutes_used(ticket.stays, kind, timetable)
+    result.is_overdue(ticket.cutover()) == (left <= 0) and match result {
+      :paused(kept) => ticket.status().pauses.has(kind) and kept == left
+      :running(due) => not ticket.status().pauses.has(kind)
+        and (left <= 0
+          or timetable.count_before(due) - timetable.count_before(ticket.cutover()) == left)
+      else => false
+    }
+  }
+
   responded = if kind == :response { ticket.responded } else { none }
   target = ticket.policy.target(kind)
     else return if responded is none { :absent } else { :finished(false) }

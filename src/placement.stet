@@ -21,6 +21,17 @@ pub fn closest_policy(old_policy: Policy, policies: Policies) -> Policy {
 // A ticket that's still owed a response takes the closest policy that has a response clock, if any
 // has, since its deadline would otherwise be lost.
 pub fn choose_policy(old_policy: Policy, policies: Policies, is_owed_response: Bool) -> Policy {
+  claim policies.has(result)
+  claim if is_owed_response and result.response_minutes is none {
+    every policy in policies { policy.response_minutes is none }
+  }
+
+  claim every policy in policies {
+    (is_owed_response and policy.response_minutes is none and result.response_minutes is not none)
+      or (old_policy.resolution_minutes - result.resolution_minutes).abs()
+        <= (old_policy.resolution_minutes - policy.resolution_minutes).abs()
+  }
+
   if not is_owed_response { return closest_policy(old_policy, policies) }
   policies.min_by(policy => (policy.response_minutes is none, distance(old_policy, policy)))
     else panic("a desk has a policy")

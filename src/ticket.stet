@@ -30,7 +30,7 @@ pub data Ticket {
 }
 
 // The first begins when the ticket was opened, and the last ends at the cutover.
-pub type Stays = List<Stay> where it.size > 0
+pub type Stays = List<Stay> where it.size > 0 and it.all(stay => stay.end <= it[it.size - 1].end)
 
 pub fn Ticket.opened(self) -> Minute { @stays[0].start }
 
