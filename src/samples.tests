@@ -56,3 +56,14 @@ pub fn ticket_json(id: Str, priority: Str, history: [Str], responded: Str? = non
 
 // A Friday evening, after the office has closed.
 pub const cutover = at("2027-01-08 18:00")
+
+// Urgent and Normal are P1 and P2 with each other's calendars, and "vendor" now pauses the clocks.
+pub const new_desk_json = "\{" + calendars_json + `
+  , "policies": [
+    {"priority": "Urgent", "calendar": "office", "response_minutes": 30, "resolution_minutes": 240},
+    {"priority": "Normal", "calendar": "always", "response_minutes": 90, "resolution_minutes": 600}
+  ], "statuses": [
+    {"name": "open"},
+    {"name": "pending", "pauses": ["response", "resolution"], "replaces": ["waiting", "vendor"]}
+  ]}
+  `
