@@ -1,5 +1,4 @@
 // Compares whole moves with a model that ticks each desk's clock one minute at a time.
-import json
 import ./calendar { Calendar, Hours, Shift }
 import ./minutes { timestamp_of }
 import ./samples { at, ticket_json }

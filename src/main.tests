@@ -1,0 +1,88 @@
+// These tests run the real main on a simulated machine.
+import server/scenarios { CommandResult, check_all_or_nothing, run_command, write_file }
+import ./samples { new_desk_json, old_desk_json, ticket_json }
+
+const command = "tickets --from old --to new --at 2027-01-08T18:00:30Z --out moved"
+
+fn with_tickets(tickets: [Text], scene: fn()) {
+  scenarios.run(main, autostart: false, () => {
+    write_file("old", old_desk_json)
+    write_file("new", new_desk_json)
+    write_file("tickets", "[{tickets.join(",")}]")
+    scene()
+  })
+}
+
+// Returns the first ticket that was written, with no white space.
+fn first_written() -> Text {
+  moved = json.parse(scenarios.read_file("moved") else panic("the tickets were written"))
+  moved.at("tickets").item(0).json().words().list().join("")
+}
+
+fn refusal(message: Str) -> CommandResult {
+  CommandResult { exit_code: 2, stderr: "keep-clocks: {message}\n" }
+}
+
+test "a ticket is written with its new clocks, and all that it came with" with scenarios {
+  history = ["2027-01-08 16:00 open", "2027-01-08 16:45 waiting"]
+  ticket = ticket_json("A", "P2", history, responded: "2027-01-08 16:10")
+    .replace(`"history"`, `"details": {"cost": 1.50, "tags": [null, "é,{"]}, "history"`)
+  with_tickets([ticket], () => {
+    expect run_command(command).exit_code == 0
+    expect first_written()
+      == `{"id":"A","priority":"Normal","status":"pending","overdue":false,`
+        + `"response":{"state":"met"},`
+        + `"resolution":{"state":"paused","target_minutes":600,"credit_minutes":165,`
+        + `"minutes_left":435},"original":`
+        + ticket.replace(" ", "")
+        + "}"
+  })
+}
+
+test "an overdue clock that the new desk can't track keeps its ticket overdue" with scenarios {
+  with_tickets([ticket_json("A", "P2", ["2027-01-08 15:00 open"])], () => {
+    untimed = new_desk_json.replace(`"response_minutes": 30,`, "")
+    write_file("new", untimed.replace(`"response_minutes": 90,`, ""))
+    _ = run_command(command)
+    expect first_written().contains(
+      `"overdue":true,"response":{"state":"untracked","deadline":"2027-01-08T16:00:00Z"},`
+        + `"resolution":{"state":"running","target_minutes":600,"credit_minutes":-3540,`
+        + `"minutes_left":4140,"deadline":"2027-01-11T15:00:00Z"}`
+    )
+  })
+}
+
+test "if any ticket is at fault, none is written" with scenarios {
+  history = ["2027-01-08 16:00 open"]
+  with_tickets(["P8", "P1", "P9"].map(priority => ticket_json(priority, priority, history)), () => {
+    expect run_command(command) == refusal(
+      `ticket "P8": the old desk has no priority "P8"`
+        + "\n"
+        + `keep-clocks: ticket "P9": the old desk has no priority "P9"`
+    )
+    expect scenarios.read_file("moved") is none
+  })
+}
+
+test "a deadline after the year 9999 is refused" with scenarios {
+  with_tickets([ticket_json("A", "P1", ["9999-12-31 22:00 open"])], () => {
+    expect run_command(command.replace("2027-01-08T18", "9999-12-31T23"))
+      == refusal(`ticket "A": a deadline is outside the years 0 to 9999`)
+  })
+}
+
+test "files that can't be used" with scenarios {
+  with_tickets([], () => {
+    expect run_command(command.replace("moved", each("tickets", "./old", "new")))
+      == refusal("--out is one of the inputs")
+    expect run_command(command.replace("old", "gone")) == refusal(`"gone": no such file or folder`)
+    expect run_command(command.replace("moved", "gone/moved")).exit_code == 3
+    write_file("new", new_desk_json.replace("Normal", "Urgent"))
+    expect run_command(command) == refusal(`the new desk: "Urgent" has more than one policy`)
+  })
+}
+
+test "whatever fails, the output is whole or isn't there" with scenarios {
+  ticket = ticket_json("A", "P2", ["2027-01-08 16:00 waiting"])
+  with_tickets([ticket], () => check_all_or_nothing(command))
+}
