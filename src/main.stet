@@ -10,6 +10,7 @@ import ./desk { Desk, read_desk }
 import ./minutes { minute_of }
 import ./moving { MovedTicket, move_ticket }
 import ./output { write_tickets }
+import ./report { report }
 import ./ticket { Ticket, read_tickets }
 
 // Moves open tickets to a new service desk, keeping their deadlines.
@@ -61,7 +62,8 @@ fn move_all(tickets: [Ticket], old_desk: Desk, new_desk: Desk) -> List<MovedTick
   })
 }
 
-fn run(options: Options) {
+// Returns the exit code, which is 1 if the report has something to look at.
+fn run(options: Options) -> u8 {
   refuse_to_overwrite_input(options)
   old_desk = load_desk(options.old_desk, "the old desk")
   new_desk = load_desk(options.new_desk, "the new desk")
@@ -74,6 +76,13 @@ fn run(options: Options) {
   io.save(options.out.path(), write_tickets(moves, minute_of(options.cutover))) catch e {
     fail Failure.cannot_write("{e}")
   }
+
+  outcome = report(moves, new_desk)
+  io.write_stdout(outcome.text) catch e {
+    fail Failure.cannot_write("the tickets were written, but the report was lost: {e}")
+  }
+
+  if outcome.has_findings { 1 } else { 0 }
 }
 
 fn complain(exit_code: u8, messages: [Text]) -> u8 {
@@ -87,11 +96,9 @@ fn complain(exit_code: u8, messages: [Text]) -> u8 {
 fn main() -> u8 {
   options = cli.read<Options>("keep-clocks") catch e { return cli.report(e) }
   run(options) catch failure {
-    return match failure {
+    match failure {
       :bad_input(messages) => complain(2, messages)
       :cannot_write(message) => complain(3, [message])
     }
   }
-
-  0
 }

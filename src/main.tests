@@ -1,5 +1,7 @@
 // These tests run the real main on a simulated machine.
-import server/scenarios { CommandResult, check_all_or_nothing, run_command, write_file }
+import server/scenarios {
+  CommandResult, check_all_or_nothing, start_command, run_command, write_file,
+}
 import ./samples { new_desk_json, old_desk_json, ticket_json }
 
 const command = "tickets --from old --to new --at 2027-01-08T18:00:30Z --out moved"
@@ -85,4 +87,22 @@ test "files that can't be used" with scenarios {
 test "whatever fails, the output is whole or isn't there" with scenarios {
   ticket = ticket_json("A", "P2", ["2027-01-08 16:00 waiting"])
   with_tickets([ticket], () => check_all_or_nothing(command))
+}
+
+test "with no tickets, there's nothing to report" with scenarios {
+  with_tickets([], () => {
+    expect run_command(command) == CommandResult {
+      stdout: "Moved 0 tickets: 0 exactly, 0 with notes.\nOverdue: 0 before the move, 0 after.\n",
+    }
+  })
+}
+
+test "a report with notes exits with 1, and one that's lost with 3" with scenarios {
+  with_tickets([ticket_json("A", "P1", ["2027-01-08 17:50 open"])], () => {
+    outcome = run_command(command)
+    expect outcome.exit_code == 1 and outcome.stdout.contains("NOW OVERDUE")
+    process = start_command(command)
+    process.close_output()
+    expect process.wait_for_exit(1m) == 3
+  })
 }

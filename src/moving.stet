@@ -32,6 +32,10 @@ pub fn MovedClock.is_overdue(self, cutover: Minute) -> Bool {
   }
 }
 
+pub fn MovedTicket.was_overdue(self) -> Bool {
+  @response.before.is_overdue(@ticket.cutover()) or @resolution.before.is_overdue(@ticket.cutover())
+}
+
 pub fn MovedTicket.is_overdue(self) -> Bool {
   @response.is_overdue(@ticket.cutover()) or @resolution.is_overdue(@ticket.cutover())
 }

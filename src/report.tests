@@ -1,0 +1,67 @@
+import ./desk { read_desk }
+import ./minutes { timestamp_of }
+import ./moving { move_ticket }
+import ./samples { cutover, new_desk_json, old_desk_json, ticket_json }
+import ./ticket { read_tickets }
+
+fn report_on(tickets: [Text], from: Str = old_desk_json, to: Str = new_desk_json) -> Text {
+  (old_desk, new_desk) = (read_desk(from), read_desk(to))
+  read = read_tickets("[{tickets.join(",")}]", old_desk, timestamp_of(cutover))
+  report(read.map(ticket => move_ticket(ticket, old_desk, new_desk)), new_desk).text
+}
+
+// A ticket that was opened and answered on the day of the cutover.
+fn answered(id: Str, priority: Str, time: Str, status: Str) -> Text {
+  ticket_json(id, priority, ["2027-01-08 {time} {status}"], responded: "2027-01-08 {time}")
+}
+
+test "promises and pauses" {
+  expect report_on([
+    answered("A", "P2", "10:00", "open"),
+    answered("B", "P1", "16:00", "open"),
+    answered("C", "P1", "10:00", "waiting"),
+    answered("D", "P1", "10:00", "parked"),
+    answered("E", "P1", "04:00", "vendor"),
+  ]) == `
+    Moved 5 tickets: 1 exactly, 4 with notes.
+    Overdue: 1 before the move, 2 after.
+
+    Policies
+      P1  ->  Urgent  4 tickets
+      P2  ->  Normal  1 ticket
+
+    Promises
+      A  resolution has 54h00m more than its policy allows, so its credit is negative
+      B  resolution moves from Fri 2027-01-08 20:00 GMT, outside the new hours, to Fri 2027-01-08 17:00 GMT, and is NOW OVERDUE
+      E  resolution moves from Fri 2027-01-08 08:00 GMT, outside the new hours, to Thu 2027-01-07 17:00 GMT
+
+    Pauses
+      D  status is "open", since nothing replaces "parked"
+      D  resolution is no longer paused: it has 4h00m left, and is due Mon 2027-01-11 13:00 GMT
+      E  status is "open", since "pending" would pause a running clock
+
+    `
+}
+
+test "clocks" {
+  tickets = [
+    ticket_json("A", "P1", ["2027-01-08 10:00 open", "2027-01-08 10:35 waiting"]),
+    ticket_json("B", "P1", ["2027-01-08 10:00 open"]),
+  ]
+
+  only_normal = new_desk_json.replace(`"response_minutes": 30,`, "")
+  expect report_on(tickets, to: only_normal)
+    .contains(`  A  priority is "Normal", since "Urgent" has no response clock`)
+  expect report_on(tickets, from: old_desk_json.replace(`"response_minutes": 30,`, ""))
+    .contains("  A  response is timed from the cutover, since the old policy didn't time it")
+  expect report_on(tickets, to: only_normal.replace(`"response_minutes": 90,`, "")).ends_with(`
+    Clocks
+      A  response isn't timed by any new policy: it has overrun by 0h05m
+      B  response isn't timed by any new policy: it's due Fri 2027-01-08 10:30 GMT
+
+    `)
+}
+
+test "an id can't send control codes to the terminal" {
+  expect not report_on([answered(`\u001b[2J`, "P1", "16:00", "open")]).has(27)
+}
