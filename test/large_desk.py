@@ -1,0 +1,167 @@
+#!/usr/bin/env python3
+"""Moves 5,000 tickets between desks in several time zones, and checks what's written.
+
+The check shares nothing with the program: it lists each calendar's working minutes by asking
+Python's zoneinfo about every one, over a year that has both clock changes.
+"""
+import json
+import os
+import random
+import subprocess
+from bisect import bisect_left
+from collections import Counter
+from datetime import datetime, timezone
+from zoneinfo import ZoneInfo
+
+DAYS = ["mon", "tue", "wed", "thu", "fri", "sat", "sun"]
+KINDS = ["response", "resolution"]
+DAY = 24 * 60
+
+
+def minute_of(text):
+    return int(datetime.fromisoformat(text.replace("Z", "+00:00")).timestamp()) // 60
+
+
+def text_of(minute):
+    return datetime.fromtimestamp(minute * 60, timezone.utc).isoformat()
+
+
+CUTOVER = minute_of("2024-10-25T15:30:00Z")
+
+
+def calendar(zone, days, shifts, holidays=()):
+    return {"zone": zone, "hours": {day: shifts for day in days}, "holidays": list(holidays)}
+
+
+def policy(priority, calendar_name, response, resolution):
+    return {"priority": priority, "calendar": calendar_name,
+            "response_minutes": response, "resolution_minutes": resolution}
+
+
+OLD = {
+    "calendars": {
+        "always": calendar("Europe/London", DAYS, ["00:00-24:00"]),
+        "london": calendar("Europe/London", DAYS[:5], ["08:00-18:00"], ["2024-08-26"]),
+    },
+    "policies": [policy("P1", "always", 15, 240), policy("P2", "london", 60, 960),
+                 policy("P3", "london", 480, 6000)],
+    "statuses": [{"name": "open"}, {"name": "waiting", "pauses": KINDS},
+                 {"name": "parked", "pauses": ["resolution"]}, {"name": "vendor"}],
+}
+NEW = {
+    "calendars": {
+        "nights": calendar("Australia/Sydney", DAYS, ["00:00-06:00", "22:00-24:00"]),
+        "york": calendar("America/New_York", DAYS[:5], ["09:00-12:00", "13:00-17:00"],
+                         ["2024-10-28"]),
+    },
+    "policies": [policy("Low", "york", 480, 4800), policy("High", "york", 60, 840),
+                 policy("Urgent", "nights", 30, 180)],
+    "statuses": [{"name": "open"},
+                 {"name": "pending", "pauses": KINDS, "replaces": ["waiting", "vendor"]}],
+}
+CLOSEST = {"P1": "Urgent", "P2": "High", "P3": "Low"}
+
+
+def working_minutes(hours):
+    zone, minutes = ZoneInfo(hours["zone"]), []
+    for minute in range(CUTOVER - 300 * DAY, CUTOVER + 65 * DAY):
+        wall = datetime.fromtimestamp(minute * 60, zone)
+        face = f"{wall.hour:02}:{wall.minute:02}"
+        shifts = hours["hours"].get(DAYS[wall.weekday()], [])
+        if any(s[:5] <= face < s[6:] for s in shifts) and str(wall.date()) not in hours["holidays"]:
+            minutes.append(minute)
+    return minutes
+
+
+WORKING = {name: working_minutes(hours)
+           for desk in (OLD, NEW) for name, hours in desk["calendars"].items()}
+
+
+def find(items, field, value):
+    return next(item for item in items if item.get(field) == value)
+
+
+def make_ticket(number):
+    age = random.choice([300, 3 * DAY, 20 * DAY, 220 * DAY])
+    if age > 20 * DAY:  # An old ticket is running, so its deadline is within the listed minutes.
+        last = "open"
+    else:
+        last = random.choice(OLD["statuses"])["name"]
+    times = sorted(CUTOVER - random.randrange(age) for _ in range(random.randint(1, 8)))
+    statuses = [random.choice(OLD["statuses"])["name"] for _ in times[1:]] + [last]
+    ticket = {"id": f"T{number}", "priority": random.choice(list(CLOSEST)),
+              "history": [{"at": text_of(t), "status": s} for t, s in zip(times, statuses)],
+              "details": {"subject": f'"quoted", \\ and é {number}'}}
+    if random.random() < 0.5:
+        ticket["responded"] = text_of(random.randint(times[0], CUTOVER))
+    return ticket
+
+
+def old_clock(ticket, kind):
+    """Returns whether the clock is paused, the minutes it has left, and its deadline if it runs on."""
+    old_policy = find(OLD["policies"], "priority", ticket["priority"])
+    working, left = WORKING[old_policy["calendar"]], old_policy[f"{kind}_minutes"]
+    times = [minute_of(change["at"]) for change in ticket["history"]] + [CUTOVER]
+    deadline = None
+    for change, start, end in zip(ticket["history"], times, times[1:]):
+        is_paused = kind in find(OLD["statuses"], "name", change["status"]).get("pauses", [])
+        if not is_paused:
+            first, after = bisect_left(working, start), bisect_left(working, end)
+            if 0 < left <= after - first:
+                deadline = working[first + left - 1] + 1
+            left -= after - first
+    return is_paused, left, deadline or working[bisect_left(working, CUTOVER) + left - 1] + 1
+
+
+def check_clock(ticket, moved, kind, report):
+    """Checks one clock that was written, and returns which case it was."""
+    clock = moved[kind]
+    was_paused, old_left, promised = old_clock(ticket, kind)
+    if kind == "response" and "responded" in ticket:
+        assert clock == {"state": "missed" if minute_of(ticket["responded"]) > promised else "met"}
+        return clock["state"]
+
+    new_policy = find(NEW["policies"], "priority", moved["priority"])
+    working = WORKING[new_policy["calendar"]]
+    left = new_policy[f"{kind}_minutes"] - clock["credit_minutes"]
+    is_paused = kind in find(NEW["statuses"], "name", moved["status"]).get("pauses", [])
+    assert clock["state"] == ("paused" if is_paused else "running")
+    assert clock["minutes_left"] == left
+    assert old_left > 0 or (left <= 0 and moved["overdue"])
+    if not is_paused:
+        deadline = working[bisect_left(working, CUTOVER) + left - 1] + 1
+        assert minute_of(clock["deadline"]) == deadline
+
+    if was_paused:
+        assert left == old_left
+        assert ((ticket["id"], kind, "is") in report) == (not is_paused)
+        return "paused" if is_paused else "resumed"
+
+    assert not is_paused
+    assert deadline == working[bisect_left(working, promised) - 1] + 1 <= promised
+    assert ((ticket["id"], kind, "moves") in report) == (deadline != promised)
+    return "kept" if deadline == promised else "earlier"
+
+
+random.seed(1)
+tickets = [make_ticket(number) for number in range(5000)]
+for name, value in [("old", OLD), ("new", NEW), ("tickets", tickets)]:
+    with open(name, "w") as file:
+        json.dump(value, file)
+
+run = subprocess.run([os.environ["PROGRAM"], "tickets", "--from", "old", "--to", "new",
+                      "--at", text_of(CUTOVER), "--out", "moved"], capture_output=True, text=True)
+assert run.returncode == 1, run.stderr
+report = {tuple(line.split()[:3]) for line in run.stdout.splitlines()}
+with open("moved", encoding="utf-8") as file:
+    written = json.load(file)["tickets"]
+
+assert [moved["original"] for moved in written] == tickets
+cases = Counter()
+for ticket, moved in zip(tickets, written):
+    assert (moved["id"], moved["priority"]) == (ticket["id"], CLOSEST[ticket["priority"]])
+    assert moved["overdue"] == any(moved[kind].get("minutes_left", 1) <= 0 for kind in KINDS)
+    cases.update(check_clock(ticket, moved, kind, report) for kind in KINDS)
+
+print(dict(cases))
+assert len(cases) == 6 and min(cases.values()) > 100
