@@ -20,3 +20,26 @@
    earlier working minute, and no further.
 5. Every clock, pause and promise that the new desk can't represent is in the report.
 6. No ticket is lost: all of them are written, or none is.
+
+## Other rules
+- A clock is due when its last working minute ends, so closing time can be a deadline and opening
+  time can't. A deadline outside the new hours moves back to the closing time before it.
+- If that closing time is at or before the cutover, the ticket arrives overdue, and the report says
+  NOW OVERDUE.
+- A clock is overdue once it has no working minute left, even if it's paused. A response in the
+  minute of its deadline is on time.
+- An overdue clock that's running is due when it first ran out, whatever pauses came later.
+- The closest policy has the nearest resolution target. Ties go to one that has a response clock just
+  if the old one has, then the nearest response target, then the shorter resolution target, and then
+  the first listed.
+- A ticket that's owed a response takes the closest policy that has a response clock, if any has.
+- If only the new policy has a response clock, an unanswered ticket starts it at the cutover, with no
+  credit. An answered one is `met`.
+- If a ticket's status has no counterpart, or the counterpart would pause a running clock, it gets
+  the new desk's first status that pauses nothing.
+- A paused clock that the new status doesn't pause runs from the cutover, with the same minutes.
+- Working hours follow the wall clock. An hour that a clock change skips isn't worked, and one that
+  it repeats is worked twice. A holiday is a whole local date, and shifts may overlap.
+- The report gives times in the zone of the ticket's new calendar, and the output file in UTC.
+- One faulty ticket stops the whole move, as does a deadline outside the years 0 to 9999.
+- `--out` replaces an existing file, unless that's one of the inputs.
