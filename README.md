@@ -46,20 +46,25 @@ clock has no deadline. A response that has been given is `met` or `missed`. One 
 but that no new policy times, is `untracked`, and has its old deadline or minutes.
 
 ## What's proved, and what's tested
-Proved, for every ticket that moves:
+Proved, for every ticket that moves, of its old clocks as they were worked out:
 - No running deadline moves later, and the new status doesn't pause its clock.
 - An overdue ticket stays overdue, with a credit that uses up all of the new target.
 - A paused clock keeps exactly its remaining working minutes.
 - The one exception to those is an untracked clock, which has no credit. That only happens if no new
   policy has such a clock, and it still makes its ticket overdue.
 
-Proved, given the list of a calendar's working minutes:
+Proved of the two calculations by themselves, given the list of a calendar's working minutes:
 - An old clock has its target left, less the working minutes of the statuses that didn't pause it.
 - A running clock's credit makes it due at the end of the last new working minute that ends by its
   old deadline.
 
-Only tested: listing those minutes from shifts, holidays and time zones; the time at which an overdue
-clock ran out; the choice of policy and status beyond the rules above; that the report is complete;
-reading and writing the JSON; and that a crash leaves no half-written output. The tests compare moves
-with clocks that tick a minute at a time, and check 5,000 tickets against a separate model in Python.
-The program moves those in about half a second.
+Only tested:
+- Listing those minutes from shifts, holidays and time zones, and giving each calculation the right
+  calendar and clock.
+- The time at which an overdue clock ran out, and whether a response was late.
+- The choice of policy and status, beyond the rules above.
+- That valid tickets are accepted, the JSON is written correctly and the report is complete.
+- That a crash leaves no half-written output.
+
+The tests compare moves with clocks that tick a minute at a time, and check 5,000 tickets against a
+separate model in Python. The program moves those in about half a second.
