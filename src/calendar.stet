@@ -1,12 +1,14 @@
 // A desk's working hours, as the clock on its wall shows them. A minute is a working minute if that
 // clock is inside a shift, on a day that isn't a holiday. So an hour that a clock change skips
 // isn't worked, and one that it repeats is worked twice.
+part proofs/calendar
+
 import json { Json }
 import time
 import tzdata
 import zone
 import ./minutes { Minute, first_minute, last_minute, minutes_per_day, moment_of }
-import ./timetable { Timetable }
+import ./timetable { Timetable, counts_working_minutes }
 
 pub data Calendar { zone: ZoneName, hours: Hours, holidays: List<time.Date> = [] }
 
@@ -60,6 +62,11 @@ fn read_clock_face(text: Str) -> MinuteOfDay? {
 
 // Monday comes first, and each day's shifts are in the order in which they open.
 fn Hours.by_weekday(self) -> List<List<Shift>> {
+  claim result.size == 7
+  claim every weekday in 0..7 {
+    is_in_order(result[weekday]) and is_permutation(result[weekday], @on_day(weekday - 3))
+  }
+
   [@mon, @tue, @wed, @thu, @fri, @sat, @sun].map(shifts => shifts.sorted_by(shift => shift.opens))
 }
 
@@ -67,8 +74,77 @@ pub fn Calendar.time_zone(self) -> zone.Zone {
   tzdata.load(@zone) else panic("a ZoneName names a zone")
 }
 
+// Days are counted from the first of 1970, which was a Thursday.
+spec fn Hours.on_day(self, day: Int) -> [Shift] {
+  match day.floor_mod(7) {
+    0 => @thu
+    1 => @fri
+    2 => @sat
+    3 => @sun
+    4 => @mon
+    5 => @tue
+    else => @wed
+  }
+}
+
+// `wall` is what the clock on the wall shows, in minutes since it showed the start of 1970.
+spec fn Calendar.is_open_at(self, wall: Int) -> Bool {
+  day = wall.floor_div(minutes_per_day)
+  face = wall.floor_mod(minutes_per_day)
+  (every holiday in @holidays { time.epoch_day(holiday) != day })
+    and is_in_shift(@hours.on_day(day), face)
+}
+
+spec fn is_in_shift(shifts: [Shift], face: Int) -> Bool {
+  any shift in shifts { shift.opens <= face < shift.closes }
+}
+
+spec fn is_in_order(shifts: [Shift]) -> Bool {
+  every i in 0..shifts.size {
+    every j in 0..i { shifts[j].opens <= shifts[i].opens }
+  }
+}
+
+// This is the rule at the top of this file, and what every claim about a clock means by a working
+// minute.
+pub spec fn Calendar.is_working(self, minute: Int) -> Bool {
+  opaque
+  first_minute <= minute <= last_minute
+    and tzdata.load(@zone) is some(time_zone)
+    and @is_open_at((minute * 60 + time_zone.offset_at(moment_of(minute)).seconds).floor_div(60))
+}
+
+// How many working minutes there are from the year 0 until `time`.
+pub spec fn Calendar.count_before(self, time: Int) -> Int {
+  opaque
+  range_list(first_minute, time).count(minute => @is_working(minute))
+}
+
+// How many working minutes there are from `start` to `end`. It's negative if `end` comes first.
+pub spec fn Calendar.minutes_between(self, start: Int, end: Int) -> Int {
+  @count_before(end) - @count_before(start)
+}
+
+// The timetable lists only working minutes. It leaves none out from `start` to `end`, or between
+// those times and any minute that it lists.
+pub spec fn Calendar.is_listed_in(self, timetable: Timetable, start: Int, end: Int) -> Bool {
+  (every minute: Int {
+    if timetable.is_working(minute) { @is_working(minute) }
+  })
+    and every time: Minute {
+      if start <= time <= end or timetable.is_working(time - 1) {
+        timetable.count_before(time) - timetable.count_before(start)
+          == @minutes_between(start, time)
+      }
+    }
+}
+
 // Lists the working minutes from `start` up to but not including `end`.
 fn Calendar.lay_out(self, start: Minute, end: Minute) -> Timetable {
+  claim every minute: Int {
+    result.is_working(minute) == (start <= minute < end and @is_working(minute))
+  }
+
   time_zone = @time_zone()
   week = @hours.by_weekday()
   holidays = Set.of(@holidays.map(date => Int(date.day_number())))
@@ -76,6 +152,11 @@ fn Calendar.lay_out(self, start: Minute, end: Minute) -> Timetable {
 
   // Each turn covers the rest of a local day, or the part of it before the clocks change.
   while done < end {
+    invariant start <= done <= max(start, end)
+    invariant every minute: Int {
+      timetable.is_working(minute) == (start <= minute < done and @is_working(minute))
+    }
+
     now = moment_of(done)
     offset = Int(time_zone.offset_at(now).seconds).floor_div(60)
     day = (done + offset).floor_div(minutes_per_day)
@@ -85,15 +166,24 @@ fn Calendar.lay_out(self, start: Minute, end: Minute) -> Timetable {
       stop = min(stop, change.seconds().ceil_div(60))
     }
 
+    weekday = (day + 3).floor_mod(7)  // Day 0 was a Thursday.
+    prove holidays.has(day) == any holiday in @holidays { time.epoch_day(holiday) == day }
+    prove every face: Int {
+      is_in_shift(week[weekday], face) == is_in_shift(@hours.on_day(day), face)
+    }
+
+    prove every minute in done..stop {
+      @is_working(minute)
+        == (not holidays.has(day) and is_in_shift(week[weekday], minute - midnight))
+    } by {
+      prove time_zone.offset_at(moment_of(minute)) == time_zone.offset_at(now)
+      prove @is_working(minute) == @is_open_at(minute + offset)
+      prove (minute + offset).floor_div(minutes_per_day) == day
+      prove (minute + offset).floor_mod(minutes_per_day) == minute - midnight
+    }
+
     if not holidays.has(day) {
-      for shift in week[(day + 3).floor_mod(7)] {  // Day 0 was a Thursday.
-        opens = max(midnight + shift.opens, done)  // Shifts may overlap.
-        closes = min(midnight + shift.closes, stop)
-        if opens < closes {
-          timetable.add(opens, closes)
-          done = closes
-        }
-      }
+      add_shifts(edit timetable, week[weekday], midnight, done, stop)
     }
 
     done = stop
@@ -102,14 +192,65 @@ fn Calendar.lay_out(self, start: Minute, end: Minute) -> Timetable {
   timetable
 }
 
+// Adds the part of one day's shifts that's from `start` up to but not including `end`.
+fn add_shifts(
+  edit timetable: Timetable,
+  shifts: [Shift],
+  midnight: Int,
+  start: Minute,
+  end: Minute,
+) {
+  proved require is_in_order(shifts)
+  claim every minute: Int {
+    timetable.is_working(minute)
+      == ((old timetable).is_working(minute)
+        or (start <= minute < end and is_in_shift(shifts, minute - midnight)))
+  }
+
+  var done: Int = start
+  for index, shift in shifts {
+    invariant start <= done <= max(start, end)
+    invariant every minute: Int {
+      timetable.is_working(minute)
+        == ((old timetable).is_working(minute)
+          or (start <= minute < end and is_in_shift(shifts[..index], minute - midnight)))
+    }
+
+    invariant done == start or any earlier in shifts[..index] { done <= midnight + earlier.closes }
+
+    opens = max(midnight + shift.opens, done)  // Shifts may overlap.
+    closes = min(midnight + shift.closes, end)
+    if opens < closes {
+      timetable.add(opens, closes)
+      done = closes
+    }
+  }
+}
+
 // Lists the working minutes from `start` to `end`, with at least `before` more before that and
 // `after` more after it. It has fewer only where the years 0 to 9999 do.
 pub fn Calendar.timetable(self, start: Minute, end: Minute, before: Int, after: Int) -> Timetable {
+  proved require start <= end
+  claim @is_listed_in(result, start, end)
+  claim result.count_before(start) >= min(before, @minutes_between(first_minute, start))
+  claim result.count_before(last_minute) - result.count_before(end)
+    >= min(after, @minutes_between(end, last_minute))
+
   var reach_back = minutes_per_day, reach_on = minutes_per_day
   loop {
+    invariant reach_back > 0 and reach_on > 0
+
     from = max(start - reach_back, first_minute)
     until = min(end + reach_on, last_minute)
     timetable = @lay_out(from, until)
+    prove every time: Minute {
+      timetable.count_before(time) == @minutes_between(from, max(from, min(time, until)))
+    } by {
+      counts_agree(self, timetable, from, until, time)
+    }
+
+    prove timetable.total() == timetable.count_before(last_minute)
+
     needs_earlier = from > first_minute and timetable.worked_by(start) < before
     needs_later = until < last_minute and timetable.total() - timetable.worked_by(end) < after
     if not needs_earlier and not needs_later { return timetable }
