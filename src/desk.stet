@@ -39,7 +39,20 @@ Desk is Json
 
 pub data InvalidDesk { reason: Text }
 
+spec fn has_no_repeats(names: [Text]) -> Bool {
+  every i in 0..names.size {
+    every j in 0..i { names[j] != names[i] }
+  }
+}
+
 pub fn read_desk(source: [u8]) -> Desk {
+  // Tickets name their priority and status, so each name has to mean just one thing.
+  claim if succeeds {
+    has_no_repeats(result.policies.map(policy => policy.priority))
+      and has_no_repeats(result.statuses.map(status => status.name))
+      and every policy in result.policies { result.calendars.has(policy.calendar) }
+  }
+
   desk = json.decode_strict<Desk>(source) catch e { fail InvalidDesk { reason: "{e}" } }
   for policy in desk.policies {
     if not desk.calendars.has(policy.calendar) {
@@ -54,8 +67,16 @@ pub fn read_desk(source: [u8]) -> Desk {
 }
 
 fn refuse_repeats(names: [Text], complaint: Str) {
+  claim succeeds == has_no_repeats(names)
+
   var seen = Set<Text>()
-  for name in names {
+  for index, name in names {
+    invariant every each: Text {
+      seen.has(each) == any at in 0..index { names[at] == each }
+    }
+
+    invariant has_no_repeats(names[..index])
+
     if seen.has(name) {
       fail InvalidDesk { reason: "{json.quote(name)} {complaint}" }
     }

@@ -29,8 +29,12 @@ pub data Ticket {
   original: json.RawJson,
 }
 
-// The first begins when the ticket was opened, and the last ends at the cutover.
-pub type Stays = List<Stay> where it.size > 0 and it.all(stay => stay.end <= it[it.size - 1].end)
+// The first begins when the ticket was opened, each ends as the next begins, and the last ends at
+// the cutover.
+pub type Stays = List<Stay>
+  where it.size > 0
+    and it.all(stay => stay.end <= it[it.size - 1].end)
+    and every i in 1..it.size { it[i - 1].end == it[i].start }
 
 pub fn Ticket.opened(self) -> Minute { @stays[0].start }
 
@@ -44,7 +48,56 @@ pub data InvalidTickets { reasons: List<Text> }
 
 data Flaw { reason: Text }
 
+// The ticket says what the export does, with the old desk's own policy and statuses.
+spec fn Ticket.is_read_from(self, exported: Exported, desk: Desk, cutover: time.Timestamp) -> Bool {
+  @id == exported.id
+    and desk.policies.has(@policy)
+    and @policy.priority == exported.priority
+    and @responded == exported.responded.map(at => minute_of(at))
+    and @cutover() == minute_of(cutover)
+    and @stays.size == exported.history.size
+    and every index, stay in @stays {
+      stay.start == minute_of(exported.history[index].at)
+        and desk.statuses.has(stay.status)
+        and stay.status.name == exported.history[index].status
+    }
+}
+
+spec fn Exported.is_valid(self, desk: Desk, cutover: time.Timestamp) -> Bool {
+  (any policy in desk.policies { policy.priority == @priority })
+    and @history.size > 0
+    and (if @responded is some(responded) { @history[0].at <= responded <= cutover })
+    and (every index in 1..@history.size { @history[index - 1].at <= @history[index].at })
+    and every change in @history {
+      change.at <= cutover and any status in desk.statuses { status.name == change.status }
+    }
+}
+
+spec fn are_valid(exports: [Exported], desk: Desk, cutover: time.Timestamp) -> Bool {
+  every index, exported in exports {
+    exported.is_valid(desk, cutover)
+      and every earlier in 0..index { exports[earlier].id != exported.id }
+  }
+}
+
 pub fn read_tickets(source: [u8], desk: Desk, cutover: time.Timestamp) -> List<Ticket> {
+  // Every ticket in the file is read, in order, or else none is.
+  claim if succeeds {
+    json.decode_strict<List<Exported>>(source) returns exports
+      and json.decode_strict<List<json.RawJson>>(source) returns originals
+      and result.size == exports.size
+      and every index, ticket in result {
+        ticket.is_read_from(exports[index], desk, cutover)
+          and originals.get(index) == ticket.original
+      }
+  }
+
+  // A file that has the right shape is only refused for a ticket that's at fault.
+  claim if json.decode_strict<List<Exported>>(source) returns exports
+      and json.decode_strict<List<json.RawJson>>(source) returns _ {
+    succeeds == are_valid(exports, desk, cutover)
+  }
+
   (exports, originals) = (
     json.decode_strict<List<Exported>>(source),
     json.decode_strict<List<json.RawJson>>(source),
@@ -54,6 +107,17 @@ pub fn read_tickets(source: [u8], desk: Desk, cutover: time.Timestamp) -> List<T
 
   var tickets = List<Ticket>(), reasons = List<Text>(), ids = Set<Text>()
   for index, exported in exports {
+    invariant every id: Text {
+      ids.has(id) == any at in 0..index { exports[at].id == id }
+    }
+
+    invariant reasons.is_empty() == are_valid(exports[..index], desk, cutover)
+    invariant if reasons.is_empty() {
+      tickets.size == index and every at, ticket in tickets {
+        ticket.is_read_from(exports[at], desk, cutover) and originals.get(at) == ticket.original
+      }
+    }
+
     name = "ticket {json.quote(exported.id)}"
     if ids.has(exported.id) { reasons.push("{name}: it's listed more than once") }
     ids.add(exported.id)
@@ -68,6 +132,11 @@ pub fn read_tickets(source: [u8], desk: Desk, cutover: time.Timestamp) -> List<T
 }
 
 fn Exported.checked(self, original: json.RawJson, desk: Desk, cutover: time.Timestamp) -> Ticket {
+  claim succeeds == @is_valid(desk, cutover)
+  claim if succeeds {
+    result.is_read_from(self, desk, cutover) and result.original == original
+  }
+
   policy = desk.policies.first_where(each => each.priority == @priority)
     else fail Flaw { reason: "the old desk has no priority {json.quote(@priority)}" }
 
