@@ -2,7 +2,7 @@
 import ./desk { ClockKind, Desk, Policy, Status }
 import ./minutes { Minute }
 import ./new_clock { NewClock, Terms, carry }
-import ./old_clock { OldClock, read_clock }
+import ./old_clock { OldClock, read_clocks }
 import ./placement { choose_policy, choose_status }
 import ./ticket { Ticket }
 
@@ -83,11 +83,7 @@ pub fn move_ticket(ticket: Ticket, old_desk: Desk, new_desk: Desk) -> MovedTicke
   }
 
   cutover = ticket.cutover()
-  longest = max(ticket.policy.resolution_minutes, ticket.policy.response_minutes else 0)
-  old_timetable = old_desk.calendar_of(ticket.policy)
-    .timetable(ticket.opened(), cutover, before: 0, after: longest)
-  response = read_clock(ticket, :response, old_timetable)
-  resolution = read_clock(ticket, :resolution, old_timetable)
+  (response, resolution) = read_clocks(ticket, old_desk.calendar_of(ticket.policy))
 
   is_owed_response = response is :running(_) | :paused(_)
   policy = choose_policy(ticket.policy, new_desk.policies, is_owed_response)

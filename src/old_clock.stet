@@ -1,7 +1,8 @@
 // Works out where a ticket's clocks stand at the cutover, by the old desk's rules.
+import ./calendar { Calendar, counts_each_minute }
 import ./desk { ClockKind, Target }
-import ./minutes { Minute }
-import ./ticket { Stay, Ticket }
+import ./minutes { Minute, last_minute }
+import ./ticket { Stay, Stays, Ticket }
 import ./timetable { Timetable }
 
 pub type OldClock =
@@ -22,67 +23,196 @@ pub fn OldClock.is_overdue(self, cutover: Minute) -> Bool {
 // A deadline falls outside the years 0 to 9999, so it can't be written.
 pub data DeadlineOutOfRange {}
 
-// The working minutes that a ticket spent in statuses that don't pause this clock.
-spec fn minutes_used(stays: [Stay], kind: ClockKind, timetable: Timetable) -> Int {
+// The working minutes before `time` that a ticket spent in statuses that don't pause this clock.
+spec fn used_in(stays: [Stay], kind: ClockKind, calendar: Calendar, time: Int) -> Int {
   stays.sum(stay => {
     if stay.status.pauses.has(kind) {
       0
     } else {
-      timetable.count_before(stay.end) - timetable.count_before(stay.start)
+      calendar.minutes_between(min(stay.start, time), min(stay.end, time))
     }
   })
 }
 
-data Usage { minutes: Int, ran_out: Minute? }
-
-fn add_up(stays: [Stay], kind: ClockKind, target: Target, timetable: Timetable) -> Usage {
-  claim result.minutes == minutes_used(stays, kind, timetable)
-  claim (result.ran_out is not none) == (result.minutes >= target)
-  claim if result.ran_out is some(deadline) {
-    any stay in stays { deadline <= stay.end }
-  }
-
-  var minutes = 0, ran_out: Minute? = none
-  for stay in stays {
-    if stay.status.pauses.has(kind) { continue }
-    before = timetable.worked_by(stay.start)
-    worked = timetable.worked_by(stay.end) - before
-    if minutes < target <= minutes + worked {
-      ran_out =
-        timetable.end_of_minute(before + target - minutes) else panic("that minute is in the stay")
-    }
-
-    minutes += worked
-  }
-
-  Usage { minutes, ran_out }
+// The working minutes that the old desk has counted by `time`, if the ticket stays as it is after
+// the cutover.
+pub spec fn used_by(ticket: Ticket, kind: ClockKind, calendar: Calendar, time: Int) -> Int {
+  since_cutover = calendar.minutes_between(ticket.cutover(), max(ticket.cutover(), time))
+  used_in(ticket.stays, kind, calendar, time)
+    + if ticket.status().pauses.has(kind) { 0 } else { since_cutover }
 }
 
-pub fn read_clock(ticket: Ticket, kind: ClockKind, timetable: Timetable) -> OldClock {
-  claim if succeeds and ticket.policy.target(kind) is some(allowed) and result is not :finished(_) {
-    spec left = allowed - minutes_used(ticket.stays, kind, timetable)
-    result.is_overdue(ticket.cutover()) == (left <= 0) and match result {
-      :paused(kept) => ticket.status().pauses.has(kind) and kept == left
-      :running(due) => not ticket.status().pauses.has(kind)
-        and (left <= 0
-          or timetable.count_before(due) - timetable.count_before(ticket.cutover()) == left)
-      else => false
-    }
+// The old desk's rules. They allow just one clock for each ticket.
+pub spec fn OldClock.is_read_from(
+  self,
+  ticket: Ticket,
+  kind: ClockKind,
+  calendar: Calendar,
+) -> Bool {
+  responded = if kind == :response { ticket.responded } else { none }
+  target = ticket.policy.target(kind)
+    else return if responded is none { self == :absent } else { self == :finished(false) }
+  is_paused = ticket.status().pauses.has(kind)
+  match self {
+    :absent => false
+    :finished(was_late) => responded is some(response)
+      and was_late == (used_in(ticket.stays, kind, calendar, response - 1) >= target)
+    :paused(minutes_left) => responded is none
+      and is_paused
+      and minutes_left == target - used_by(ticket, kind, calendar, ticket.cutover())
+    // It's due at the first time by which its whole target is used.
+    :running(deadline) => responded is none
+      and not is_paused
+      and used_by(ticket, kind, calendar, deadline) == target
+      and every time: Int {
+        (used_by(ticket, kind, calendar, time) >= target) == (time >= deadline)
+      }
   }
+}
+
+// An old clock is overdue just when it's still open, and has used its whole target by the cutover.
+pub proof fn overdue_means_used_up(
+  clock: OldClock,
+  ticket: Ticket,
+  kind: ClockKind,
+  calendar: Calendar,
+) {
+  require clock.is_read_from(ticket, kind, calendar)
+  claim clock.is_overdue(ticket.cutover())
+    == (ticket.policy.target(kind) is some(target)
+      and not (kind == :response and ticket.responded is not none)
+      and used_by(ticket, kind, calendar, ticket.cutover()) >= target)
+}
+
+// A running clock would still have time left at the end of the year 9999.
+spec fn never_runs_out(ticket: Ticket, kind: ClockKind, calendar: Calendar) -> Bool {
+  ticket.policy.target(kind) is some(target)
+    and not (kind == :response and ticket.responded is not none)
+    and not ticket.status().pauses.has(kind)
+    and used_by(ticket, kind, calendar, last_minute) < target
+}
+
+// Returns the response clock, and then the resolution clock.
+pub fn read_clocks(ticket: Ticket, calendar: Calendar) -> (OldClock, OldClock) {
+  claim fails
+    == (never_runs_out(ticket, :response, calendar)
+      or never_runs_out(ticket, :resolution, calendar))
+  claim if succeeds {
+    result.0.is_read_from(ticket, :response, calendar)
+      and result.1.is_read_from(ticket, :resolution, calendar)
+  }
+
+  longest = max(ticket.policy.resolution_minutes, ticket.policy.response_minutes else 0)
+  timetable = calendar.timetable(ticket.opened(), ticket.cutover(), before: 0, after: longest)
+  (
+    read_clock(ticket, :response, timetable, proof_only(calendar)),
+    read_clock(ticket, :resolution, timetable, proof_only(calendar)),
+  )
+}
+
+fn read_clock(
+  ticket: Ticket,
+  kind: ClockKind,
+  timetable: Timetable,
+  calendar: ProofOnly<Calendar>,
+) -> OldClock {
+  proved require calendar.is_listed_in(timetable, ticket.opened(), ticket.cutover())
+  proved require if ticket.policy.target(kind) is some(allowed) {
+    timetable.count_before(last_minute) - timetable.count_before(ticket.cutover())
+      >= min(allowed, calendar.minutes_between(ticket.cutover(), last_minute))
+  }
+
+  claim fails == never_runs_out(ticket, kind, calendar)
+  claim if succeeds { result.is_read_from(ticket, kind, calendar) }
 
   responded = if kind == :response { ticket.responded } else { none }
   target = ticket.policy.target(kind)
     else return if responded is none { :absent } else { :finished(false) }
-  usage = add_up(ticket.stays, kind, target, timetable)
+  usage = add_up(ticket.stays, kind, target, timetable, calendar)
   if responded is some(response) {
     return :finished(usage.ran_out is some(deadline) and deadline < response)
   }
 
   minutes_left = target - usage.minutes
   if ticket.status().pauses.has(kind) { return :paused(minutes_left) }
-  if usage.ran_out is some(deadline) { return :running(deadline) }
-  :running(
-    timetable.end_of_minute(timetable.worked_by(ticket.cutover()) + minutes_left)
-      else fail DeadlineOutOfRange {}
-  )
+  if usage.ran_out is some(ran_out) { return :running(ran_out) }
+  deadline = timetable.end_of_minute(timetable.worked_by(ticket.cutover()) + minutes_left)
+    else fail DeadlineOutOfRange {}
+  proof counts_each_minute(calendar, deadline - 1)
+  prove calendar.minutes_between(ticket.cutover(), deadline - 1) == minutes_left - 1
+  :running(deadline)
+}
+
+data Usage { minutes: Int, ran_out: Minute? }
+
+// What the stays up to `now` add up to.
+spec fn Usage.is_total_of(
+  self,
+  stays: [Stay],
+  now: Int,
+  kind: ClockKind,
+  target: Int,
+  calendar: Calendar,
+) -> Bool {
+  (every time: Int {
+    used = used_in(stays, kind, calendar, time)
+    used <= @minutes
+      and (if time >= now { used == @minutes })
+      and (used >= target) == (@ran_out is some(deadline) and deadline <= time)
+  })
+    and @minutes >= 0
+    and if @ran_out is some(deadline) {
+      deadline <= now and used_in(stays, kind, calendar, deadline) == target
+    }
+}
+
+fn add_up(
+  stays: Stays,
+  kind: ClockKind,
+  target: Target,
+  timetable: Timetable,
+  calendar: ProofOnly<Calendar>,
+) -> Usage {
+  proved require calendar.is_listed_in(timetable, stays[0].start, stays[stays.size - 1].end)
+  claim result.is_total_of(stays, stays[stays.size - 1].end, kind, target, calendar)
+
+  var usage = Usage { minutes: 0, ran_out: none }
+  for index, stay in stays {
+    invariant index == 0 or stays[0].start <= stays[index - 1].end
+    invariant usage.is_total_of(
+      stays[..index],
+      if index == 0 { stays[0].start } else { stays[index - 1].end },
+      kind,
+      target,
+      calendar,
+    )
+
+    prove every time: Int {
+      used_in(stays[..index + 1], kind, calendar, time)
+        == used_in(stays[..index], kind, calendar, time)
+          + if stay.status.pauses.has(kind) {
+            0
+          } else {
+            calendar.minutes_between(min(stay.start, time), min(stay.end, time))
+          }
+    }
+
+    if stay.status.pauses.has(kind) { continue }
+    before = timetable.worked_by(stay.start)
+    worked = timetable.worked_by(stay.end) - before
+    prove worked == calendar.minutes_between(stay.start, stay.end)
+    if usage.minutes < target <= usage.minutes + worked {
+      deadline = timetable.end_of_minute(before + target - usage.minutes)
+        else panic("that minute is in the stay")
+      proof counts_each_minute(calendar, deadline - 1)
+      prove calendar.minutes_between(stay.start, deadline) == target - usage.minutes
+      prove calendar.minutes_between(stay.start, deadline - 1) == target - usage.minutes - 1
+      prove stay.start < deadline <= stay.end
+      usage.ran_out = deadline
+    }
+
+    usage.minutes += worked
+  }
+
+  usage
 }

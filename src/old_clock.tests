@@ -6,7 +6,8 @@ import ./ticket { read_tickets }
 fn clock(kind: ClockKind, history: [Str], responded: Str? = none) -> OldClock {
   source = "[{ticket_json("A", "P2", history, responded)}]"
   ticket = read_tickets(source, old_desk(), timestamp_of(cutover))[0]
-  read_clock(ticket, kind, office().timetable(ticket.opened(), cutover, before: 0, after: 480))
+  (response, resolution) = read_clocks(ticket, office())
+  if kind == :response { response } else { resolution }
 }
 
 test "a running clock skips the weekend" {

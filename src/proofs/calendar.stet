@@ -24,7 +24,9 @@ pub proof fn counts_each_minute(calendar: Calendar, minute: Int) {
 }
 
 pub proof fn counts_forward(calendar: Calendar, earlier: Int, later: Int) {
+  about calendar.count_before(earlier), calendar.count_before(later)
   claim if earlier <= later { calendar.minutes_between(earlier, later) >= 0 }
+
   decreases later - earlier
 
   if earlier < later {
