@@ -3,9 +3,9 @@
 // The credit is the working minutes that the new desk should count as already used. So a clock has
 // its target less its credit left at the cutover, and is due when the last of those minutes ends.
 // If none are left, that was at or before the cutover.
-import ./calendar { Calendar }
+import ./calendar { Calendar, counts_each_minute }
 import ./desk { Target }
-import ./minutes { Minute }
+import ./minutes { Minute, first_minute, last_minute }
 import ./old_clock { DeadlineOutOfRange, OldClock }
 import ./timetable { Timetable }
 
@@ -21,12 +21,94 @@ pub data Allowance { target: Target, credit: Int }
 
 pub fn Allowance.minutes_left(self) -> Int { @target - @credit }
 
+// When the new desk, given just this credit at the cutover, would make a running clock due.
+pub spec fn Allowance.is_due_at(self, due: Int, calendar: Calendar, cutover: Int) -> Bool {
+  calendar.is_working(due - 1) and calendar.minutes_between(cutover, due) == @target - @credit
+}
+
+// A credit stands for just one deadline, which has passed just if the credit uses up the target.
+pub proof fn credit_settles_deadline(
+  allowance: Allowance,
+  due: Int,
+  calendar: Calendar,
+  cutover: Int,
+) {
+  require allowance.is_due_at(due, calendar, cutover)
+  claim every other: Int {
+    if allowance.is_due_at(other, calendar, cutover) { other == due }
+  }
+
+  claim (due <= cutover) == (allowance.credit >= allowance.target)
+
+  counts_each_minute(calendar, due - 1)
+  prove every other: Int {
+    if allowance.is_due_at(other, calendar, cutover) { other == due }
+  } by {
+    counts_each_minute(calendar, other - 1)
+  }
+}
+
+// `due` is the end of the last working minute that ends by `promised`.
+pub spec fn is_nearest_earlier(due: Int, promised: Int, calendar: Calendar) -> Bool {
+  due <= promised
+    and calendar.is_working(due - 1)
+    and every minute in due..promised { not calendar.is_working(minute) }
+}
+
 // What the new desk's policy and status mean for one clock.
 pub data Terms { target: Target?, is_paused: Bool }
+
+// The clock has the target of its terms, is paused just when they say, and is due when its credit
+// says.
+pub spec fn NewClock.fits(self, terms: Terms, calendar: Calendar, cutover: Int) -> Bool {
+  match self {
+    :finished(_) => true
+    :absent | :untracked => terms.target is none
+    :paused(allowance) => terms.target == some(allowance.target) and terms.is_paused
+    :running(allowance, due) => terms.target == some(allowance.target)
+      and not terms.is_paused
+      and allowance.is_due_at(due, calendar, cutover)
+  }
+}
+
+pub spec fn NewClock.is_carried_from(self, old_clock: OldClock, calendar: Calendar) -> Bool {
+  match (old_clock, self) {
+    (:finished(was_late), :finished(is_late)) => is_late == was_late
+    (:absent, :absent) | (:running(_) | :paused(_), :untracked) => true
+    (:absent, :paused(allowance) | :running(allowance, _)) => allowance.credit == 0
+    (:paused(minutes_left), :paused(allowance) | :running(allowance, _)) =>
+      allowance.target - allowance.credit == minutes_left
+    (:running(promised), :running(_, due)) => is_nearest_earlier(due, promised, calendar)
+    else => false
+  }
+}
+
+// The new clock would have to be due before the year 0 or after the year 9999.
+pub spec fn is_out_of_range(
+  old_clock: OldClock,
+  terms: Terms,
+  calendar: Calendar,
+  cutover: Int,
+) -> Bool {
+  target = terms.target else return false
+  earliest = 1 - calendar.minutes_between(first_minute, cutover)
+  latest = calendar.minutes_between(cutover, last_minute)
+  match old_clock {
+    :finished(_) => false
+    :absent => not terms.is_paused and target > latest
+    :paused(minutes_left) => not terms.is_paused and not (earliest <= minutes_left <= latest)
+    :running(deadline) => calendar.minutes_between(first_minute, deadline) == 0
+  }
+}
 
 pub fn carry(old_clock: OldClock, terms: Terms, calendar: Calendar, cutover: Minute) -> NewClock {
   // Pausing a running clock would put its deadline off for as long as the pause lasts.
   proved require not (old_clock is :running(_) and terms.is_paused and terms.target is not none)
+
+  // The new clock is the one that the new desk would make of its terms and its credit.
+  claim if succeeds { result.fits(terms, calendar, cutover) }
+  claim if succeeds { result.is_carried_from(old_clock, calendar) }
+  claim fails == is_out_of_range(old_clock, terms, calendar, cutover)
 
   match old_clock {
     :finished(was_late) => :finished(was_late)
@@ -77,6 +159,21 @@ fn keep_minutes(
   calendar: Calendar,
   cutover: Minute,
 ) -> NewClock {
+  claim fails
+    == (not is_paused
+      and not (1 - calendar.minutes_between(first_minute, cutover)
+        <= allowance.target - allowance.credit
+        <= calendar.minutes_between(cutover, last_minute)))
+  claim if succeeds {
+    if is_paused {
+      result == :paused(allowance)
+    } else {
+      result is :running(kept, due)
+        and kept == allowance
+        and allowance.is_due_at(due, calendar, cutover)
+    }
+  }
+
   if is_paused { return :paused(allowance) }
   minutes_left = allowance.minutes_left()
   timetable = calendar.timetable(cutover, cutover, before: 1 - minutes_left, after: minutes_left)
