@@ -2,8 +2,8 @@
 import ./desk { ClockKind, Desk, Policy, Status }
 import ./minutes { Minute }
 import ./new_clock { NewClock, Terms, carry }
-import ./old_clock { OldClock, read_clocks }
-import ./placement { choose_policy, choose_status }
+import ./old_clock { OldClock, read_clocks, used_by }
+import ./placement { choose_policy, choose_status, closest_policy, counterpart }
 import ./ticket { Ticket }
 
 pub data MovedClock { before: OldClock, after: NewClock }
@@ -40,7 +40,54 @@ pub fn MovedTicket.is_overdue(self) -> Bool {
   @response.is_overdue(@ticket.cutover()) or @resolution.is_overdue(@ticket.cutover())
 }
 
+// The ticket is unchanged, and has one of the new desk's policies and statuses. Each clock is read
+// by the old desk's rules, and carried to that policy, that status and that policy's calendar.
+pub spec fn MovedTicket.is_move_of(self, ticket: Ticket, old_desk: Desk, new_desk: Desk) -> Bool {
+  @ticket == ticket
+    and new_desk.policies.has(@policy)
+    and new_desk.statuses.has(@status)
+    and old_desk.calendars.get(ticket.policy.calendar) is some(old_calendar)
+    and new_desk.calendars.get(@policy.calendar) is some(new_calendar)
+    and every kind: ClockKind {
+      clock = @clock(kind)
+      new_terms = Terms { target: @policy.target(kind), is_paused: @status.pauses.has(kind) }
+      clock.before.is_read_from(ticket, kind, old_calendar)
+        and clock.after.is_carried_from(clock.before, new_calendar)
+        and clock.after.fits(new_terms, new_calendar, ticket.cutover())
+    }
+}
+
+// This is rule 1 from the requester's side, with no word of the deadlines that the program works
+// out. At any time when the old desk would have found a running clock out of time, so does the new
+// one, counting on from its credit.
+pub proof fn no_promise_is_put_off(
+  moved: MovedTicket,
+  old_desk: Desk,
+  new_desk: Desk,
+  kind: ClockKind,
+  time: Int,
+) {
+  require moved.is_move_of(moved.ticket, old_desk, new_desk)
+  require not moved.ticket.status().pauses.has(kind)
+  require kind == :resolution or moved.ticket.responded is none
+  claim if moved.ticket.policy.target(kind) is some(old_target)
+      and moved.policy.target(kind) is some(new_target)
+      and used_by(moved.ticket, kind, old_desk.calendars[moved.ticket.policy.calendar], time)
+        >= old_target {
+    moved.clock(kind).after is :running(allowance, _)
+      and not moved.status.pauses.has(kind)
+      and allowance.credit
+          + new_desk.calendars[moved.policy.calendar].minutes_between(moved.ticket.cutover(), time)
+        >= new_target
+  }
+}
+
 pub fn move_ticket(ticket: Ticket, old_desk: Desk, new_desk: Desk) -> MovedTicket {
+  claim if succeeds { result.is_move_of(ticket, old_desk, new_desk) }
+
+  // It's only refused for a deadline that's out of range.
+  claim if fails { read_clocks failed _ or carry failed _ }
+
   // No running deadline moves later, and the new status doesn't stop its clock.
   claim if succeeds {
     every kind: ClockKind {
@@ -50,6 +97,17 @@ pub fn move_ticket(ticket: Ticket, old_desk: Desk, new_desk: Desk) -> MovedTicke
           :untracked => every policy in new_desk.policies { policy.target(kind) is none }
           else => false
         }
+      }
+    }
+  }
+
+  // A deadline inside the new working hours doesn't move.
+  claim if succeeds {
+    every kind: ClockKind {
+      if result.clock(kind).before is :running(promised)
+          and result.clock(kind).after is :running(_, deadline) {
+        (deadline == promised)
+          == new_desk.calendars[result.policy.calendar].is_working(promised - 1)
       }
     }
   }
@@ -80,6 +138,26 @@ pub fn move_ticket(ticket: Ticket, old_desk: Desk, new_desk: Desk) -> MovedTicke
         }
       }
     }
+  }
+
+  // A status only loses its counterpart if that would pause a clock that's running.
+  claim if succeeds
+      and counterpart(ticket.status(), new_desk.statuses) is some(wanted)
+      and wanted != result.status {
+    any kind: ClockKind {
+      wanted.pauses.has(kind)
+        and result.clock(kind).before is :running(_)
+        and result.clock(kind).after is :running(_, _)
+    }
+  }
+
+  // The closest policy is only passed over to keep a clock for a response that's owed.
+  claim if succeeds
+      and closest_policy(ticket.policy, new_desk.policies) returns closest
+      and closest != result.policy {
+    result.response.before is :running(_) | :paused(_)
+      and closest.response_minutes is none
+      and result.policy.response_minutes is not none
   }
 
   cutover = ticket.cutover()
