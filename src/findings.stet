@@ -2,6 +2,7 @@
 import ./desk { ClockKind, Desk }
 import ./minutes { Minute }
 import ./moving { MovedClock, MovedTicket }
+import ./new_clock { credit_settles_deadline }
 import ./placement { closest_policy, counterpart }
 
 pub type Finding =
@@ -17,7 +18,106 @@ pub type ClockChange =
   | untracked
   | added
 
+spec fn ClockChange.is_true_of(self, clock: MovedClock) -> Bool {
+  match self {
+    :due_earlier(from, to) => clock.before == :running(from)
+      and clock.after is :running(_, due)
+      and due == to
+      and to != from
+    :negative_credit(credit) => credit < 0
+      and clock.after is :running(allowance, _) | :paused(allowance)
+      and allowance.credit == credit
+    :pause_lost(minutes_left, deadline) =>
+      clock.before == :paused(minutes_left) and clock.after is :running(_, due) and due == deadline
+    :untracked => clock.after is :untracked
+    :added => clock.before is :absent and clock.after is :running(_, _) | :paused(_)
+  }
+}
+
+pub spec fn Finding.is_true_of(self, moved: MovedTicket, new_desk: Desk) -> Bool {
+  match self {
+    :clock(kind, change) => change.is_true_of(moved.clock(kind))
+    :no_such_status => counterpart(moved.ticket.status(), new_desk.statuses) is none
+    :status_would_pause(name) => name != moved.status.name
+      and counterpart(moved.ticket.status(), new_desk.statuses) is some(status)
+      and status.name == name
+    :closest_has_no_response(priority) => priority != moved.policy.priority
+      and closest_policy(moved.ticket.policy, new_desk.policies).priority == priority
+  }
+}
+
+// The clock has the same deadline, or the same pause and minutes, and fits in its new policy.
+spec fn is_kept_exactly(clock: MovedClock) -> Bool {
+  match clock.before {
+    :absent => clock.after is :absent
+    :finished(was_late) => clock.after == :finished(was_late)
+    :running(promised) =>
+      clock.after is :running(allowance, due) and due == promised and allowance.credit >= 0
+    :paused(minutes_left) => clock.after is :paused(allowance)
+      and allowance.target - allowance.credit == minutes_left
+      and allowance.credit >= 0
+  }
+}
+
+// A move that has no finding has changed nothing that a requester could notice.
+pub proof fn nothing_changes_unreported(
+  moved: MovedTicket,
+  old_desk: Desk,
+  new_desk: Desk,
+  kind: ClockKind,
+) {
+  require moved.is_move_of(moved.ticket, old_desk, new_desk)
+  claim if findings(moved, new_desk).is_empty() { is_kept_exactly(moved.clock(kind)) }
+
+  clock = moved.clock(kind)
+  if findings(moved, new_desk).is_empty() {
+    prove every change: ClockChange { not change.is_true_of(clock) } by {
+      prove not Finding.clock(kind, change).is_true_of(moved, new_desk)
+    }
+
+    prove not ClockChange.untracked.is_true_of(clock) and not ClockChange.added.is_true_of(clock)
+    if clock.after is :running(allowance, _) | :paused(allowance) {
+      prove not ClockChange.negative_credit(allowance.credit).is_true_of(clock)
+    }
+
+    if clock.after is :running(_, due) {
+      prove if clock.before is :running(from) {
+        not ClockChange.due_earlier(from, due).is_true_of(clock)
+      }
+
+      prove if clock.before is :paused(left) {
+        not ClockChange.pause_lost(left, due).is_true_of(clock)
+      }
+    }
+  }
+}
+
+// A clock that the move makes overdue has a deadline that's moved back past the cutover.
+pub proof fn newly_overdue_is_found(
+  moved: MovedTicket,
+  old_desk: Desk,
+  new_desk: Desk,
+  kind: ClockKind,
+) {
+  require moved.is_move_of(moved.ticket, old_desk, new_desk)
+
+  spec clock = moved.clock(kind)
+  spec cutover = moved.ticket.cutover()
+  claim (clock.is_overdue(cutover) and not clock.before.is_overdue(cutover))
+    == (clock.before is :running(from)
+      and clock.after is :running(_, to)
+      and to <= cutover < from
+      and findings(moved, new_desk).has(:clock(kind, :due_earlier(from, to))))
+
+  if clock.after is :running(allowance, due) {
+    credit_settles_deadline(allowance, due, new_desk.calendars[moved.policy.calendar], cutover)
+  }
+}
+
 pub fn findings(moved: MovedTicket, new_desk: Desk) -> List<Finding> {
+  // It finds all that's true, and nothing else.
+  claim every finding: Finding { result.has(finding) == finding.is_true_of(moved, new_desk) }
+
   var found = List<Finding>()
   closest = closest_policy(moved.ticket.policy, new_desk.policies)
   if closest.priority != moved.policy.priority {
@@ -31,14 +131,22 @@ pub fn findings(moved: MovedTicket, new_desk: Desk) -> List<Finding> {
     }
   }
 
-  for kind in ClockKind.all {
-    for change in changes(moved.clock(kind)) { found.push(:clock(kind, change)) }
+  for index, kind in ClockKind.all {
+    invariant every finding: Finding {
+      found.has(finding)
+        == (finding.is_true_of(moved, new_desk)
+          and if finding is :clock(each, _) { ClockKind.all[..index].has(each) })
+    }
+
+    found.append(changes(moved.clock(kind)).map(change => Finding.clock(kind, change)))
   }
 
   found
 }
 
 fn changes(clock: MovedClock) -> List<ClockChange> {
+  claim every change: ClockChange { result.has(change) == change.is_true_of(clock) }
+
   // A deadline is reported exactly when it moves, and so is a pause that ends.
   claim if clock.before is :running(from) and clock.after is :running(_, to) {
     result.has(:due_earlier(from, to)) == (from != to)
