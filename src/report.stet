@@ -22,28 +22,89 @@ fn section_of(finding: Finding) -> Section {
   }
 }
 
-data Line { section: Section, id: Text, message: Text }
+data Line { finding: Finding, id: Text, message: Text }
+
+pub spec fn has_nothing_to_report(moves: [MovedTicket], new_desk: Desk) -> Bool {
+  every moved in moves {
+    every finding: Finding { not finding.is_true_of(moved, new_desk) }
+  }
+}
 
 pub fn report(moves: [MovedTicket], new_desk: Desk) -> Report {
+  claim result.has_findings == not has_nothing_to_report(moves, new_desk)
+
+  // The text has a table for each section, which has all of that section's lines.
+  claim every section in Section.all {
+    result.text.contains(block(section.heading, notes_on(moves, new_desk).rows(section)))
+  }
+
+  notes = notes_on(moves, new_desk)
+  var text = summary(moves, notes.changed) + block("Policies", policy_rows(moves))
+  for index, section in Section.all {
+    invariant every earlier in Section.all[..index] {
+      text.contains(block(earlier.heading, notes.rows(earlier)))
+    }
+
+    text.add(block(section.heading, notes.rows(section)))
+  }
+
+  Report { text, has_findings: notes.changed > 0 }
+}
+
+// `changed` counts the tickets that have a line.
+data Notes { lines: List<Line>, changed: Int }
+
+fn Notes.rows(self, section: Section) -> List<List<Text>> {
+  claim every line in @lines {
+    if section_of(line.finding) == section { result.has(["", line.id, line.message]) }
+  }
+
+  @lines
+    .filter(line => section_of(line.finding) == section)
+    .map(line => row([line.id, line.message]))
+}
+
+spec fn makes_overdue(finding: Finding, moved: MovedTicket) -> Bool {
+  finding is :clock(_, :due_earlier(from, to)) and to <= moved.ticket.cutover() < from
+}
+
+spec fn has_line(lines: [Line], moved: MovedTicket, finding: Finding) -> Bool {
+  any line in lines {
+    line.id == moved.ticket.id
+      and line.finding == finding
+      and if makes_overdue(finding, moved) { line.message.ends_with("NOW OVERDUE") }
+  }
+}
+
+fn notes_on(moves: [MovedTicket], new_desk: Desk) -> Notes {
+  claim (result.changed > 0) == not has_nothing_to_report(moves, new_desk)
+  claim every moved in moves {
+    every finding: Finding {
+      if finding.is_true_of(moved, new_desk) { has_line(result.lines, moved, finding) }
+    }
+  }
+
   var lines = List<Line>(), changed = 0
-  for moved in moves {
+  for index, moved in moves {
+    invariant changed >= 0 and (changed > 0) == not has_nothing_to_report(moves[..index], new_desk)
+    invariant every earlier in moves[..index] {
+      every finding: Finding {
+        if finding.is_true_of(earlier, new_desk) { has_line(lines, earlier, finding) }
+      }
+    }
+
     found = findings(moved, new_desk)
     if found.is_empty() { continue }
     changed += 1
     time_zone = new_desk.calendar_of(moved.policy).time_zone()
-    for finding in found {
-      message = describe(finding, moved, time_zone)
-      lines.push(Line { section: section_of(finding), id: moved.ticket.id, message })
-    }
+    lines.append(found.map(finding => Line {
+      finding,
+      id: moved.ticket.id,
+      message: describe(finding, moved, time_zone),
+    }))
   }
 
-  var text = summary(moves, changed) + block("Policies", policy_rows(moves))
-  for section in Section.all {
-    rows = lines.filter(line => line.section == section).map(line => row([line.id, line.message]))
-    text.add(block(section.heading, rows))
-  }
-
-  Report { text, has_findings: changed > 0 }
+  Notes { lines, changed }
 }
 
 fn summary(moves: [MovedTicket], changed: Int) -> Text {
@@ -68,10 +129,14 @@ fn policy_rows(moves: [MovedTicket]) -> List<List<Text>> {
 fn row(cells: [Text]) -> List<Text> { [""] + cells }
 
 fn block(heading: Str, rows: [List<Text>]) -> Text {
+  claim rows.is_empty() or result.ends_with(unicode.format_table(rows, []))
+
   if rows.is_empty() { "" } else { "\n{heading}\n{unicode.format_table(rows, [])}" }
 }
 
 fn describe(finding: Finding, moved: MovedTicket, time_zone: zone.Zone) -> Text {
+  claim if makes_overdue(finding, moved) { result.ends_with("NOW OVERDUE") }
+
   (old_status, new_status) = (moved.ticket.status().name, moved.status.name)
   match finding {
     :clock(kind, change) =>
