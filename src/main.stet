@@ -10,7 +10,7 @@ import ./desk { Desk, read_desk }
 import ./minutes { minute_of }
 import ./moving { MovedTicket, move_ticket }
 import ./output { write_tickets }
-import ./report { report }
+import ./report { has_nothing_to_report, report }
 import ./ticket { Ticket, read_tickets }
 
 // Moves open tickets to a new service desk, keeping their deadlines.
@@ -56,6 +56,10 @@ fn move_all(tickets: [Ticket], old_desk: Desk, new_desk: Desk) -> List<MovedTick
     result.map(moved => moved.ticket.id) == tickets.map(ticket => ticket.id)
   }
 
+  claim if succeeds {
+    every index, moved in result { moved.is_move_of(tickets[index], old_desk, new_desk) }
+  }
+
   tickets.map(ticket => move_ticket(ticket, old_desk, new_desk) catch _ {
     reason = "ticket {json.quote(ticket.id)}: a deadline is outside the years 0 to 9999"
     fail Failure.bad_input([reason])
@@ -64,6 +68,37 @@ fn move_all(tickets: [Ticket], old_desk: Desk, new_desk: Desk) -> List<MovedTick
 
 // Returns the exit code, which is 1 if the report has something to look at.
 fn run(options: Options) -> u8 {
+  // What's saved is every ticket of the file that was named, moved from --from to --to at --at.
+  claim before io.save(path, contents, _) {
+    path == options.out.path()
+      and last write_tickets(written, at) returned text
+      and contents == text.bytes
+      and at == minute_of(options.cutover)
+      and last move_all(given, from, to) returned moved
+      and identical(written, moved)
+      and last read_tickets(bytes, checked_by, cutover) returned read
+      and identical(given, read)
+      and identical(checked_by, from)
+      and cutover == options.cutover
+      and (any read_file(file) returned held { file == options.tickets and held == bytes })
+      and (any load_desk(file, _) returned loaded {
+        file == options.old_desk and identical(loaded, from)
+      })
+      and (any load_desk(file, _) returned loaded {
+        file == options.new_desk and identical(loaded, to)
+      })
+  }
+
+  claim io.save.calls.size <= 1
+
+  // The report is about those moves, it's printed in full, and the exit code says if it has notes.
+  claim if succeeds {
+    io.save returned _
+      and last move_all(_, _, to) returned moved
+      and io.printed() == report(moved, to).text.bytes
+      and result == if has_nothing_to_report(moved, to) { 0 } else { 1 }
+  }
+
   refuse_to_overwrite_input(options)
   old_desk = load_desk(options.old_desk, "the old desk")
   new_desk = load_desk(options.new_desk, "the new desk")
@@ -94,6 +129,13 @@ fn complain(exit_code: u8, messages: [Text]) -> u8 {
 }
 
 fn main() -> u8 {
+  // No file is changed but by the save in `run`, and none at all if the exit code is 2.
+  claim never uses files except [files.read, io.save]
+  claim io.save.calls.size <= 1
+  claim if result == 2 { io.save never called }
+  claim if run returned _ { last run returned code and result == code }
+  claim if run failed _ { result is 2 | 3 }
+
   options = cli.read<Options>("keep-clocks") catch e { return cli.report(e) }
   run(options) catch failure {
     match failure {

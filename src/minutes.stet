@@ -12,11 +12,19 @@ pub const last_minute = 4_223_371_679
 pub const minutes_per_day = 24 * 60
 
 // Drops the seconds.
-pub fn minute_of(timestamp: time.Timestamp) -> Minute { timestamp.moment().seconds().floor_div(60) }
+pub fn minute_of(timestamp: time.Timestamp) -> Minute {
+  claim result * 60 <= timestamp.to_parts().0 < (result + 1) * 60
+
+  timestamp.moment().seconds().floor_div(60)
+}
 
 pub fn moment_of(minute: Minute) -> Moment { Moment.from_seconds(minute * 60) }
 
-pub fn timestamp_of(minute: Minute) -> time.Timestamp { time.Timestamp.of(moment_of(minute)) }
+pub fn timestamp_of(minute: Minute) -> time.Timestamp {
+  claim result.to_parts() == (minute * 60, 0)
+
+  time.Timestamp.of(moment_of(minute))
+}
 
 test "minutes cover every timestamp" {
   expect minute_of(time.Timestamp.parse("0000-01-01T00:00:00Z")) == first_minute

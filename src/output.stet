@@ -29,7 +29,54 @@ type State = running | paused | met | missed | untracked
 
 Document is Json
 
+spec fn WrittenTicket.says(self, moved: MovedTicket) -> Bool {
+  @id == moved.ticket.id
+    and @priority == moved.policy.priority
+    and @status == moved.status.name
+    and @original == moved.ticket.original
+    and @overdue == moved.is_overdue()
+    and is_written_as(moved.response, @response)
+    and is_written_as(moved.resolution, @resolution)
+}
+
+spec fn is_written_as(clock: MovedClock, entry: WrittenClock?) -> Bool {
+  written = entry else return clock.after is :absent
+  match clock.after {
+    :absent => false
+    :finished(was_late) => written == WrittenClock { state: if was_late { :missed } else { :met } }
+    :paused(allowance) =>
+      written.state is :paused and written.has(allowance) and written.deadline is none
+    :running(allowance, due) =>
+      written.state is :running and written.has(allowance) and written.deadline == timestamp_of(due)
+    :untracked => written.state is :untracked
+      and written.credit_minutes is none
+      and match clock.before {
+        :running(due) => written.deadline == timestamp_of(due)
+        :paused(minutes_left) => written.minutes_left == minutes_left
+        :absent | :finished(_) => false
+      }
+  }
+}
+
+spec fn WrittenClock.has(self, allowance: Allowance) -> Bool {
+  @target_minutes == allowance.target
+    and @credit_minutes == allowance.credit
+    and @minutes_left is some(left)
+    and left == allowance.target - allowance.credit
+}
+
 pub fn write_tickets(moves: [MovedTicket], cutover: Minute) -> Text {
+  claim result == json.pretty(json.encode(document(moves, cutover))) + "\n"
+
+  json.pretty(json.encode(document(moves, cutover))) + "\n"
+}
+
+fn document(moves: [MovedTicket], cutover: Minute) -> Document {
+  // Every ticket is written, in order, with what its move came to.
+  claim result.cutover == timestamp_of(cutover)
+  claim result.tickets.size == moves.size
+  claim every index, ticket in result.tickets { ticket.says(moves[index]) }
+
   tickets = moves.map(moved => WrittenTicket {
     id: moved.ticket.id,
     priority: moved.policy.priority,
@@ -40,7 +87,7 @@ pub fn write_tickets(moves: [MovedTicket], cutover: Minute) -> Text {
     original: moved.ticket.original,
   })
 
-  json.pretty(json.encode(Document { cutover: timestamp_of(cutover), tickets })) + "\n"
+  Document { cutover: timestamp_of(cutover), tickets }
 }
 
 fn written(clock: MovedClock) -> WrittenClock? {
