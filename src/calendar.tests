@@ -30,6 +30,14 @@ test "a minute that's in two shifts counts once" {
   expect worked(overlapping, "2027-01-04 00:00", "2027-01-05 00:00") == 600
 }
 
+test "a shift may open or close at any minute of the day" {
+  for minute in 1..minutes_per_day {
+    face = time.format(moment_of(minute))[11..16]
+    expect Shift.read("00:00-{face}") == Shift { opens: 0, closes: minute }
+    expect Shift.read("{face}-24:00") == Shift { opens: minute, closes: minutes_per_day }
+  }
+}
+
 test "a calendar that makes no sense is refused" {
   shift = each("17:00-09:00", "09:00-09:00", "9:00-17:00", "09:00-24:01", "09:00", "09:00:30-10:00")
   expect Shift.read(shift) is none

@@ -33,10 +33,14 @@ pub fn MovedClock.is_overdue(self, cutover: Minute) -> Bool {
 }
 
 pub fn MovedTicket.was_overdue(self) -> Bool {
+  claim result == any kind in ClockKind.all { @clock(kind).before.is_overdue(@ticket.cutover()) }
+
   @response.before.is_overdue(@ticket.cutover()) or @resolution.before.is_overdue(@ticket.cutover())
 }
 
 pub fn MovedTicket.is_overdue(self) -> Bool {
+  claim result == any kind in ClockKind.all { @clock(kind).is_overdue(@ticket.cutover()) }
+
   @response.is_overdue(@ticket.cutover()) or @resolution.is_overdue(@ticket.cutover())
 }
 

@@ -31,6 +31,11 @@ test "a tie goes to the stricter policy, and then to the first" {
   expect chosen(30, 600) == "prompt"
 }
 
+test "a nearer response target counts before a stricter resolution target" {
+  policies: Policies = [policy("strict", 10, 200), policy("near", 60, 600)]
+  expect closest_policy(policy("old", 60, 400), policies).priority == "near"
+}
+
 test "a response that's owed keeps a clock, if any policy has one" {
   expect chosen(240, 2400) == "low"
   expect chosen(240, 2400, is_owed_response: true) == "normal"
@@ -57,4 +62,35 @@ test "a status goes to the one that replaces it, or else keeps its name" {
 test "a status that's missing, or would pause a running clock, gives way to one that runs" {
   expect status_for("parked", []) == "open"
   expect status_for("waiting", [:response, :resolution]) == "open"
+}
+
+// With so few targets, policies often tie.
+type Few = Int where 1 <= it <= 4
+type Targets = List<(Few?, Few)> where 1 <= it.size <= 6
+
+// Keeps the policies that have the least score.
+fn best(policies: [Policy], score: fn(Policy) -> Int) -> List<Policy> {
+  least = policies.map(score).min()
+  policies.filter(each => score(each) == least)
+}
+
+test "the choice of policy agrees with narrowing them down by each rule in turn" (
+  response: Few?,
+  resolution: Few,
+  targets: Targets,
+  is_owed_response: Bool,
+) {
+  var policies = List<Policy>()
+  for index, target in targets { policies.push(policy("{index}", target.0, target.1)) }
+
+  var left = best(policies, each => Int(is_owed_response and each.response_minutes is none))
+  left = best(left, each => (each.resolution_minutes - resolution).abs())
+  left = best(left, each => Int((each.response_minutes is none) != (response is none)))
+  left = best(left, each => match (each.response_minutes, response) {
+    (some(offered), some(wanted)) => (offered - wanted).abs()
+    else => 0
+  })
+
+  left = best(left, each => each.resolution_minutes)
+  expect choose_policy(policy("old", response, resolution), policies, is_owed_response) == left[0]
 }
