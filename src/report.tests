@@ -1,7 +1,7 @@
 import ./desk { read_desk }
 import ./minutes { timestamp_of }
 import ./moving { move_ticket }
-import ./samples { cutover, new_desk_json, old_desk_json, ticket_json }
+import ./samples { always_json, cutover, new_desk_json, old_desk_json, ticket_json }
 import ./ticket { read_tickets }
 
 fn report_on(tickets: [Text], from: Str = old_desk_json, to: Str = new_desk_json) -> Text {
@@ -60,6 +60,29 @@ test "clocks" {
       B  response isn't timed by any new policy: it's due Fri 2027-01-08 10:30 GMT
 
     `)
+}
+
+test "times are in the zone of the ticket's own new calendar" {
+  new_desk = new_desk_json.replace(always_json, always_json.replace("Europe/London", "Asia/Tokyo"))
+  expect report_on([answered("A", "P2", "10:00", "parked")], to: new_desk)
+    .contains("it has 8h00m left, and is due Sat 2027-01-09 11:00 JST")
+}
+
+test "a clock that's due at the cutover was overdue already, and a minute later it wasn't" {
+  expect report_on([answered("A", "P1", "14:00", "open")])
+    .ends_with("to Fri 2027-01-08 17:00 GMT\n")
+  expect report_on([answered("A", "P1", "14:01", "open")])
+    .ends_with("to Fri 2027-01-08 17:00 GMT, and is NOW OVERDUE\n")
+}
+
+test "an untracked response only makes its ticket overdue once its time is gone" {
+  untimed =
+    new_desk_json.replace(`"response_minutes": 30,`, "").replace(`"response_minutes": 90,`, "")
+  (paused_at, overdue, left) = each(("10:29", 0, "0h01m"), ("10:30", 1, "0h00m"))
+  ticket = ticket_json("A", "P1", ["2027-01-08 10:00 open", "2027-01-08 {paused_at} waiting"[..]])
+  text = report_on([ticket], to: untimed)
+  expect text.contains("Overdue: {overdue} before the move, {overdue} after.")
+  expect text.ends_with("isn't timed by any new policy: it has {left} left\n")
 }
 
 test "an id can't send control codes to the terminal" {

@@ -1,5 +1,5 @@
 #!/usr/bin/env python3
-"""Moves 5,000 tickets between desks in several time zones, and checks what's written.
+"""Moves 5,000 tickets between desks in several time zones, and checks what's written and reported.
 
 The check shares nothing with the program: it lists each calendar's working minutes by asking
 Python's zoneinfo about every one, over a year that has both clock changes.
@@ -7,6 +7,7 @@ Python's zoneinfo about every one, over a year that has both clock changes.
 import json
 import os
 import random
+import re
 import subprocess
 from bisect import bisect_left
 from collections import Counter
@@ -26,7 +27,8 @@ def text_of(minute):
     return datetime.fromtimestamp(minute * 60, timezone.utc).isoformat()
 
 
-CUTOVER = minute_of("2024-10-25T15:30:00Z")
+# Both new calendars are open at the first, and shut at the second.
+CUTOVERS = [minute_of("2024-10-25T15:30:00Z"), minute_of("2024-10-25T22:30:00Z")]
 
 
 def calendar(zone, days, shifts, holidays=()):
@@ -64,7 +66,7 @@ CLOSEST = {"P1": "Urgent", "P2": "High", "P3": "Low"}
 
 def working_minutes(hours):
     zone, minutes = ZoneInfo(hours["zone"]), []
-    for minute in range(CUTOVER - 300 * DAY, CUTOVER + 65 * DAY):
+    for minute in range(CUTOVERS[0] - 300 * DAY, CUTOVERS[0] + 65 * DAY):
         wall = datetime.fromtimestamp(minute * 60, zone)
         face = f"{wall.hour:02}:{wall.minute:02}"
         shifts = hours["hours"].get(DAYS[wall.weekday()], [])
@@ -81,27 +83,27 @@ def find(items, field, value):
     return next(item for item in items if item.get(field) == value)
 
 
-def make_ticket(number):
+def make_ticket(number, cutover):
     age = random.choice([300, 3 * DAY, 20 * DAY, 220 * DAY])
     if age > 20 * DAY:  # An old ticket is running, so its deadline is within the listed minutes.
         last = "open"
     else:
         last = random.choice(OLD["statuses"])["name"]
-    times = sorted(CUTOVER - random.randrange(age) for _ in range(random.randint(1, 8)))
+    times = sorted(cutover - random.randrange(age) for _ in range(random.randint(1, 8)))
     statuses = [random.choice(OLD["statuses"])["name"] for _ in times[1:]] + [last]
     ticket = {"id": f"T{number}", "priority": random.choice(list(CLOSEST)),
               "history": [{"at": text_of(t), "status": s} for t, s in zip(times, statuses)],
               "details": {"subject": f'"quoted", \\ and é {number}'}}
     if random.random() < 0.5:
-        ticket["responded"] = text_of(random.randint(times[0], CUTOVER))
+        ticket["responded"] = text_of(random.randint(times[0], cutover))
     return ticket
 
 
-def old_clock(ticket, kind):
+def old_clock(ticket, kind, cutover):
     """Returns whether the clock is paused, the minutes it has left, and its deadline if it runs on."""
     old_policy = find(OLD["policies"], "priority", ticket["priority"])
     working, left = WORKING[old_policy["calendar"]], old_policy[f"{kind}_minutes"]
-    times = [minute_of(change["at"]) for change in ticket["history"]] + [CUTOVER]
+    times = [minute_of(change["at"]) for change in ticket["history"]] + [cutover]
     deadline = None
     for change, start, end in zip(ticket["history"], times, times[1:]):
         is_paused = kind in find(OLD["statuses"], "name", change["status"]).get("pauses", [])
@@ -110,13 +112,31 @@ def old_clock(ticket, kind):
             if 0 < left <= after - first:
                 deadline = working[first + left - 1] + 1
             left -= after - first
-    return is_paused, left, deadline or working[bisect_left(working, CUTOVER) + left - 1] + 1
+    return is_paused, left, deadline or working[bisect_left(working, cutover) + left - 1] + 1
 
 
-def check_clock(ticket, moved, kind, report):
-    """Checks one clock that was written, and returns which case it was."""
+def length(minutes):
+    return f"{minutes // 60}h{minutes % 60:02}m"
+
+
+def local(minute, calendar_name):
+    zone = ZoneInfo(NEW["calendars"][calendar_name]["zone"])
+    return datetime.fromtimestamp(minute * 60, zone).strftime("%a %Y-%m-%d %H:%M %Z")
+
+
+def check_status(ticket, moved, note):
+    old_status = ticket["history"][-1]["status"]
+    assert moved["status"] == ("pending" if old_status == "waiting" else "open")
+    if old_status == "parked":
+        note("Pauses", 'status is "open", since nothing replaces "parked"')
+    if old_status == "vendor":
+        note("Pauses", 'status is "open", since "pending" would pause a running clock')
+
+
+def check_clock(ticket, moved, kind, cutover, note):
+    """Checks one clock that was written, notes what the report owes, and returns its case."""
     clock = moved[kind]
-    was_paused, old_left, promised = old_clock(ticket, kind)
+    was_paused, old_left, promised = old_clock(ticket, kind, cutover)
     if kind == "response" and "responded" in ticket:
         assert clock == {"state": "missed" if minute_of(ticket["responded"]) > promised else "met"}
         return clock["state"]
@@ -129,39 +149,74 @@ def check_clock(ticket, moved, kind, report):
     assert clock["minutes_left"] == left
     assert old_left > 0 or (left <= 0 and moved["overdue"])
     if not is_paused:
-        deadline = working[bisect_left(working, CUTOVER) + left - 1] + 1
+        deadline = working[bisect_left(working, cutover) + left - 1] + 1
         assert minute_of(clock["deadline"]) == deadline
 
+    if clock["credit_minutes"] < 0:
+        note("Promises", f"{kind} has {length(-clock['credit_minutes'])} more than its "
+                         "policy allows, so its credit is negative")
+
+    hours = new_policy["calendar"]
     if was_paused:
         assert left == old_left
-        assert ((ticket["id"], kind, "is") in report) == (not is_paused)
+        if not is_paused:
+            has = f"overrun by {length(-left)}" if left < 0 else f"{length(left)} left"
+            note("Pauses",
+                 f"{kind} is no longer paused: it has {has}, and is due {local(deadline, hours)}")
         return "paused" if is_paused else "resumed"
 
     assert not is_paused
     assert deadline == working[bisect_left(working, promised) - 1] + 1 <= promised
-    assert ((ticket["id"], kind, "moves") in report) == (deadline != promised)
+    if deadline != promised:
+        warning = ", and is NOW OVERDUE" if left <= 0 < old_left else ""
+        note("Promises", f"{kind} moves from {local(promised, hours)}, outside the new "
+                         f"hours, to {local(deadline, hours)}{warning}")
     return "kept" if deadline == promised else "earlier"
 
 
+def check_move(cutover):
+    """Moves 5,000 tickets, and returns how many the move made overdue."""
+    tickets = [make_ticket(number, cutover) for number in range(5000)]
+    for name, value in [("old", OLD), ("new", NEW), ("tickets", tickets)]:
+        with open(name, "w") as file:
+            json.dump(value, file)
+
+    run = subprocess.run([os.environ["PROGRAM"], "tickets", "--from", "old", "--to", "new", "--at",
+                          text_of(cutover), "--out", "moved"], capture_output=True, text=True)
+    assert run.returncode == 1, run.stderr
+    with open("moved", encoding="utf-8") as file:
+        document = json.load(file)
+
+    written = document["tickets"]
+    assert minute_of(document["cutover"]) == cutover
+    assert [moved["original"] for moved in written] == tickets
+    cases, owed = Counter(), []
+    for ticket, moved in zip(tickets, written):
+        def note(section, message):
+            owed.append((section, ticket["id"], message))
+
+        assert (moved["id"], moved["priority"]) == (ticket["id"], CLOSEST[ticket["priority"]])
+        assert moved["overdue"] == any(moved[kind].get("minutes_left", 1) <= 0 for kind in KINDS)
+        check_status(ticket, moved, note)
+        cases.update(check_clock(ticket, moved, kind, cutover, note) for kind in KINDS)
+
+    print(dict(cases))
+    assert len(cases) == 6 and min(cases.values()) > 100
+
+    # The report has just the lines that are owed, each in its section, and the right totals.
+    summary, _policies, *sections = (block.splitlines() for block in run.stdout.split("\n\n"))
+    lines = [(heading, *re.split("  +", row.strip())) for heading, *rows in sections for row in rows]
+    assert sorted(lines) == sorted(owed), sorted(set(lines) ^ set(owed))[:4]
+    noted = len({name for _, name, _ in owed})
+    were_overdue = sum(any(old_clock(ticket, kind, cutover)[1] <= 0 for kind in KINDS
+                           if kind == "resolution" or "responded" not in ticket)
+                       for ticket in tickets)
+    are_overdue = sum(moved["overdue"] for moved in written)
+    assert summary == [f"Moved 5,000 tickets: {5000 - noted} exactly, {noted} with notes.",
+                       f"Overdue: {were_overdue} before the move, {are_overdue} after."], summary
+    return are_overdue - were_overdue
+
+
 random.seed(1)
-tickets = [make_ticket(number) for number in range(5000)]
-for name, value in [("old", OLD), ("new", NEW), ("tickets", tickets)]:
-    with open(name, "w") as file:
-        json.dump(value, file)
-
-run = subprocess.run([os.environ["PROGRAM"], "tickets", "--from", "old", "--to", "new",
-                      "--at", text_of(CUTOVER), "--out", "moved"], capture_output=True, text=True)
-assert run.returncode == 1, run.stderr
-report = {tuple(line.split()[:3]) for line in run.stdout.splitlines()}
-with open("moved", encoding="utf-8") as file:
-    written = json.load(file)["tickets"]
-
-assert [moved["original"] for moved in written] == tickets
-cases = Counter()
-for ticket, moved in zip(tickets, written):
-    assert (moved["id"], moved["priority"]) == (ticket["id"], CLOSEST[ticket["priority"]])
-    assert moved["overdue"] == any(moved[kind].get("minutes_left", 1) <= 0 for kind in KINDS)
-    cases.update(check_clock(ticket, moved, kind, report) for kind in KINDS)
-
-print(dict(cases))
-assert len(cases) == 6 and min(cases.values()) > 100
+assert check_move(CUTOVERS[0]) == 0
+assert check_move(CUTOVERS[1]) > 100
