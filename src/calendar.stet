@@ -210,12 +210,15 @@ fn add_shifts(
   var done: Int = start
   for index, shift in shifts {
     invariant start <= done <= max(start, end)
+
+    // The shifts so far have been added.
     invariant every minute: Int {
       timetable.is_working(minute)
         == ((old timetable).is_working(minute)
           or (start <= minute < end and is_in_shift(shifts[..index], minute - midnight)))
     }
 
+    // Shifts open in order, so what this one has before `done` was in an earlier one.
     invariant done == start or any earlier in shifts[..index] { done <= midnight + earlier.closes }
 
     opens = max(midnight + shift.opens, done)  // Shifts may overlap.
@@ -248,8 +251,6 @@ pub fn Calendar.timetable(self, start: Minute, end: Minute, before: Int, after: 
     } by {
       counts_agree(self, timetable, from, until, time)
     }
-
-    prove timetable.total() == timetable.count_before(last_minute)
 
     needs_earlier = from > first_minute and timetable.worked_by(start) < before
     needs_later = until < last_minute and timetable.total() - timetable.worked_by(end) < after

@@ -75,8 +75,6 @@ fn refuse_repeats(names: [Text], complaint: Str) {
       seen.has(each) == any at in 0..index { names[at] == each }
     }
 
-    invariant has_no_repeats(names[..index])
-
     if seen.has(name) {
       fail InvalidDesk { reason: "{json.quote(name)} {complaint}" }
     }

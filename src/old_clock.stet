@@ -139,7 +139,6 @@ fn read_clock(
   deadline = timetable.end_of_minute(timetable.worked_by(ticket.cutover()) + minutes_left)
     else fail DeadlineOutOfRange {}
   proof counts_each_minute(calendar, deadline - 1)
-  prove calendar.minutes_between(ticket.cutover(), deadline - 1) == minutes_left - 1
   :running(deadline)
 }
 

@@ -66,6 +66,7 @@ spec fn WrittenClock.has(self, allowance: Allowance) -> Bool {
 }
 
 pub fn write_tickets(moves: [MovedTicket], cutover: Minute) -> Text {
+  // This only says what's encoded. The encoder has no claim about a type that holds RawJson.
   claim result == json.pretty(json.encode(document(moves, cutover))) + "\n"
 
   json.pretty(json.encode(document(moves, cutover))) + "\n"

@@ -29,10 +29,7 @@ pub proof fn counts_forward(calendar: Calendar, earlier: Int, later: Int) {
 
   decreases later - earlier
 
-  if earlier < later {
-    counts_forward(calendar, earlier, later - 1)
-    counts_each_minute(calendar, later - 1)
-  }
+  if earlier < later { counts_forward(calendar, earlier, later - 1) }
 }
 
 // A timetable that has a calendar's working minutes from `from` to `until` has its counts too.
@@ -53,7 +50,6 @@ proof fn counts_agree(
 
   if time > first_minute {
     counts_agree(calendar, timetable, from, until, time - 1)
-    counts_each_minute(calendar, time - 1)
     counts_working_minutes(timetable, time - 1)
   }
 }
