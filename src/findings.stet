@@ -59,7 +59,7 @@ spec fn is_kept_exactly(clock: MovedClock) -> Bool {
   }
 }
 
-// A move that has no finding has changed nothing that a requester could notice.
+// A move that has no finding has kept each clock as it was.
 pub proof fn nothing_changes_unreported(
   moved: MovedTicket,
   old_desk: Desk,

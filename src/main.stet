@@ -89,6 +89,7 @@ fn run(options: Options) -> u8 {
       })
   }
 
+  claim never uses files except [files.read, io.save]
   claim io.save.calls.size <= 1
 
   // The report is about those moves, it's printed in full, and the exit code says if it has notes.
@@ -130,7 +131,7 @@ fn complain(exit_code: u8, messages: [Text]) -> u8 {
 
 fn main() -> u8 {
   // No file is changed but by the save in `run`, and none at all if the exit code is 2.
-  claim never uses files except [files.read, io.save]
+  claim never uses files except [files.read, run]
   claim io.save.calls.size <= 1
   claim if result == 2 { io.save never called }
   claim if run returned _ { last run returned code and result == code }

@@ -46,6 +46,7 @@ pub fn MovedTicket.is_overdue(self) -> Bool {
 
 // The ticket is unchanged, and has one of the new desk's policies and statuses. Each clock is read
 // by the old desk's rules, and carried to that policy, that status and that policy's calendar.
+// It's only untracked if no new policy has such a clock.
 pub spec fn MovedTicket.is_move_of(self, ticket: Ticket, old_desk: Desk, new_desk: Desk) -> Bool {
   @ticket == ticket
     and new_desk.policies.has(@policy)
@@ -58,6 +59,9 @@ pub spec fn MovedTicket.is_move_of(self, ticket: Ticket, old_desk: Desk, new_des
       clock.before.is_read_from(ticket, kind, old_calendar)
         and clock.after.is_carried_from(clock.before, new_calendar)
         and clock.after.fits(new_terms, new_calendar, ticket.cutover())
+        and if clock.after is :untracked {
+          every policy in new_desk.policies { policy.target(kind) is none }
+        }
     }
 }
 
