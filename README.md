@@ -46,25 +46,51 @@ clock has no deadline. A response that has been given is `met` or `missed`. One 
 but that no new policy times, is `untracked`, and has its old deadline or minutes.
 
 ## What's proved, and what's tested
-Proved, for every ticket that moves, of its old clocks as they were worked out:
-- No running deadline moves later, and the new status doesn't pause its clock.
+The proofs start from the desks and tickets as they were decoded from JSON. They end at the record
+that's encoded for the output file, and at the rows of the report's tables. In them, a working
+minute is one when the wall clock of the calendar's zone is in a shift, on a day that's no holiday.
+
+Proved, for every ticket that's written:
+- Its old clocks are just what its history, its old policy and that policy's calendar give. A
+  running clock is due at the first time by which its target is used, and a response after that is
+  late.
+- No running deadline moves later. One inside the new hours stays, and any other moves to the end of
+  the nearest earlier working minute.
+- The credit, counted on from the cutover in the new policy's calendar, gives just the deadline
+  that's written. A clock is paused just when its new status pauses it, and a running one never is.
 - An overdue ticket stays overdue, with a credit that uses up all of the new target.
 - A paused clock keeps exactly its remaining working minutes.
 - The one exception to those is an untracked clock, which has no credit. That only happens if no new
   policy has such a clock, and it still makes its ticket overdue.
 
-Proved of the two calculations by themselves, given the list of a calendar's working minutes:
-- An old clock has its target left, less the working minutes of the statuses that didn't pause it.
-- A running clock's credit makes it due at the end of the last new working minute that ends by its
-  old deadline.
+Proved of the choice of policy and status:
+- No policy has a nearer resolution target, apart from those that would lose a response that's owed.
+- A status goes to its counterpart, unless there's none or that would pause a running clock.
+
+Proved of the whole command:
+- The output has every ticket of the input, in order, with its original. It's saved once, at
+  `--out`, and no other file is changed. With exit code 2, nothing is saved.
+- The report has a row for each deadline that moves, negative credit, pause that ends, clock that's
+  untracked or added, status that isn't the counterpart and policy that isn't the closest. A clock
+  that the move makes overdue has a row that ends NOW OVERDUE.
+- Once the tickets are saved and the report is printed, the exit code is 0 if there's none of those,
+  and otherwise 1. With none, every clock has kept its deadline, or its pause and its minutes.
+- Tickets that can be decoded are only refused for a repeated id, a priority or status that the old
+  desk lacks, an empty history, a time that's out of order, or a deadline outside the years 0 to
+  9999.
 
 Only tested:
-- Listing those minutes from shifts, holidays and time zones, and giving each calculation the right
-  calendar and clock.
-- The time at which an overdue clock ran out, and whether a response was late.
-- The choice of policy and status, beyond the rules above.
-- That valid tickets are accepted, the JSON is written correctly and the report is complete.
-- That a crash leaves no half-written output.
+- Reading the options and the JSON, including shifts such as `09:00-17:00`, and that a valid desk is
+  accepted.
+- Turning the output's record into JSON.
+- The report's wording, times, totals and layout, and that it has no row that isn't owed.
+- Which of several equally near policies is chosen, and which status stands in for a counterpart.
+- That `--out` can't be an input, and that a crash leaves no half-written output.
+- That the program finishes without a panic. It checks a few of its own facts as it runs, such as
+  that a ticket's statuses follow each other with no gap, and would panic if one were false.
 
-The tests compare moves with clocks that tick a minute at a time, and check 5,000 tickets against a
-separate model in Python. The program moves those in about half a second.
+The proofs take on trust the time zone data that's built in, and the claims of Stet's libraries.
+
+The tests compare moves with clocks that tick a minute at a time. They also check 5,000 tickets and
+every line about them in the report against a separate model in Python, at each of two cutovers. The
+program moves those in about half a second.
