@@ -159,6 +159,18 @@ pub fn move_ticket(ticket: Ticket, old_desk: Desk, new_desk: Desk) -> MovedTicke
     }
   }
 
+  // No policy has a nearer resolution target, unless it would lose a response that's owed.
+  claim if succeeds {
+    spec allowed = ticket.policy.resolution_minutes
+    every other in new_desk.policies {
+      (allowed - result.policy.resolution_minutes).abs()
+          <= (allowed - other.resolution_minutes).abs()
+        or (result.response.before is :running(_) | :paused(_)
+          and other.response_minutes is none
+          and result.policy.response_minutes is not none)
+    }
+  }
+
   // The closest policy is only passed over to keep a clock for a response that's owed.
   claim if succeeds
       and closest_policy(ticket.policy, new_desk.policies) returns closest
