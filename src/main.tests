@@ -106,3 +106,15 @@ test "a report with notes exits with 1, and one that's lost with 3" with scenari
     expect process.wait_for_exit(1m) == 3
   })
 }
+
+test "of two policies with the same targets, a ticket takes the one with its hours" with scenarios {
+  ticket = ticket_json("A", "P1", ["2027-01-08 16:00 open"], responded: "2027-01-08 16:10")
+  with_tickets([ticket], () => {
+    // Normal now differs from Urgent only in working all day, as P1 does.
+    write_file("new", new_desk_json.replace("90,", "30,").replace("600", "240"))
+    expect run_command(command) == CommandResult {
+      stdout: "Moved 1 ticket: 1 exactly, 0 with notes.\nOverdue: 0 before the move, 0 after.\n"
+        + "\nPolicies\n  P1  ->  Normal  1 ticket\n",
+    }
+  })
+}
