@@ -83,6 +83,18 @@ fn refuse_repeats(names: [Text], complaint: Str) {
   }
 }
 
+// This desk's `policy` promises just what `other` does, when that's timed by `calendar`.
+pub spec fn Desk.promises_the_same(
+  self,
+  policy: Policy,
+  other: Policy,
+  calendar: Calendar,
+) -> Bool {
+  policy.response_minutes == other.response_minutes
+    and policy.resolution_minutes == other.resolution_minutes
+    and @calendars.get(policy.calendar) == some(calendar)
+}
+
 pub fn Desk.calendar_of(self, policy: Policy) -> read Calendar {
   @calendars.get(policy.calendar) else panic("read_desk checks that a policy's calendar exists")
 }

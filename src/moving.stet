@@ -171,6 +171,16 @@ pub fn move_ticket(ticket: Ticket, old_desk: Desk, new_desk: Desk) -> MovedTicke
     }
   }
 
+  // A ticket never loses its targets or its hours if the new desk has a policy with both.
+  claim if succeeds {
+    spec old_calendar = old_desk.calendars[ticket.policy.calendar]
+    every other in new_desk.policies {
+      if new_desk.promises_the_same(other, ticket.policy, old_calendar) {
+        new_desk.promises_the_same(result.policy, ticket.policy, old_calendar)
+      }
+    }
+  }
+
   // The closest policy is only passed over to keep a clock for a response that's owed.
   claim if succeeds
       and closest_policy(ticket.policy, new_desk.policies) returns closest

@@ -1,5 +1,7 @@
 // Compares whole moves with a model that ticks each desk's clock one minute at a time.
 import ./calendar { Calendar, Hours, Shift }
+import ./desk { Policies }
+import ./findings { findings }
 import ./minutes { timestamp_of }
 import ./samples { at, ticket_json }
 import ./ticket { read_tickets }
@@ -167,4 +169,28 @@ test "a move keeps the rules, by clocks that tick" (life: Life, from: Setup, to:
       }
     }
   }
+}
+
+test "a desk that gains a policy, wherever it's listed, takes its tickets as they were" (
+  life: Life,
+  setup: Setup,
+  rota: Rota,
+  extra_minutes: (Nudge, Nudge),
+  is_listed_first: Bool,
+) {
+  old_desk = setup.desk()
+  kept = old_desk.policies[0]
+  rival = Policy {
+    priority: "rival",
+    calendar: "rival",
+    response_minutes: kept.response_minutes.map(minutes => max(minutes + extra_minutes.0, 1)),
+    resolution_minutes: max(kept.resolution_minutes + extra_minutes.1, 1),
+  }
+
+  policies: Policies = if is_listed_first { [rival, kept] } else { [kept, rival] }
+  var new_desk = Desk { ..old_desk, policies }
+  new_desk.calendars["rival"] = rota.calendar()
+  moved = move_ticket(life.ticket(old_desk), old_desk, new_desk)
+  expect moved.policy == kept
+  expect findings(moved, new_desk) == []
 }
