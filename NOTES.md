@@ -10,7 +10,8 @@
 - **Did a change of priority restart the old clocks?** We assume not: a ticket's present priority
   applies from the time when it was opened.
 - **What is the "closest" policy?** We compare targets in working minutes, and not in elapsed time,
-  so a four-hour policy goes to a four-hour policy even if their calendars differ.
+  so a four-hour policy goes to a four-hour policy even if their calendars differ. Hours only settle
+  a tie.
 
 ## Rules that must always hold
 1. No running ticket's deadline moves later.
@@ -30,8 +31,9 @@
   minute of its deadline is on time.
 - An overdue clock that's running is due when it first ran out, whatever pauses came later.
 - The closest policy has the nearest resolution target. Ties go to one that has a response clock just
-  if the old one has, then the nearest response target, then the shorter resolution target, and then
-  the first listed.
+  if the old one has, then the nearest response target, then the shorter resolution target. Then
+  they go to the same calendar, or else to the one whose working minutes differ least from the old
+  one's in the 365 days after the cutover, then to the same priority, and then to the first listed.
 - A ticket that's owed a response takes the closest policy that has a response clock, if any has.
 - If only the new policy has a response clock, an unanswered ticket starts it at the cutover, with no
   credit. An answered one is `met`.

@@ -65,6 +65,7 @@ Proved, for every ticket that's written:
 
 Proved of the choice of policy and status:
 - No policy has a nearer resolution target, apart from those that would lose a response that's owed.
+- If a new policy has the old one's targets and calendar, the ticket's new policy has them too.
 - A status goes to its counterpart, unless there's none or that would pause a running clock.
 
 Proved of the whole command:
@@ -84,7 +85,8 @@ Only tested:
   accepted.
 - Turning the output's record into JSON.
 - The report's wording, times, totals and layout, and that it has no row that isn't owed.
-- Which of several equally near policies is chosen, and which status stands in for a counterpart.
+- Otherwise, which of several policies with equally near resolution targets is chosen, and which
+  status stands in for a counterpart.
 - That `--out` can't be an input, and that a crash leaves no half-written output.
 - That the program finishes without a panic. It checks a few of its own facts as it runs, such as
   that a ticket's statuses follow each other with no gap, and would panic if one were false.

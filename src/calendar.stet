@@ -259,3 +259,11 @@ pub fn Calendar.timetable(self, start: Minute, end: Minute, before: Int, after: 
     if needs_later { reach_on *= 4 }
   }
 }
+
+// How many minutes only one of the two calendars works, in the 365 days from `start`. That's long
+// enough to take in holidays and clock changes.
+pub fn Calendar.minutes_apart(self, other: Calendar, start: Minute) -> Int {
+  end = min(start + 365 * minutes_per_day, last_minute)
+  (ours, theirs) = (@lay_out(start, end), other.lay_out(start, end))
+  ours.total() + theirs.total() - 2 * ours.shared_with(theirs)
+}

@@ -61,6 +61,18 @@ test "a timetable stops at the years 0 and 9999" {
   expect late.total() == late.worked_by(last_minute)
 }
 
+test "two calendars are as far apart as the minutes that just one of them works in a year" {
+  monday = at("2027-01-04 00:00")
+  (early, late) = (in_london(`{"tue": ["08:00-12:00"]}`), in_london(`{"tue": ["09:00-12:30"]}`))
+  expect early.minutes_apart(early, monday) == 0
+  expect early.minutes_apart(late, monday) == 52 * 90
+  expect late.minutes_apart(early, monday) == 52 * 90
+  expect early.minutes_apart(late, last_minute) == 0
+
+  // In 31 of those weeks, London is an hour ahead.
+  expect early.minutes_apart(Calendar { ..early, zone: "UTC" }, monday) == 31 * 120
+}
+
 // Each has a day on which the clocks do something odd.
 table Oddity         | zone: Str             | eve: Str {
   spring             | "Europe/London"       | "2027-03-27 00:00"

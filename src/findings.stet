@@ -3,7 +3,7 @@ import ./desk { ClockKind, Desk }
 import ./minutes { Minute }
 import ./moving { MovedClock, MovedTicket }
 import ./new_clock { credit_settles_deadline }
-import ./placement { closest_policy, counterpart }
+import ./placement { counterpart }
 
 pub type Finding =
   | clock(ClockKind, ClockChange)
@@ -41,8 +41,8 @@ pub spec fn Finding.is_true_of(self, moved: MovedTicket, new_desk: Desk) -> Bool
     :status_would_pause(name) => name != moved.status.name
       and counterpart(moved.ticket.status(), new_desk.statuses) is some(status)
       and status.name == name
-    :closest_has_no_response(priority) => priority != moved.policy.priority
-      and closest_policy(moved.ticket.policy, new_desk.policies).priority == priority
+    :closest_has_no_response(priority) =>
+      priority != moved.policy.priority and moved.closest_policy.priority == priority
   }
 }
 
@@ -119,9 +119,8 @@ pub fn findings(moved: MovedTicket, new_desk: Desk) -> List<Finding> {
   claim every finding: Finding { result.has(finding) == finding.is_true_of(moved, new_desk) }
 
   var found = List<Finding>()
-  closest = closest_policy(moved.ticket.policy, new_desk.policies)
-  if closest.priority != moved.policy.priority {
-    found.push(:closest_has_no_response(closest.priority))
+  if moved.closest_policy.priority != moved.policy.priority {
+    found.push(:closest_has_no_response(moved.closest_policy.priority))
   }
 
   match counterpart(moved.ticket.status(), new_desk.statuses) {

@@ -11,6 +11,7 @@ pub data MovedClock { before: OldClock, after: NewClock }
 pub data MovedTicket {
   ticket: Ticket,
   policy: Policy,
+  closest_policy: Policy,  // This is `policy`, unless it would lose a response that's owed.
   status: Status,
   response: MovedClock,
   resolution: MovedClock,
@@ -53,6 +54,14 @@ pub spec fn MovedTicket.is_move_of(self, ticket: Ticket, old_desk: Desk, new_des
     and new_desk.statuses.has(@status)
     and old_desk.calendars.get(ticket.policy.calendar) is some(old_calendar)
     and new_desk.calendars.get(@policy.calendar) is some(new_calendar)
+    and (if closest_policy(
+      ticket.policy,
+      old_calendar,
+      new_desk,
+      ticket.cutover(),
+    ) returns closest {
+      @closest_policy == closest
+    })
     and every kind: ClockKind {
       clock = @clock(kind)
       new_terms = Terms { target: @policy.target(kind), is_paused: @status.pauses.has(kind) }
@@ -173,28 +182,27 @@ pub fn move_ticket(ticket: Ticket, old_desk: Desk, new_desk: Desk) -> MovedTicke
 
   // A ticket never loses its targets or its hours if the new desk has a policy with both.
   claim if succeeds {
-    spec old_calendar = old_desk.calendars[ticket.policy.calendar]
+    spec hours = old_desk.calendars[ticket.policy.calendar]
     every other in new_desk.policies {
-      if new_desk.promises_the_same(other, ticket.policy, old_calendar) {
-        new_desk.promises_the_same(result.policy, ticket.policy, old_calendar)
+      if new_desk.promises_the_same(other, ticket.policy, hours) {
+        new_desk.promises_the_same(result.policy, ticket.policy, hours)
       }
     }
   }
 
   // The closest policy is only passed over to keep a clock for a response that's owed.
-  claim if succeeds
-      and closest_policy(ticket.policy, new_desk.policies) returns closest
-      and closest != result.policy {
+  claim if succeeds and result.closest_policy != result.policy {
     result.response.before is :running(_) | :paused(_)
-      and closest.response_minutes is none
+      and result.closest_policy.response_minutes is none
       and result.policy.response_minutes is not none
   }
 
   cutover = ticket.cutover()
-  (response, resolution) = read_clocks(ticket, old_desk.calendar_of(ticket.policy))
+  old_calendar = old_desk.calendar_of(ticket.policy)
+  (response, resolution) = read_clocks(ticket, old_calendar)
 
   is_owed_response = response is :running(_) | :paused(_)
-  policy = choose_policy(ticket.policy, new_desk.policies, is_owed_response)
+  policy = choose_policy(ticket.policy, old_calendar, new_desk, cutover, is_owed_response)
   var must_run = List<ClockKind>()
   if response is :running(_) and policy.response_minutes is not none { must_run.push(:response) }
   if resolution is :running(_) { must_run.push(:resolution) }
@@ -206,6 +214,7 @@ pub fn move_ticket(ticket: Ticket, old_desk: Desk, new_desk: Desk) -> MovedTicke
   MovedTicket {
     ticket,
     policy,
+    closest_policy: closest_policy(ticket.policy, old_calendar, new_desk, cutover),
     status,
     response: MovedClock { before: response, after: new_response },
     resolution: MovedClock { before: resolution, after: new_resolution },

@@ -1,8 +1,10 @@
 // Chooses a ticket's policy and status on the new desk.
-import ./desk { ClockKind, Policies, Policy, Status, Statuses }
+import ./calendar { Calendar }
+import ./desk { ClockKind, Desk, Policies, Policy, Status, Statuses }
+import ./minutes { Minute }
 
-// How far a new policy is from an old one. The parts are compared in order, and the last settles a
-// tie in favor of the stricter policy.
+// How far a new policy's targets are from an old one's. The parts are compared in order, and the
+// last settles a tie in favor of the stricter policy.
 fn distance(from: Policy, to: Policy) -> (Int, Bool, Int, Int) {
   resolution_gap = (from.resolution_minutes - to.resolution_minutes).abs()
   (has_other_clocks, response_gap) = match (from.response_minutes, to.response_minutes) {
@@ -14,27 +16,72 @@ fn distance(from: Policy, to: Policy) -> (Int, Bool, Int, Int) {
   (resolution_gap, has_other_clocks, response_gap, to.resolution_minutes)
 }
 
-pub fn closest_policy(old_policy: Policy, policies: Policies) -> Policy {
-  policies.min_by(policy => distance(old_policy, policy)) else panic("a desk has a policy")
+pub fn closest_policy(
+  old_policy: Policy,
+  old_calendar: Calendar,
+  desk: Desk,
+  cutover: Minute,
+) -> Policy {
+  closest_of(desk.policies, old_policy, old_calendar, desk, cutover)
+}
+
+// Among the policies with the nearest targets, the closest is the one with the nearest hours.
+fn closest_of(
+  policies: Policies,
+  old_policy: Policy,
+  old_calendar: Calendar,
+  desk: Desk,
+  cutover: Minute,
+) -> Policy {
+  claim policies.has(result)
+  claim every policy in policies { distance(old_policy, result) <= distance(old_policy, policy) }
+  claim every policy in policies {
+    if desk.promises_the_same(policy, old_policy, old_calendar) {
+      desk.promises_the_same(result, old_policy, old_calendar)
+    }
+  }
+
+  nearest = policies.min_by(policy => distance(old_policy, policy)) else panic("there's a policy")
+  tied = policies.filter(policy => distance(old_policy, policy) == distance(old_policy, nearest))
+  if tied.size == 1 { return nearest }  // Comparing hours is slow.
+  tied.min_by(policy => {
+    calendar = desk.calendar_of(policy)
+    (
+      calendar != old_calendar,
+      calendar.minutes_apart(old_calendar, cutover),
+      policy.priority != old_policy.priority,
+    )
+  }) else panic("the nearest ties with itself")
 }
 
 // A ticket that's still owed a response takes the closest policy that has a response clock, if any
 // has, since its deadline would otherwise be lost.
-pub fn choose_policy(old_policy: Policy, policies: Policies, is_owed_response: Bool) -> Policy {
-  claim policies.has(result)
+pub fn choose_policy(
+  old_policy: Policy,
+  old_calendar: Calendar,
+  desk: Desk,
+  cutover: Minute,
+  is_owed_response: Bool,
+) -> Policy {
+  claim desk.policies.has(result)
   claim if is_owed_response and result.response_minutes is none {
-    every policy in policies { policy.response_minutes is none }
+    every policy in desk.policies { policy.response_minutes is none }
   }
 
-  claim every policy in policies {
+  claim every policy in desk.policies {
     (is_owed_response and policy.response_minutes is none and result.response_minutes is not none)
       or (old_policy.resolution_minutes - result.resolution_minutes).abs()
         <= (old_policy.resolution_minutes - policy.resolution_minutes).abs()
   }
 
-  if not is_owed_response { return closest_policy(old_policy, policies) }
-  policies.min_by(policy => (policy.response_minutes is none, distance(old_policy, policy)))
-    else panic("a desk has a policy")
+  closest = closest_policy(old_policy, old_calendar, desk, cutover)
+  if not is_owed_response or closest.response_minutes is not none { return closest }
+  timed = desk.policies.filter(policy => policy.response_minutes is not none)
+  if timed.is_empty() {
+    closest
+  } else {
+    closest_of(timed, old_policy, old_calendar, desk, cutover)
+  }
 }
 
 // Returns the new status that says it replaces the old one, or else the one with the same name.

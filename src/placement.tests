@@ -1,3 +1,6 @@
+import json
+import ./samples { always_json, cutover, office, office_json }
+
 fn policy(priority: Str, response: Int?, resolution: Int) -> Policy {
   Policy {
     priority,
@@ -5,6 +8,19 @@ fn policy(priority: Str, response: Int?, resolution: Int) -> Policy {
     response_minutes: response,
     resolution_minutes: resolution,
   }
+}
+
+fn office_desk(policies: Policies) -> Desk {
+  Desk {
+    calendars: Map.of_pairs([("office", office())]),
+    policies,
+    statuses: [Status { name: "open" }],
+  }
+}
+
+// Chooses among policies that all have the old one's calendar.
+fn choose_by_targets(old_policy: Policy, policies: Policies, is_owed_response: Bool) -> Policy {
+  choose_policy(old_policy, office(), office_desk(policies), cutover, is_owed_response)
 }
 
 fn chosen(response: Int?, resolution: Int, is_owed_response: Bool = false) -> Text {
@@ -17,7 +33,7 @@ fn chosen(response: Int?, resolution: Int, is_owed_response: Bool = false) -> Te
     policy("high", 120, 200),
   ]
 
-  choose_policy(policy("old", response, resolution), policies, is_owed_response).priority
+  choose_by_targets(policy("old", response, resolution), policies, is_owed_response).priority
 }
 
 test "the resolution target counts first, and then the response target" {
@@ -33,14 +49,39 @@ test "a tie goes to the stricter policy, and then to the first" {
 
 test "a nearer response target counts before a stricter resolution target" {
   policies: Policies = [policy("strict", 10, 200), policy("near", 60, 600)]
-  expect closest_policy(policy("old", 60, 400), policies).priority == "near"
+  expect closest_policy(policy("old", 60, 400), office(), office_desk(policies), cutover).priority
+    == "near"
 }
 
 test "a response that's owed keeps a clock, if any policy has one" {
   expect chosen(240, 2400) == "low"
   expect chosen(240, 2400, is_owed_response: true) == "normal"
   without: Policies = [policy("high", none, 200), policy("low", none, 2400)]
-  expect choose_policy(policy("old", 240, 2400), without, true).priority == "low"
+  expect choose_by_targets(policy("old", 240, 2400), without, true).priority == "low"
+}
+
+test "of policies with the same targets, the one with the nearest hours is chosen" {
+  // Each is further from the office's hours than the one before.
+  calendars = [
+    office_json,
+    office_json.replace("2027-01-01", "2026-01-01"),
+    office_json.replace("2027-01-01", "2027-11-30"),
+    office_json.replace("09:00", "08:00"),
+    office_json.replace("Europe/London", "Australia/Sydney"),
+    always_json,
+  ]
+
+  // A nearer policy that has no response clock is passed over if a response is owed.
+  nearest = each(0..calendars.size)
+  is_owed_response = each(false, true)
+  var desk = office_desk([policy("untimed", none, if is_owed_response { 480 } else { 900 })])
+  for index in reverse nearest..calendars.size {
+    desk.calendars["{index}"] = json.decode_strict<Calendar>(calendars[index])
+    desk.policies.push(Policy { ..policy("{index}", 60, 600), calendar: "{index}" })
+  }
+
+  expect choose_policy(policy("old", 60, 480), office(), desk, cutover, is_owed_response).priority
+    == "{nearest}"
 }
 
 fn status_for(name: Str, must_run: [ClockKind]) -> Text {
@@ -92,5 +133,6 @@ test "the choice of policy agrees with narrowing them down by each rule in turn"
   })
 
   left = best(left, each => each.resolution_minutes)
-  expect choose_policy(policy("old", response, resolution), policies, is_owed_response) == left[0]
+  expect choose_by_targets(policy("old", response, resolution), policies, is_owed_response)
+    == left[0]
 }

@@ -63,6 +63,11 @@ pub fn Timetable.end_of_minute(self, count: Int) -> Minute? {
   span.start + (count - span.worked_before)
 }
 
+// How many minutes are working minutes in both timetables.
+pub fn Timetable.shared_with(self, other: Timetable) -> Int {
+  @spans.sum(span => other.worked_by(span.end) - other.worked_by(span.start))
+}
+
 pub proof fn counts_working_minutes(timetable: Timetable, minute: Int) {
   claim timetable.count_before(minute + 1)
     == timetable.count_before(minute) + if timetable.is_working(minute) { 1 } else { 0 }
