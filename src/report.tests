@@ -88,3 +88,9 @@ test "an untracked response only makes its ticket overdue once its time is gone"
 test "an id can't send control codes to the terminal" {
   expect not report_on([answered(`\u001b[2J`, "P1", "16:00", "open")]).has(27)
 }
+
+test "an added response clock that's paused isn't said to be timed from the cutover" {
+  ticket = ticket_json("A", "P1", ["2027-01-08 10:00 waiting"])
+  expect report_on([ticket], from: old_desk_json.replace(`"response_minutes": 30,`, ""))
+    .ends_with("  A  response is timed once its pause ends, since the old policy didn't time it\n")
+}
