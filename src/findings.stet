@@ -18,6 +18,7 @@ pub type ClockChange =
   | untracked
   | added
 
+// A change is only true of a clock that's in the state that its row in the report speaks of.
 spec fn ClockChange.is_true_of(self, clock: MovedClock) -> Bool {
   match self {
     :due_earlier(from, to) => clock.before == :running(from)
@@ -30,7 +31,7 @@ spec fn ClockChange.is_true_of(self, clock: MovedClock) -> Bool {
     :pause_lost(minutes_left, deadline) =>
       clock.before == :paused(minutes_left) and clock.after is :running(_, due) and due == deadline
     :untracked => clock.after is :untracked
-    :added => clock.before is :absent and clock.after is :running(_, _) | :paused(_)
+    :added => clock.before is :absent and clock.after is :running(_, _)
   }
 }
 
