@@ -35,8 +35,8 @@
   they go to the same calendar, or else to the one whose working minutes differ least from the old
   one's in the 365 days after the cutover, then to the same priority, and then to the first listed.
 - A ticket that's owed a response takes the closest policy that has a response clock, if any has.
-- If only the new policy has a response clock, an unanswered ticket starts it at the cutover, with no
-  credit. An answered one is `met`.
+- If only the new policy has a response clock, an unanswered ticket starts it with no credit, at the
+  cutover or when its pause ends. An answered one is `met`.
 - If a ticket's status has no counterpart, or the counterpart would pause a running clock, it gets
   the new desk's first status that pauses nothing.
 - A paused clock that the new status doesn't pause runs from the cutover, with the same minutes.

@@ -16,7 +16,8 @@ pub type ClockChange =
   | negative_credit(Int)
   | pause_lost(minutes_left: Int, deadline: Minute)
   | untracked
-  | added
+  | added_running
+  | added_paused
 
 // A change is only true of a clock that's in the state that its row in the report speaks of.
 spec fn ClockChange.is_true_of(self, clock: MovedClock) -> Bool {
@@ -31,7 +32,8 @@ spec fn ClockChange.is_true_of(self, clock: MovedClock) -> Bool {
     :pause_lost(minutes_left, deadline) =>
       clock.before == :paused(minutes_left) and clock.after is :running(_, due) and due == deadline
     :untracked => clock.after is :untracked
-    :added => clock.before is :absent and clock.after is :running(_, _)
+    :added_running => clock.before is :absent and clock.after is :running(_, _)
+    :added_paused => clock.before is :absent and clock.after is :paused(_)
   }
 }
 
@@ -76,7 +78,9 @@ pub proof fn nothing_changes_unreported(
       prove not Finding.clock(kind, change).is_true_of(moved, new_desk)
     }
 
-    prove not ClockChange.untracked.is_true_of(clock) and not ClockChange.added.is_true_of(clock)
+    prove not ClockChange.untracked.is_true_of(clock)
+    prove not ClockChange.added_running.is_true_of(clock)
+    prove not ClockChange.added_paused.is_true_of(clock)
     if clock.after is :running(allowance, _) | :paused(allowance) {
       prove not ClockChange.negative_credit(allowance.credit).is_true_of(clock)
     }
@@ -161,7 +165,8 @@ fn changes(clock: MovedClock) -> List<ClockChange> {
     (:running(from), :running(_, to)) if from != to => found.push(:due_earlier(from, to))
     (:paused(left), :running(_, deadline)) => found.push(:pause_lost(left, deadline))
     (_, :untracked) => found.push(:untracked)
-    (:absent, :running(_, _) | :paused(_)) => found.push(:added)
+    (:absent, :running(_, _)) => found.push(:added_running)
+    (:absent, :paused(_)) => found.push(:added_paused)
     else => {}
   }
 

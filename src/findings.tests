@@ -42,7 +42,9 @@ test "clocks: a response that only some policies time" {
   untimed = old_desk_json.replace(`"response_minutes": 30,`, "")
   expect found(ticket, to: only_normal) == [:closest_has_no_response("Urgent")]
   expect found(ticket, to: neither) == [:clock(:response, :untracked)]
-  expect found(ticket, from: untimed) == [:clock(:response, :added)]
+  expect found(ticket, from: untimed) == [:clock(:response, :added_paused)]
+  expect found(ticket.replace("waiting", "open"), from: untimed)
+    == [:clock(:response, :added_running)]
 
   // Once there's been a response, it doesn't matter which policies time it.
   expect found(answered("P1", "2027-01-08 10:00", "waiting"), to: only_normal) == []

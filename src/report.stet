@@ -18,7 +18,7 @@ fn section_of(finding: Finding) -> Section {
   match finding {
     :clock(_, :due_earlier(_, _) | :negative_credit(_)) => :promises
     :clock(_, :pause_lost(_, _)) | :no_such_status | :status_would_pause(_) => :pauses
-    :clock(_, :untracked | :added) | :closest_has_no_response(_) => :clocks
+    :clock(_, :untracked | :added_running | :added_paused) | :closest_has_no_response(_) => :clocks
   }
 }
 
@@ -163,7 +163,8 @@ fn describe_change(
     :negative_credit(credit) =>
       "has {length(-credit)} more than its policy allows, so its credit is negative"
     :pause_lost(minutes_left, deadline) => "is no longer paused: it has {remaining(minutes_left)}, and is due {local(deadline, time_zone)}"
-    :added => "is timed from the cutover, since the old policy didn't time it"
+    :added_running => "is timed from the cutover, since the old policy didn't time it"
+    :added_paused => "is timed once its pause ends, since the old policy didn't time it"
     :untracked => "isn't timed by any new policy: " + match clock.before {
       :running(deadline) => "it's due {local(deadline, time_zone)}"
       :paused(minutes_left) => "it has {remaining(minutes_left)}"

@@ -53,7 +53,7 @@ test "clocks" {
   expect report_on(tickets, to: only_normal)
     .contains(`  A  priority is "Normal", since "Urgent" has no response clock`)
   expect report_on(tickets, from: old_desk_json.replace(`"response_minutes": 30,`, ""))
-    .contains("  A  response is timed from the cutover, since the old policy didn't time it")
+    .contains("  B  response is timed from the cutover, since the old policy didn't time it")
   expect report_on(tickets, to: only_normal.replace(`"response_minutes": 90,`, "")).ends_with(`
     Clocks
       A  response isn't timed by any new policy: it has overrun by 0h05m
