@@ -56,3 +56,9 @@ test "a misspelled field, or a time with no offset, is refused" {
   expect refusals([ticket.replace("responded", "replied")])[0].contains("isn't allowed here")
   expect refusals([ticket.replace(":00Z", ":00")])[0].contains("[0].history[0].at")
 }
+
+test "a ticket with a blank id is refused" {
+  tickets =
+    ["A", each("", " ", `\t`, `\u00a0`)].map(id => ticket_json(id, "P1", ["2027-01-07 10:00 open"]))
+  expect refusals(tickets) == [`"[1].id": can't be blank`]
+}
