@@ -21,8 +21,11 @@ Exported is Json
 // The time that a ticket spent in one status.
 pub data Stay { start: Minute, end: Minute, status: Status } where start <= end
 
+// The report names a ticket by its id alone.
+pub type Id = Text where not it.is_blank(), "can't be blank"
+
 pub data Ticket {
-  id: Text,
+  id: Id,
   policy: Policy,
   stays: Stays,
   responded: Minute?,
