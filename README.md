@@ -30,9 +30,9 @@ A **desk** has:
 - `statuses`. Each has a `name`, and may list the clocks that it `pauses`. At least one has to pause
   nothing. A new status stands for the old ones that it `replaces`, and otherwise for its namesake.
 
-A **ticket** has an `id`, a `priority`, and a `history` of statuses that starts when it was opened
-and ends by the cutover. `responded` is the time of its first response, if any, and `details` may
-hold anything else. Times need an offset, as in `2027-01-08T14:00:00Z`.
+A **ticket** has an `id` that isn't blank, a `priority`, and a `history` of statuses that starts
+when it was opened and ends by the cutover. `responded` is the time of its first response, if any,
+and `details` may hold anything else. Times need an offset, as in `2027-01-08T14:00:00Z`.
 
 ## What it writes
 Each ticket has its new `priority` and `status`, whether it's `overdue`, its `response` and

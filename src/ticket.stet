@@ -7,7 +7,7 @@ import ./minutes { Minute, minute_of }
 // A ticket as it's exported. Unknown fields are refused, since a misspelled `responded` would
 // restart a clock. Whatever else has to travel with the ticket goes in `details`.
 data Exported {
-  id: Text,
+  id: Id,
   priority: Text,
   history: List<StatusChange>,
   responded: time.Timestamp?,
@@ -24,13 +24,7 @@ pub data Stay { start: Minute, end: Minute, status: Status } where start <= end
 // The report names a ticket by its id alone.
 pub type Id = Text where not it.is_blank(), "can't be blank"
 
-pub data Ticket {
-  id: Id,
-  policy: Policy,
-  stays: Stays,
-  responded: Minute?,
-  original: json.RawJson,
-}
+pub data Ticket { id: Id, policy: Policy, stays: Stays, responded: Minute?, original: json.RawJson }
 
 // The first begins when the ticket was opened, each ends as the next begins, and the last ends at
 // the cutover.
