@@ -118,3 +118,9 @@ test "of two policies with the same targets, a ticket takes the one with its hou
     }
   })
 }
+
+test "tickets that aren't JSON are refused, by name" with scenarios {
+  with_tickets(["["], () => {
+    expect run_command(command) == refusal("the tickets: must be JSON, but ends too soon")
+  })
+}
