@@ -124,3 +124,26 @@ test "tickets that aren't JSON are refused, by name" with scenarios {
     expect run_command(command) == refusal("the tickets: must be JSON, but ends too soon")
   })
 }
+
+table Input | label: Str {
+  tickets   | "the tickets"
+  old       | "the old desk"
+  new       | "the new desk"
+}
+
+test "whichever input is damaged, and wherever, the refusal names it" (
+  input: Input,
+  place: Size,
+  is_cut_short: Bool,
+) with scenarios {
+  with_tickets([ticket_json("A", "P1", ["2027-01-08 16:00 open"])], () => {
+    whole = (scenarios.read_file(input.name) else panic("each input was written")).trim()
+    at = place % whole.size
+    write_file(
+      input.name,
+      if is_cut_short { "{whole[..at]}" } else { "{whole[..at]}\u{1}{whole[at..]}" },
+    )
+    outcome = run_command(command)
+    expect outcome.exit_code == 2 and outcome.stderr.starts_with("keep-clocks: {input.label}: ")
+  })
+}
