@@ -99,7 +99,7 @@ pub fn read_tickets(source: [u8], desk: Desk, cutover: time.Timestamp) -> List<T
     json.decode_strict<List<Exported>>(source),
     json.decode_strict<List<json.RawJson>>(source),
   ) catch e {
-    fail InvalidTickets { reasons: ["{e}"] }
+    fail InvalidTickets { reasons: ["the tickets: {e}"] }
   }
 
   var tickets = List<Ticket>(), reasons = List<Text>(), ids = Set<Text>()

@@ -60,5 +60,5 @@ test "a misspelled field, or a time with no offset, is refused" {
 test "a ticket with a blank id is refused" {
   tickets =
     ["A", each("", " ", `\t`, `\u00a0`)].map(id => ticket_json(id, "P1", ["2027-01-07 10:00 open"]))
-  expect refusals(tickets) == [`"[1].id": can't be blank`]
+  expect refusals(tickets) == [`the tickets: "[1].id": can't be blank`]
 }
