@@ -22,6 +22,12 @@ pub fn Policy.target(self, kind: ClockKind) -> Target? {
   }
 }
 
+// The claims about clocks only know a policy's targets through `target`.
+claim every policy: Policy {
+  policy.target(:response) == policy.response_minutes
+    and policy.target(:resolution) == policy.resolution_minutes
+}
+
 pub data Status {
   name: Text,
   pauses: List<ClockKind> = [],

@@ -53,6 +53,7 @@ spec fn Ticket.is_read_from(self, exported: Exported, desk: Desk, cutover: time.
     and @responded == exported.responded.map(at => minute_of(at))
     and @cutover() == minute_of(cutover)
     and @stays.size == exported.history.size
+    and exported.history.last()?.status == @status().name
     and every index, stay in @stays {
       stay.start == minute_of(exported.history[index].at)
         and desk.statuses.has(stay.status)
