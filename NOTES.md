@@ -6,7 +6,16 @@
   one is written, and reported.
 - **Does the old desk count seconds?** The spec speaks of minutes, so the seconds of every time are
   dropped. Beside a desk that counts them, a clock can differ by under a minute for each stretch in
-  which it ran, in either direction.
+  which it ran, in either direction. So by such a desk a deadline could move later, or a ticket
+  that's just overdue arrive with time left, with no note. Counting seconds would be as wrong for a
+  desk that doesn't.
+- **May a paused ticket take another status to keep its pause?** If its status has no counterpart,
+  or the counterpart would also pause its other clock, it gets a status that pauses nothing, and the
+  lost pause is reported. Another new status might pause just the right clocks, but we don't choose
+  it, since it may mean something else.
+- **Does any priority have no resolution target?** We assume not, so every policy needs one. A huge
+  number in its place is taken at its word. In office hours, 999,999 minutes costs little,
+  99,999,999 takes half a second for each ticket, and 999,999,999 is past the year 9999.
 - **Did a change of priority restart the old clocks?** We assume not: a ticket's present priority
   applies from the time when it was opened.
 - **What is the "closest" policy?** We compare targets in working minutes, and not in elapsed time,
@@ -44,4 +53,5 @@
   it repeats is worked twice. A holiday is a whole local date, and shifts may overlap.
 - The report gives times in the zone of the ticket's new calendar, and the output file in UTC.
 - One faulty ticket stops the whole move, as does a deadline outside the years 0 to 9999.
+- A JSON object can't repeat a name, even inside `details`.
 - `--out` replaces an existing file, unless that's one of the inputs.

@@ -92,6 +92,7 @@ Only tested:
   that a ticket's statuses follow each other with no gap, and would panic if one were false.
 
 The proofs take on trust the time zone data that's built in, and the claims of Stet's libraries.
+That data is as old as the toolchain that built the program.
 
 The tests compare moves with clocks that tick a minute at a time. They also check 5,000 tickets and
 every line about them in the report against a separate model in Python, at each of two cutovers. The
