@@ -1,26 +1,11 @@
 # Notes
 
 ## Open questions
-- **Does the new desk accept a negative credit?** A ticket can have more time left than its new
-  policy allows in all. Only a negative credit keeps that deadline, or a paused ticket's minutes, so
-  one is written, and reported.
 - **Does the old desk count seconds?** The spec speaks of minutes, so the seconds of every time are
   dropped. Beside a desk that counts them, a clock can differ by under a minute for each stretch in
   which it ran, in either direction. So by such a desk a deadline could move later, or a ticket
   that's just overdue arrive with time left, with no note. Counting seconds would be as wrong for a
   desk that doesn't.
-- **May a paused ticket take another status to keep its pause?** If its status has no counterpart,
-  or the counterpart would also pause its other clock, it gets a status that pauses nothing, and the
-  lost pause is reported. Another new status might pause just the right clocks, but we don't choose
-  it, since it may mean something else.
-- **Does any priority have no resolution target?** We assume not, so every policy needs one. A huge
-  number in its place is taken at its word. In office hours, 999,999 minutes costs little,
-  99,999,999 takes half a second for each ticket, and 999,999,999 is past the year 9999.
-- **Did a change of priority restart the old clocks?** We assume not: a ticket's present priority
-  applies from the time when it was opened.
-- **What is the "closest" policy?** We compare targets in working minutes, and not in elapsed time,
-  so a four-hour policy goes to a four-hour policy even if their calendars differ. Hours only settle
-  a tie.
 
 ## Rules that must always hold
 1. No running ticket's deadline moves later.
@@ -39,6 +24,10 @@
 - A clock is overdue once it has no working minute left, even if it's paused. A response in the
   minute of its deadline is on time.
 - An overdue clock that's running is due when it first ran out, whatever pauses came later.
+- A ticket's present priority applies from its opening.
+- Every policy needs a resolution target.
+- The closest policy is judged by working minutes, and not by elapsed time, so a four-hour policy
+  goes to a four-hour policy even if their calendars differ.
 - The closest policy has the nearest resolution target. Ties go to one that has a response clock just
   if the old one has, then the nearest response target, then the shorter resolution target. Then
   they go to the same calendar, or else to the one whose working minutes differ least from the old
@@ -47,8 +36,11 @@
 - If only the new policy has a response clock, an unanswered ticket starts it with no credit, at the
   cutover or when its pause ends. An answered one is `met`.
 - If a ticket's status has no counterpart, or the counterpart would pause a running clock, it gets
-  the new desk's first status that pauses nothing.
+  the new desk's first status that pauses nothing. A paused ticket never takes an unrelated status
+  to keep its pause. The lost pause is reported.
 - A paused clock that the new status doesn't pause runs from the cutover, with the same minutes.
+- A clock with more time left than its new policy allows gets a negative credit, which is written
+  and reported.
 - Working hours follow the wall clock. An hour that a clock change skips isn't worked, and one that
   it repeats is worked twice. A holiday is a whole local date, and shifts may overlap.
 - The report gives times in the zone of the ticket's new calendar, and the output file in UTC.

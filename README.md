@@ -45,6 +45,14 @@ The credit is the working time that the new desk should count as used at the cut
 clock has no deadline. A response that has been given is `met` or `missed`. One that's still owed,
 but that no new policy times, is `untracked`, and has its old deadline or minutes.
 
+## Limits
+- The new desk has to accept a negative credit. A ticket can have more time left than its new policy
+  allows in all, and nothing else keeps that time. Each one is reported.
+- Every policy needs a resolution target. A huge number in its place is taken at its word. In office
+  hours, 999,999 minutes costs little, 99,999,999 takes half a second for each ticket, and
+  999,999,999 is past the year 9999.
+- A ticket's present priority applies from its opening, even if it had another one then.
+
 ## What's proved, and what's tested
 The proofs start from the desks and tickets as they were decoded from JSON. They end at the record
 that's encoded for the output file, and at the rows of the report's tables. In them, a working
