@@ -9,8 +9,8 @@ the tickets, and prints a report of what the new desk can't represent.
     tmp/keep-clocks example/tickets.json --from example/old-desk.json --to example/new-desk.json \
       --at 2027-01-08T18:00:00Z --out tmp/moved.json
 
-`--at` is the cutover, when the new desk takes over. That example prints
-[example/report.txt](example/report.txt).
+`--at` is the cutover, when the new desk takes over, and has to be on a whole minute. That example
+prints [example/report.txt](example/report.txt).
 
 | Exit code | Meaning |
 |-|-|

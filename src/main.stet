@@ -5,9 +5,8 @@ import cli
 import io
 import json
 import system
-import time
 import ./desk { Desk, read_desk }
-import ./minutes { minute_of }
+import ./minutes { Cutover, minute_of }
 import ./moving { MovedTicket, move_ticket }
 import ./output { write_tickets }
 import ./report { has_nothing_to_report, report }
@@ -15,11 +14,11 @@ import ./ticket { Ticket, read_tickets }
 
 // Moves open tickets to a new service desk, keeping their deadlines.
 data Options {
-  tickets: cli.File,        // the old desk's open tickets
-  old_desk: cli.File,       // the old desk's calendars, policies and statuses
-  new_desk: cli.File,       // the same for the new desk
-  cutover: time.Timestamp,  // when the new desk takes over, such as 2027-01-08T18:00:00Z
-  out: cli.File,            // where to write the moved tickets
+  tickets: cli.File,   // the old desk's open tickets
+  old_desk: cli.File,  // the old desk's calendars, policies and statuses
+  new_desk: cli.File,  // the same for the new desk
+  cutover: Cutover,    // when the new desk takes over, such as 2027-01-08T18:00:00Z
+  out: cli.File,       // where to write the moved tickets
 }
 
 Options is cli.Cli {

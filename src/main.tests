@@ -4,7 +4,7 @@ import server/scenarios {
 }
 import ./samples { new_desk_json, old_desk_json, ticket_json }
 
-const command = "tickets --from old --to new --at 2027-01-08T18:00:30Z --out moved"
+const command = "tickets --from old --to new --at 2027-01-08T18:00:00Z --out moved"
 
 fn with_tickets(tickets: [Text], scene: fn()) {
   scenarios.run(main, autostart: false, () => {
@@ -70,6 +70,21 @@ test "a deadline after the year 9999 is refused" with scenarios {
   with_tickets([ticket_json("A", "P1", ["9999-12-31 22:00 open"])], () => {
     expect run_command(command.replace("2027-01-08T18", "9999-12-31T23"))
       == refusal(`ticket "A": a deadline is outside the years 0 to 9999`)
+  })
+}
+
+test "a cutover that isn't on a whole minute is refused" with scenarios {
+  with_tickets([ticket_json("A", "P1", ["2027-01-08 16:00 open"])], () => {
+    outcome = run_command(command.replace(":00Z", each(":01Z", ":30Z", ":59Z", ":00.000000001Z")))
+    expect outcome == refusal("--at: must be on a whole minute (see --help)")
+    expect scenarios.read_file("moved") is none
+  })
+}
+
+test "a cutover on a whole minute may be written in any way" with scenarios {
+  cutover = each("2027-01-08T18:00:00.000Z", "2027-01-08T23:45:00+05:45", "1969-12-31T23:59:00Z")
+  with_tickets([], () => {
+    expect run_command(command.replace("2027-01-08T18:00:00Z", cutover)).exit_code == 0
   })
 }
 

@@ -11,6 +11,10 @@ pub const last_minute = 4_223_371_679
 
 pub const minutes_per_day = 24 * 60
 
+// The new desk takes whole minutes, so it can't take over in the middle of one.
+pub type Cutover = time.Timestamp
+  where it.to_parts().0.floor_mod(60) == 0 and it.to_parts().1 == 0, "must be on a whole minute"
+
 // Drops the seconds.
 pub fn minute_of(timestamp: time.Timestamp) -> Minute {
   claim result * 60 <= timestamp.to_parts().0 < (result + 1) * 60
