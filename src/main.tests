@@ -2,7 +2,7 @@
 import server/scenarios {
   CommandResult, check_all_or_nothing, start_command, run_command, write_file,
 }
-import ./samples { new_desk_json, old_desk_json, ticket_json }
+import ./samples { new_desk_json, office_json, old_desk_json, ticket_json }
 
 const command = "tickets --from old --to new --at 2027-01-08T18:00:00Z --out moved"
 
@@ -160,5 +160,47 @@ test "whichever input is damaged, and wherever, the refusal names it" (
     )
     outcome = run_command(command)
     expect outcome.exit_code == 2 and outcome.stderr.starts_with("keep-clocks: {input.label}: ")
+  })
+}
+
+// A desk that allows an hour, in office hours, and doesn't time responses.
+const hour_desk = `{"calendars": {"office": ` + office_json + `
+  }, "policies": [{"priority": "P1", "calendar": "office", "resolution_minutes": 60}],
+  "statuses": [{"name": "open"}, {"name": "waiting", "pauses": ["response", "resolution"]}]}
+  `
+
+// Writes a ticket whose history is all on the day of the cutover.
+fn on_friday(history: [Str], responded: Str? = none, id: Str = "A") -> Text {
+  entries = history.map(entry => "2027-01-08 {entry}")
+  response = responded.map(time => "2027-01-08 {time}")
+  ticket_json(id, "P1", entries.map(entry => entry[..]), response)
+}
+
+fn move_at(time: Str, from: Str = hour_desk, to: Str = hour_desk) -> CommandResult {
+  write_file("old", from)
+  write_file("new", to)
+  run_command(command.replace("18:00", time))
+}
+
+// What's written for a resolution clock on that desk. One with no deadline is paused.
+fn resolution(credit: Int, due: Str? = none) -> Text {
+  (state, deadline) = match due {
+    some(time) => ("running", `,"deadline":"2027-01-08T` + time + `:00Z"`)
+    none => ("paused", "")
+  }
+
+  `"resolution":{"state":"`
+    + state
+    + `","target_minutes":60,`
+    + "\"credit_minutes\":{credit},\"minutes_left\":{60 - credit}{deadline}}"
+}
+
+test "the seconds of each stretch add up, and can make a ticket overdue" with scenarios {
+  history = ["09:00 open", "09:29:59 waiting", "10:00 open", "10:20:59 waiting", "11:50 open"]
+  with_tickets([on_friday(history)], () => {
+    outcome = move_at("12:00")
+    expect first_written().contains(`"overdue":true,` + resolution(61, due: "11:59"))
+    expect outcome.exit_code == 0
+    expect outcome.stdout.contains("Overdue: 1 before the move, 1 after.")
   })
 }

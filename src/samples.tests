@@ -5,9 +5,13 @@ import ./calendar { Calendar }
 import ./desk { Desk, read_desk }
 import ./minutes { Minute, minute_of }
 
-// Reads a time in UTC, such as "2027-01-08 16:00".
+// The tests' times are in UTC, and may leave out their seconds, as "2027-01-08 16:00" does.
+fn in_full(text: Str) -> Text {
+  if text.count(":") == 1 { "{text}:00Z" } else { "{text}Z" }
+}
+
 pub fn at(text: Str) -> Minute {
-  minute_of(time.Timestamp.parse("{text}:00Z") catch _ { panic("a test's time is valid") })
+  minute_of(time.Timestamp.parse(in_full(text)) catch _ { panic("a test's time is valid") })
 }
 
 pub const office_json = """
@@ -47,10 +51,10 @@ pub fn old_desk() -> Desk { read_desk(old_desk_json) }
 pub fn ticket_json(id: Str, priority: Str, history: [Str], responded: Str? = none) -> Text {
   changes = history.map(entry => {
     (when, status) = entry.cut_last(' ')
-    "\{\"at\": \"{when}:00Z\", \"status\": \"{status else panic("an entry has a status")}\"}"
+    "\{\"at\": \"{in_full(when)}\", \"status\": \"{status else panic("an entry has a status")}\"}"
   })
 
-  response = if responded is some(when) { ", \"responded\": \"{when}:00Z\"" } else { "" }
+  response = if responded is some(when) { ", \"responded\": \"{in_full(when)}\"" } else { "" }
   "\{\"id\": \"{id}\", \"priority\": \"{priority}\", \"history\": [{changes.join(", ")}]{response}}"
 }
 
