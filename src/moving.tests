@@ -1,4 +1,5 @@
-// Compares whole moves with a model that ticks each desk's clock one minute at a time.
+// Compares whole moves with a model that ticks the old desk's clocks a second at a time, and the
+// new desk's a minute at a time.
 import ./calendar { Calendar, Hours, Shift }
 import ./desk { Policies }
 import ./findings { findings }
@@ -76,31 +77,40 @@ fn Setup.desk(self) -> Desk {
   Desk { calendars: Map.of_pairs([("rota", @rota.calendar())]), policies: [policy], statuses }
 }
 
-type Steps = List<(Phase, Length)> where 1 <= it.size <= 5
+data Delay { length: Length, seconds: OddSeconds }
+type OddSeconds = Int where 0 <= it < 60
+type Steps = List<(Phase, Delay)> where 1 <= it.size <= 5
 
-data Life { opened_after: Length, steps: Steps, responded_after: Length? }
+// Its times are in seconds, apart from the cutover, which is the first whole minute after its
+// steps.
+data Life { opened_after: Delay, steps: Steps, responded_after: Delay?, has_seconds: Bool }
 
-fn Life.opened(self) -> Int { monday + 3 * 1440 + @opened_after.total() }
+fn Life.seconds_in(self, delay: Delay) -> Int {
+  delay.length.total() * 60 + if @has_seconds { delay.seconds } else { 0 }
+}
 
-fn Life.cutover(self) -> Int { @opened() + @steps.sum(((_, length)) => length.total()) }
+fn Life.opened(self) -> Int { (monday + 3 * 1440) * 60 + @seconds_in(@opened_after) }
+
+// When the step at `index` begins.
+fn Life.start_of(self, index: Int) -> Int {
+  @opened() + @steps[..index].sum(((_, delay)) => @seconds_in(delay))
+}
+
+fn Life.cutover(self) -> Int { @start_of(@steps.size).ceil_div(60) }
 
 fn Life.responded(self) -> Int? {
-  @responded_after.map(length => min(@opened() + length.total(), @cutover()))
+  @responded_after.map(delay => min(@opened() + @seconds_in(delay), @cutover() * 60))
 }
 
 fn Life.ticket(self, desk: Desk) -> Ticket {
-  var history = List<Text>(), now = @opened()
-  for (phase, length) in @steps {
-    history.push("{written(now)} {phase.name}")
-    now += length.total()
-  }
-
-  responded = @responded().map(minute => written(minute))
+  history =
+    List.filled_by(@steps.size, index => "{written(@start_of(index))} {@steps[index].0.name}")
+  responded = @responded().map(second => written(second))
   source = "[{ticket_json("A", "P", history.map(entry => entry[..]), responded)}]"
-  read_tickets(source, desk, timestamp_of(now))[0]
+  read_tickets(source, desk, timestamp_of(@cutover()))[0]
 }
 
-fn written(minute: Int) -> Text { "{timestamp_of(minute)}"[..16] }
+fn written(second: Int) -> Text { "{Moment.from_seconds(second)}"[..19] }
 
 // Ticks a clock on from `now` until its minutes are gone, or back to when they were.
 fn tick_to_deadline(rota: Rota, now: Int, minutes_left: Int) -> Int {
@@ -118,25 +128,59 @@ fn tick_to_deadline(rota: Rota, now: Int, minutes_left: Int) -> Int {
   time
 }
 
-fn model_old_clock(life: Life, setup: Setup, kind: ClockKind) -> OldClock {
+type Ticked = absent | finished(was_late: Bool) | running(deadline: Int) | paused(seconds_left: Int)
+
+fn Ticked.in_minutes(self) -> OldClock {
+  match self {
+    :absent => :absent
+    :finished(was_late) => :finished(was_late)
+    :running(deadline) => :running(deadline.floor_div(60))
+    :paused(seconds_left) => :paused(seconds_left.floor_div(60))
+  }
+}
+
+fn model_old_clock(life: Life, setup: Setup, kind: ClockKind) -> Ticked {
   responded = if kind == :response { life.responded() } else { none }
-  var left = setup.target(kind)
-    else return if responded is none { :absent } else { :finished(false) }
-  var now = life.opened(), ran_out: Int? = none, is_paused = false
-  for (phase, length) in life.steps {
+  target = setup.target(kind) else return if responded is none { :absent } else { :finished(false) }
+  var left = target * 60, now = life.opened(), ran_out: Int? = none, is_paused = false
+  for index, (phase, _) in life.steps {
     is_paused = setup.pauses(phase, kind)
-    for _ in 0..length.total() {
-      if setup.rota.is_open(now) and not is_paused { left -= 1 }
+    is_last = index == life.steps.size - 1
+    end = if is_last { life.cutover() * 60 } else { life.start_of(index + 1) }
+
+    // After the cutover, a clock that's running ticks on until it runs out.
+    while now < end or (is_last and not is_paused and left > 0) {
+      if not is_paused and setup.rota.is_open(now / 60) { left -= 1 }
       now += 1
       if left == 0 and ran_out is none { ran_out = now }
     }
   }
 
   if responded is some(time) { return :finished(time > (ran_out else time)) }
-  if is_paused {
-    :paused(left)
-  } else {
-    :running(ran_out else tick_to_deadline(setup.rota, now, left))
+  if is_paused { :paused(left) } else { :running(ran_out else panic("it ticked until it ran out")) }
+}
+
+test "by the old desk's seconds, a clock never gains time, and loses under a minute" (
+  life: Life,
+  from: Setup,
+  to: Setup,
+) {
+  moved = move_ticket(life.ticket(from.desk()), from.desk(), to.desk())
+  for kind in ClockKind.all {
+    MovedClock { before, after, .. } = moved.clock(kind)
+    match model_old_clock(life, from, kind) {
+      :absent => expect before == :absent
+      :finished(was_late) => expect before == :finished(was_late)
+      :running(promised) => {
+        expect before is :running(rounded) and 0 <= promised - rounded * 60 < 60
+        if after is :running(_, due) { expect due * 60 <= promised }
+        if promised <= life.cutover() * 60 { expect moved.is_overdue() }
+      }
+      :paused(seconds_left) => {
+        expect before is :paused(minutes_left) and 0 <= seconds_left - minutes_left * 60 < 60
+        if seconds_left <= 0 { expect moved.is_overdue() }
+      }
+    }
   }
 }
 
@@ -145,8 +189,8 @@ test "a move keeps the rules, by clocks that tick" (life: Life, from: Setup, to:
   phase = Phase.from_name(moved.status.name) else panic("each status is a phase")
   cutover = life.cutover()
   for kind in ClockKind.all {
-    MovedClock { before, after } = moved.clock(kind)
-    expect before == model_old_clock(life, from, kind)
+    MovedClock { before, after, .. } = moved.clock(kind)
+    expect before == model_old_clock(life, from, kind).in_minutes()
     if before.is_overdue(cutover) { expect moved.is_overdue() }
     match after {
       :absent => expect before == :absent and to.target(kind) is none
