@@ -1,28 +1,32 @@
 # Notes
 
 ## Open questions
-- **Does the old desk count seconds?** The spec speaks of minutes, so the seconds of every time are
-  dropped. Beside a desk that counts them, a clock can differ by under a minute for each stretch in
-  which it ran, in either direction. So by such a desk a deadline could move later, or a ticket
-  that's just overdue arrive with time left, with no note. Counting seconds would be as wrong for a
-  desk that doesn't.
+- **Are fractions of a second dropped before times are checked?** We assume that they're only dropped
+  for counting. So an `--at` of 12:00:00.5 isn't on a whole minute, and a history that's out of
+  order by a fraction of a second is refused.
 
 ## Rules that must always hold
+The old desk's clocks are measured to the second.
 1. No running ticket's deadline moves later.
 2. An overdue ticket stays overdue.
-3. A paused ticket keeps exactly its remaining working minutes.
-4. A deadline inside the new working hours doesn't move. One outside them moves to the nearest
-   earlier working minute, and no further.
-5. Every clock, pause and promise that the new desk can't represent is in the report.
-6. No ticket is lost: all of them are written, or none is.
+3. A paused clock gains no time, and keeps exactly its remaining whole working minutes.
+4. Rounding takes less than a minute from a clock, however often it was paused.
+5. Once it's rounded, a deadline inside the new working hours doesn't move. One outside them moves
+   to the nearest earlier working minute, and no further.
+6. Every clock, pause and promise that the new desk can't represent is in the report.
+7. No ticket is lost: all of them are written, or none is.
 
 ## Other rules
+- Once an old clock is worked out, its deadline or its time left is rounded down to the minute, even
+  if it's untracked: 39m59s becomes 39, and an overrun of 10 seconds becomes -1. The move, and the
+  report's rows, start from the rounded clock.
 - A clock is due when its last working minute ends, so closing time can be a deadline and opening
-  time can't. A deadline outside the new hours moves back to the closing time before it.
+  time can't. A deadline outside the new hours moves back to the closing time before it, and so does
+  one that's under a minute after opening time.
 - If that closing time is at or before the cutover, the ticket arrives overdue, and the report says
   NOW OVERDUE.
-- A clock is overdue once it has no working minute left, even if it's paused. A response in the
-  minute of its deadline is on time.
+- A clock is overdue once it has no working time left, even if it's paused. On the old desk, that's
+  judged to the second, and so is a response: one at its deadline is met, and a second later missed.
 - An overdue clock that's running is due when it first ran out, whatever pauses came later.
 - A ticket's present priority applies from its opening.
 - Every policy needs a resolution target.

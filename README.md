@@ -33,6 +33,7 @@ A **desk** has:
 A **ticket** has an `id` that isn't blank, a `priority`, and a `history` of statuses that starts
 when it was opened and ends by the cutover. `responded` is the time of its first response, if any,
 and `details` may hold anything else. Times need an offset, as in `2027-01-08T14:00:00Z`.
+The old clocks count working time to the second. Fractions of a second are dropped from each time.
 
 ## What it writes
 Each ticket has its new `priority` and `status`, whether it's `overdue`, its `response` and
@@ -44,6 +45,9 @@ Each ticket has its new `priority` and `status`, whether it's `overdue`, its `re
 The credit is the working time that the new desk should count as used at the cutover. A `paused`
 clock has no deadline. A response that has been given is `met` or `missed`. One that's still owed,
 but that no new policy times, is `untracked`, and has its old deadline or minutes.
+
+The new desk takes whole minutes. So once an old clock is worked out, its deadline is rounded down
+to the minute, or its time left if it's paused.
 
 ## Limits
 - The new desk has to accept a negative credit. A ticket can have more time left than its new policy

@@ -125,6 +125,18 @@ pub spec fn Calendar.minutes_between(self, start: Int, end: Int) -> Int {
   @count_before(end) - @count_before(start)
 }
 
+// How many working seconds there are from the year 0 until the second `time`. `counts_each_second`
+// shows that they're just the seconds of the working minutes.
+pub spec fn Calendar.seconds_before(self, time: Int) -> Int {
+  opaque
+  minute = time.floor_div(60)
+  @count_before(minute) * 60 + if @is_working(minute) { time.floor_mod(60) } else { 0 }
+}
+
+pub spec fn Calendar.seconds_between(self, start: Int, end: Int) -> Int {
+  @seconds_before(end) - @seconds_before(start)
+}
+
 // The timetable lists only working minutes. It leaves none out from `start` to `end`, or between
 // those times and any minute that it lists.
 pub spec fn Calendar.is_listed_in(self, timetable: Timetable, start: Int, end: Int) -> Bool {

@@ -1,4 +1,5 @@
-// Clocks count whole minutes, so every time is turned into a Minute as it comes in.
+// The old desk counts seconds, so a ticket's times are turned into Seconds as they come in. Working
+// hours, the cutover and the new desk's clocks are in whole Minutes.
 import time
 
 // A time, in minutes since 1970 began in UTC. Where it names a working minute, it's the minute that
@@ -9,17 +10,26 @@ pub type Minute = Int where first_minute <= it <= last_minute
 pub const first_minute = -1_036_120_320
 pub const last_minute = 4_223_371_679
 
+// A time, in seconds since 1970 began in UTC.
+pub type Second = Int where first_minute * 60 <= it < (last_minute + 1) * 60
+
 pub const minutes_per_day = 24 * 60
 
 // The new desk takes whole minutes, so it can't take over in the middle of one.
 pub type Cutover = time.Timestamp
   where it.to_parts().0.floor_mod(60) == 0 and it.to_parts().1 == 0, "must be on a whole minute"
 
-// Drops the seconds.
-pub fn minute_of(timestamp: time.Timestamp) -> Minute {
-  claim result * 60 <= timestamp.to_parts().0 < (result + 1) * 60
+// Drops any fraction of a second.
+pub fn second_of(timestamp: time.Timestamp) -> Second {
+  claim result == timestamp.to_parts().0
 
-  timestamp.moment().seconds().floor_div(60)
+  timestamp.moment().seconds()
+}
+
+pub fn minute_of(timestamp: Cutover) -> Minute {
+  claim result * 60 == timestamp.to_parts().0
+
+  second_of(timestamp).floor_div(60)
 }
 
 pub fn moment_of(minute: Minute) -> Moment { Moment.from_seconds(minute * 60) }
@@ -30,14 +40,14 @@ pub fn timestamp_of(minute: Minute) -> time.Timestamp {
   time.Timestamp.of(moment_of(minute))
 }
 
-test "minutes cover every timestamp" {
-  expect minute_of(time.Timestamp.parse("0000-01-01T00:00:00Z")) == first_minute
-  expect minute_of(time.Timestamp.parse("9999-12-31T23:59:59.999Z")) == last_minute
+test "seconds and minutes cover every timestamp" {
+  expect second_of(time.Timestamp.parse("0000-01-01T00:00:00Z")) == first_minute * 60
+  expect second_of(time.Timestamp.parse("9999-12-31T23:59:59.999Z")) == last_minute * 60 + 59
 }
 
-test "seconds are dropped, even before 1970" {
-  expect minute_of(time.Timestamp.parse("1970-01-01T01:01:59+01:00")) == 1
-  expect minute_of(time.Timestamp.parse("1969-12-31T23:59:59.5Z")) == -1
+test "fractions of a second are dropped, even before 1970" {
+  expect second_of(time.Timestamp.parse("1970-01-01T01:01:59.9+01:00")) == 119
+  expect second_of(time.Timestamp.parse("1969-12-31T23:59:59.5Z")) == -1
 }
 
 test "a minute survives being written as a timestamp" (minute: Minute) {

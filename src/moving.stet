@@ -2,11 +2,12 @@
 import ./desk { ClockKind, Desk, Policy, Status }
 import ./minutes { Minute }
 import ./new_clock { NewClock, Terms, carry }
-import ./old_clock { OldClock, read_clocks, used_by }
+import ./old_clock { ExactClock, OldClock, read_clocks, used_by }
 import ./placement { choose_policy, choose_status, closest_policy, counterpart }
 import ./ticket { Ticket }
 
-pub data MovedClock { before: OldClock, after: NewClock }
+// `exact` is the clock on the old desk, and `before` is that clock once it's rounded.
+pub data MovedClock { exact: ExactClock, before: OldClock, after: NewClock }
 
 pub data MovedTicket {
   ticket: Ticket,
@@ -34,9 +35,9 @@ pub fn MovedClock.is_overdue(self, cutover: Minute) -> Bool {
 }
 
 pub fn MovedTicket.was_overdue(self) -> Bool {
-  claim result == any kind in ClockKind.all { @clock(kind).before.is_overdue(@ticket.cutover()) }
+  claim result == any kind in ClockKind.all { @clock(kind).exact.is_overdue(@ticket.cutover()) }
 
-  @response.before.is_overdue(@ticket.cutover()) or @resolution.before.is_overdue(@ticket.cutover())
+  @response.exact.is_overdue(@ticket.cutover()) or @resolution.exact.is_overdue(@ticket.cutover())
 }
 
 pub fn MovedTicket.is_overdue(self) -> Bool {
@@ -46,8 +47,8 @@ pub fn MovedTicket.is_overdue(self) -> Bool {
 }
 
 // The ticket is unchanged, and has one of the new desk's policies and statuses. Each clock is read
-// by the old desk's rules, and carried to that policy, that status and that policy's calendar.
-// It's only untracked if no new policy has such a clock.
+// by the old desk's rules, rounded, and carried to that policy, that status and that policy's
+// calendar. It's only untracked if no new policy has such a clock.
 pub spec fn MovedTicket.is_move_of(self, ticket: Ticket, old_desk: Desk, new_desk: Desk) -> Bool {
   @ticket == ticket
     and new_desk.policies.has(@policy)
@@ -65,7 +66,8 @@ pub spec fn MovedTicket.is_move_of(self, ticket: Ticket, old_desk: Desk, new_des
     and every kind: ClockKind {
       clock = @clock(kind)
       new_terms = Terms { target: @policy.target(kind), is_paused: @status.pauses.has(kind) }
-      clock.before.is_read_from(ticket, kind, old_calendar)
+      clock.exact.is_read_from(ticket, kind, old_calendar)
+        and clock.before.is_rounded_from(clock.exact)
         and clock.after.is_carried_from(clock.before, new_calendar)
         and clock.after.fits(new_terms, new_calendar, ticket.cutover())
         and if clock.after is :untracked {
@@ -75,8 +77,8 @@ pub spec fn MovedTicket.is_move_of(self, ticket: Ticket, old_desk: Desk, new_des
 }
 
 // This is rule 1 from the requester's side, with no word of the deadlines that the program works
-// out. At any time when the old desk would have found a running clock out of time, so does the new
-// one, counting on from its credit.
+// out. At any second when the old desk would have found a running clock out of time, so does the
+// new one, counting whole minutes on from its credit.
 pub proof fn no_promise_is_put_off(
   moved: MovedTicket,
   old_desk: Desk,
@@ -90,12 +92,13 @@ pub proof fn no_promise_is_put_off(
   claim if moved.ticket.policy.target(kind) is some(old_target)
       and moved.policy.target(kind) is some(new_target)
       and used_by(moved.ticket, kind, old_desk.calendars[moved.ticket.policy.calendar], time)
-        >= old_target {
+        >= old_target * 60 {
     moved.clock(kind).after is :running(allowance, _)
       and not moved.status.pauses.has(kind)
-      and allowance.credit
-          + new_desk.calendars[moved.policy.calendar].minutes_between(moved.ticket.cutover(), time)
-        >= new_target
+      and allowance.credit + new_desk.calendars[moved.policy.calendar].minutes_between(
+        moved.ticket.cutover(),
+        time.floor_div(60),
+      ) >= new_target
   }
 }
 
@@ -108,9 +111,9 @@ pub fn move_ticket(ticket: Ticket, old_desk: Desk, new_desk: Desk) -> MovedTicke
   // No running deadline moves later, and the new status doesn't stop its clock.
   claim if succeeds {
     every kind: ClockKind {
-      if result.clock(kind).before is :running(promised) {
+      if result.clock(kind).exact is :running(promised) {
         match result.clock(kind).after {
-          :running(_, deadline) => deadline <= promised and not result.status.pauses.has(kind)
+          :running(_, deadline) => deadline * 60 <= promised and not result.status.pauses.has(kind)
           :untracked => every policy in new_desk.policies { policy.target(kind) is none }
           else => false
         }
@@ -118,7 +121,7 @@ pub fn move_ticket(ticket: Ticket, old_desk: Desk, new_desk: Desk) -> MovedTicke
     }
   }
 
-  // A deadline inside the new working hours doesn't move.
+  // Once it's rounded, a deadline inside the new working hours doesn't move.
   claim if succeeds {
     every kind: ClockKind {
       if result.clock(kind).before is :running(promised)
@@ -129,14 +132,14 @@ pub fn move_ticket(ticket: Ticket, old_desk: Desk, new_desk: Desk) -> MovedTicke
     }
   }
 
-  // A paused clock keeps exactly its minutes.
+  // A paused clock keeps exactly its whole minutes: it gains no time, and loses under a minute.
   claim if succeeds {
     every kind: ClockKind {
-      if result.clock(kind).before is :paused(minutes_left) {
+      if result.clock(kind).exact is :paused(seconds_left) {
         match result.clock(kind).after {
           :paused(allowance) | :running(allowance, _) => result.policy.target(kind)
               == some(allowance.target)
-            and allowance.target - allowance.credit == minutes_left
+            and 0 <= seconds_left - (allowance.target - allowance.credit) * 60 < 60
           :untracked => every policy in new_desk.policies { policy.target(kind) is none }
           else => false
         }
@@ -147,7 +150,7 @@ pub fn move_ticket(ticket: Ticket, old_desk: Desk, new_desk: Desk) -> MovedTicke
   // An overdue ticket stays overdue: its credit uses up the whole of the new target.
   claim if succeeds {
     every kind: ClockKind {
-      if result.clock(kind).before.is_overdue(ticket.cutover()) {
+      if result.clock(kind).exact.is_overdue(ticket.cutover()) {
         result.is_overdue() and match result.clock(kind).after {
           :paused(allowance) | :running(allowance, _) =>
             result.policy.target(kind) is some(target) and allowance.credit >= target
@@ -199,7 +202,8 @@ pub fn move_ticket(ticket: Ticket, old_desk: Desk, new_desk: Desk) -> MovedTicke
 
   cutover = ticket.cutover()
   old_calendar = old_desk.calendar_of(ticket.policy)
-  (response, resolution) = read_clocks(ticket, old_calendar)
+  (exact_response, exact_resolution) = read_clocks(ticket, old_calendar)
+  (response, resolution) = (exact_response.rounded(), exact_resolution.rounded())
 
   is_owed_response = response is :running(_) | :paused(_)
   policy = choose_policy(ticket.policy, old_calendar, new_desk, cutover, is_owed_response)
@@ -216,8 +220,8 @@ pub fn move_ticket(ticket: Ticket, old_desk: Desk, new_desk: Desk) -> MovedTicke
     policy,
     closest_policy: closest_policy(ticket.policy, old_calendar, new_desk, cutover),
     status,
-    response: MovedClock { before: response, after: new_response },
-    resolution: MovedClock { before: resolution, after: new_resolution },
+    response: MovedClock { exact: exact_response, before: response, after: new_response },
+    resolution: MovedClock { exact: exact_resolution, before: resolution, after: new_resolution },
   }
 }
 

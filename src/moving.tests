@@ -128,18 +128,7 @@ fn tick_to_deadline(rota: Rota, now: Int, minutes_left: Int) -> Int {
   time
 }
 
-type Ticked = absent | finished(was_late: Bool) | running(deadline: Int) | paused(seconds_left: Int)
-
-fn Ticked.in_minutes(self) -> OldClock {
-  match self {
-    :absent => :absent
-    :finished(was_late) => :finished(was_late)
-    :running(deadline) => :running(deadline.floor_div(60))
-    :paused(seconds_left) => :paused(seconds_left.floor_div(60))
-  }
-}
-
-fn model_old_clock(life: Life, setup: Setup, kind: ClockKind) -> Ticked {
+fn model_old_clock(life: Life, setup: Setup, kind: ClockKind) -> ExactClock {
   responded = if kind == :response { life.responded() } else { none }
   target = setup.target(kind) else return if responded is none { :absent } else { :finished(false) }
   var left = target * 60, now = life.opened(), ran_out: Int? = none, is_paused = false
@@ -189,8 +178,8 @@ test "a move keeps the rules, by clocks that tick" (life: Life, from: Setup, to:
   phase = Phase.from_name(moved.status.name) else panic("each status is a phase")
   cutover = life.cutover()
   for kind in ClockKind.all {
-    MovedClock { before, after, .. } = moved.clock(kind)
-    expect before == model_old_clock(life, from, kind).in_minutes()
+    MovedClock { exact, before, after } = moved.clock(kind)
+    expect exact == model_old_clock(life, from, kind)
     if before.is_overdue(cutover) { expect moved.is_overdue() }
     match after {
       :absent => expect before == :absent and to.target(kind) is none

@@ -7,7 +7,7 @@ fn clock(kind: ClockKind, history: [Str], responded: Str? = none) -> OldClock {
   source = "[{ticket_json("A", "P2", history, responded)}]"
   ticket = read_tickets(source, old_desk(), timestamp_of(cutover))[0]
   (response, resolution) = read_clocks(ticket, office())
-  if kind == :response { response } else { resolution }
+  if kind == :response { response.rounded() } else { resolution.rounded() }
 }
 
 test "a running clock skips the weekend" {
@@ -37,12 +37,32 @@ test "a pause after the deadline doesn't move it" {
   expect clock(:resolution, history[..2]) == :paused(-60)
 }
 
-test "a response is late from the minute after its deadline, even if the office is shut" {
+test "a response is late from the second after its deadline, even if the office is shut" {
   history = ["2027-01-07 16:00 open"]
   expect clock(:response, history, responded: "2027-01-07 17:00") == :finished(false)
+  expect clock(:response, history, responded: "2027-01-07 17:00:00.9") == :finished(false)
+  expect clock(:response, history, responded: "2027-01-07 17:00:01") == :finished(true)
   expect clock(:response, history, responded: "2027-01-07 17:01") == :finished(true)
+}
+
+test "a paused clock's time left is rounded down, even if it has overrun" {
+  (paused_at, left) = each(("09:20:01", 39), ("09:59:59", 0), ("10:00:10", -1), ("10:01:00", -1))
+  history = ["2027-01-08 09:00 open", "2027-01-08 {paused_at} waiting"[..]]
+  expect clock(:response, history) == :paused(left)
+}
+
+test "a clock is rounded once, however often it was paused" {
+  history = List
+    .filled_by(50, minute => minute.zero_pad(2))
+    .flat_map(minute => ["2027-01-08 09:{minute}:30 open", "2027-01-08 09:{minute}:31 waiting"])
+
+  expect clock(:resolution, history.map(entry => entry[..])) == :paused(479)
 }
 
 expect OldClock.running(cutover).is_overdue(cutover) and OldClock.paused(0).is_overdue(cutover)
 expect not OldClock.running(cutover + 1).is_overdue(cutover)
 expect not OldClock.paused(1).is_overdue(cutover)
+expect ExactClock.running(cutover * 60).is_overdue(cutover)
+expect ExactClock.paused(0).is_overdue(cutover)
+expect not ExactClock.running(cutover * 60 + 1).is_overdue(cutover)
+expect not ExactClock.paused(1).is_overdue(cutover)

@@ -2,7 +2,7 @@
 import json { Json }
 import time
 import ./desk { Desk, Policy, Status }
-import ./minutes { Minute, minute_of }
+import ./minutes { Cutover, Minute, Second, minute_of, second_of }
 
 // A ticket as it's exported. Unknown fields are refused, since a misspelled `responded` would
 // restart a clock. Whatever else has to travel with the ticket goes in `details`.
@@ -19,23 +19,24 @@ data StatusChange { at: time.Timestamp, status: Text }
 Exported is Json
 
 // The time that a ticket spent in one status.
-pub data Stay { start: Minute, end: Minute, status: Status } where start <= end
+pub data Stay { start: Second, end: Second, status: Status } where start <= end
 
 // The report names a ticket by its id alone.
 pub type Id = Text where not it.is_blank(), "can't be blank"
 
-pub data Ticket { id: Id, policy: Policy, stays: Stays, responded: Minute?, original: json.RawJson }
+pub data Ticket { id: Id, policy: Policy, stays: Stays, responded: Second?, original: json.RawJson }
 
 // The first begins when the ticket was opened, each ends as the next begins, and the last ends at
-// the cutover.
+// the cutover, which is on a whole minute.
 pub type Stays = List<Stay>
   where it.size > 0
+    and it[it.size - 1].end.floor_mod(60) == 0
     and it.all(stay => stay.end <= it[it.size - 1].end)
     and every i in 1..it.size { it[i - 1].end == it[i].start }
 
-pub fn Ticket.opened(self) -> Minute { @stays[0].start }
+pub fn Ticket.opened(self) -> Second { @stays[0].start }
 
-pub fn Ticket.cutover(self) -> Minute { @stays[@stays.size - 1].end }
+pub fn Ticket.cutover(self) -> Minute { @stays[@stays.size - 1].end.floor_div(60) }
 
 pub fn Ticket.status(self) -> read Status { @stays[@stays.size - 1].status }
 
@@ -46,22 +47,22 @@ pub data InvalidTickets { reasons: List<Text> }
 data Flaw { reason: Text }
 
 // The ticket says what the export does, with the old desk's own policy and statuses.
-spec fn Ticket.is_read_from(self, exported: Exported, desk: Desk, cutover: time.Timestamp) -> Bool {
+spec fn Ticket.is_read_from(self, exported: Exported, desk: Desk, cutover: Cutover) -> Bool {
   @id == exported.id
     and desk.policies.has(@policy)
     and @policy.priority == exported.priority
-    and @responded == exported.responded.map(at => minute_of(at))
+    and @responded == exported.responded.map(at => second_of(at))
     and @cutover() == minute_of(cutover)
     and @stays.size == exported.history.size
     and exported.history.last()?.status == @status().name
     and every index, stay in @stays {
-      stay.start == minute_of(exported.history[index].at)
+      stay.start == second_of(exported.history[index].at)
         and desk.statuses.has(stay.status)
         and stay.status.name == exported.history[index].status
     }
 }
 
-spec fn Exported.is_valid(self, desk: Desk, cutover: time.Timestamp) -> Bool {
+spec fn Exported.is_valid(self, desk: Desk, cutover: Cutover) -> Bool {
   (any policy in desk.policies { policy.priority == @priority })
     and @history.size > 0
     and (if @responded is some(responded) { @history[0].at <= responded <= cutover })
@@ -71,14 +72,14 @@ spec fn Exported.is_valid(self, desk: Desk, cutover: time.Timestamp) -> Bool {
     }
 }
 
-spec fn are_valid(exports: [Exported], desk: Desk, cutover: time.Timestamp) -> Bool {
+spec fn are_valid(exports: [Exported], desk: Desk, cutover: Cutover) -> Bool {
   every index, exported in exports {
     exported.is_valid(desk, cutover)
       and every earlier in 0..index { exports[earlier].id != exported.id }
   }
 }
 
-pub fn read_tickets(source: [u8], desk: Desk, cutover: time.Timestamp) -> List<Ticket> {
+pub fn read_tickets(source: [u8], desk: Desk, cutover: Cutover) -> List<Ticket> {
   // Every ticket in the file is read, in order, or else none is.
   claim if succeeds {
     json.decode_strict<List<Exported>>(source) returns exports
@@ -129,7 +130,7 @@ pub fn read_tickets(source: [u8], desk: Desk, cutover: time.Timestamp) -> List<T
   tickets
 }
 
-fn Exported.checked(self, original: json.RawJson, desk: Desk, cutover: time.Timestamp) -> Ticket {
+fn Exported.checked(self, original: json.RawJson, desk: Desk, cutover: Cutover) -> Ticket {
   claim succeeds == @is_valid(desk, cutover)
   claim if succeeds {
     result.is_read_from(self, desk, cutover) and result.original == original
@@ -156,8 +157,8 @@ fn Exported.checked(self, original: json.RawJson, desk: Desk, cutover: time.Time
 
     status = desk.statuses.first_where(each => each.name == change.status)
       else fail Flaw { reason: "the old desk has no status {json.quote(change.status)}" }
-    stays.push(Stay { start: minute_of(change.at), end: minute_of(until), status })
+    stays.push(Stay { start: second_of(change.at), end: second_of(until), status })
   }
 
-  Ticket { id: @id, policy, stays, responded: @responded.map(at => minute_of(at)), original }
+  Ticket { id: @id, policy, stays, responded: @responded.map(at => second_of(at)), original }
 }

@@ -11,13 +11,13 @@ fn refusals(tickets: [Text]) -> List<Text> {
 }
 
 test "a history becomes stays that reach the cutover" {
-  history = ["2027-01-07 10:00 open", "2027-01-07 11:00 waiting"]
-  tickets = read([ticket_json("A", "P2", history, responded: "2027-01-07 10:20")])
+  history = ["2027-01-07 10:00 open", "2027-01-07 11:00:59.9 waiting"]
+  tickets = read([ticket_json("A", "P2", history, responded: "2027-01-07 10:20:01")])
   expect tickets[0].policy.resolution_minutes == 480
-  expect tickets[0].responded == at("2027-01-07 10:20")
+  expect tickets[0].responded == at("2027-01-07 10:20") * 60 + 1
   expect tickets[0].stays.map(stay => (stay.start, stay.end, stay.status.name)) == [
-    (at("2027-01-07 10:00"), at("2027-01-07 11:00"), "open"),
-    (at("2027-01-07 11:00"), cutover, "waiting"),
+    (at("2027-01-07 10:00") * 60, at("2027-01-07 11:00") * 60 + 59, "open"),
+    (at("2027-01-07 11:00") * 60 + 59, cutover * 60, "waiting"),
   ]
 }
 

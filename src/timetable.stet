@@ -1,7 +1,7 @@
 // The working minutes of a calendar over a stretch of time, in UTC. All of the clock arithmetic
 // rests on two questions: how many working minutes have passed by a given time, and at what time a
-// given number of them have passed.
-import ./minutes { Minute }
+// given number of them have passed. The old desk asks the same of seconds.
+import ./minutes { Minute, Second }
 
 // An unbroken run of working minutes, from `start` up to but not including `end`.
 data Span { start: Minute, end: Minute, worked_before: Int } where start < end
@@ -24,6 +24,12 @@ pub spec fn Timetable.is_working(self, minute: Int) -> Bool {
 
 // How many working minutes come before `time`. `counts_working_minutes` shows that it's that.
 pub spec fn Timetable.count_before(self, time: Int) -> Int { length_before(@spans, time) }
+
+// How many working seconds come before the second `time`.
+pub spec fn Timetable.seconds_before(self, time: Int) -> Int {
+  minute = time.floor_div(60)
+  @count_before(minute) * 60 + if @is_working(minute) { time.floor_mod(60) } else { 0 }
+}
 
 pub fn Timetable.new() -> Timetable { Timetable {} }
 
@@ -61,6 +67,27 @@ pub fn Timetable.end_of_minute(self, count: Int) -> Minute? {
   if count < 1 or count > @total() { return none }
   span = @spans[@spans.partition_point(each => each.worked_before < count) - 1]
   span.start + (count - span.worked_before)
+}
+
+pub fn Timetable.seconds_worked_by(self, time: Second) -> Int {
+  claim result == @seconds_before(time)
+
+  minute = time.floor_div(60)
+  at = @spans.partition_point(span => span.end <= minute)
+  span = @spans.get(at) else return @total() * 60
+  span.worked_before * 60 + max(0, time - span.start * 60)
+}
+
+// Returns the time at which the working second number `count` ends, counting from 1.
+pub fn Timetable.end_of_second(self, count: Int) -> Second? {
+  claim (result is not none) == (1 <= count <= @total() * 60)
+  claim if result is some(end) {
+    @seconds_before(end) == count and @is_working((end - 1).floor_div(60))
+  }
+
+  minutes = count.ceil_div(60)
+  end = try @end_of_minute(minutes)
+  end * 60 - (minutes * 60 - count)
 }
 
 // How many minutes are working minutes in both timetables.

@@ -19,4 +19,16 @@ test "a timetable agrees with a list of its working minutes" (pieces: List<(Gap,
   for index, minute in working { expect timetable.end_of_minute(index + 1) == minute + 1 }
   expect timetable.end_of_minute(0) is none
   expect timetable.end_of_minute(working.size + 1) is none
+
+  var seconds = 0
+  for time in -12 * 60..(end + 2) * 60 {
+    expect timetable.seconds_worked_by(time) == seconds
+    if working.has(time.floor_div(60)) {
+      seconds += 1
+      expect timetable.end_of_second(seconds) == time + 1
+    }
+  }
+
+  expect timetable.end_of_second(0) is none
+  expect timetable.end_of_second(seconds + 1) is none
 }

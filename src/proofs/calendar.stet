@@ -32,6 +32,11 @@ pub proof fn counts_forward(calendar: Calendar, earlier: Int, later: Int) {
   if earlier < later { counts_forward(calendar, earlier, later - 1) }
 }
 
+pub proof fn counts_each_second(calendar: Calendar, second: Int) {
+  claim calendar.seconds_between(second, second + 1)
+    == if calendar.is_working(second.floor_div(60)) { 1 } else { 0 }
+}
+
 // A timetable that has a calendar's working minutes from `from` to `until` has its counts too.
 proof fn counts_agree(
   calendar: Calendar,
