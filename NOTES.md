@@ -14,12 +14,15 @@ The old desk's clocks are measured to the second.
 5. Once it's rounded, a deadline inside the new working hours doesn't move. One outside them moves
    to the nearest earlier working minute, and no further.
 6. Every clock, pause and promise that the new desk can't represent is in the report.
-7. No ticket is lost: all of them are written, or none is.
+7. A clock that the move makes overdue has a row that ends NOW OVERDUE.
+8. No ticket is lost: all of them are written, or none is.
 
 ## Other rules
 - Once an old clock is worked out, its deadline or its time left is rounded down to the minute, even
   if it's untracked: 39m59s becomes 39, and an overrun of 10 seconds becomes -1. The move, and the
   report's rows, start from the rounded clock.
+- Rounding alone is no note, unless it makes a clock overdue. Then the clock has a row under Promises,
+  after any that moves its deadline, which says that it has under a minute left.
 - A clock is due when its last working minute ends, so closing time can be a deadline and opening
   time can't. A deadline outside the new hours moves back to the closing time before it, and so does
   one that's under a minute after opening time.

@@ -13,6 +13,7 @@ pub type Finding =
 
 pub type ClockChange =
   | due_earlier(from: Minute, to: Minute)
+  | under_a_minute  // It wasn't overdue, and is once it's rounded.
   | negative_credit(Int)
   | pause_lost(minutes_left: Int, deadline: Minute)
   | untracked
@@ -20,12 +21,17 @@ pub type ClockChange =
   | added_paused
 
 // A change is only true of a clock that's in the state that its row in the report speaks of.
-spec fn ClockChange.is_true_of(self, clock: MovedClock) -> Bool {
+spec fn ClockChange.is_true_of(self, clock: MovedClock, cutover: Minute) -> Bool {
   match self {
     :due_earlier(from, to) => clock.before == :running(from)
       and clock.after is :running(_, due)
       and due == to
       and to != from
+    :under_a_minute => match clock.exact {
+      :running(deadline) => 0 < deadline - cutover * 60 < 60
+      :paused(seconds_left) => 0 < seconds_left < 60
+      :absent | :finished(_) => false
+    }
     :negative_credit(credit) => credit < 0
       and clock.after is :running(allowance, _) | :paused(allowance)
       and allowance.credit == credit
@@ -39,7 +45,7 @@ spec fn ClockChange.is_true_of(self, clock: MovedClock) -> Bool {
 
 pub spec fn Finding.is_true_of(self, moved: MovedTicket, new_desk: Desk) -> Bool {
   match self {
-    :clock(kind, change) => change.is_true_of(moved.clock(kind))
+    :clock(kind, change) => change.is_true_of(moved.clock(kind), moved.ticket.cutover())
     :no_such_status => counterpart(moved.ticket.status(), new_desk.statuses) is none
     :status_would_pause(name) => name != moved.status.name
       and counterpart(moved.ticket.status(), new_desk.statuses) is some(status)
@@ -49,7 +55,8 @@ pub spec fn Finding.is_true_of(self, moved: MovedTicket, new_desk: Desk) -> Bool
   }
 }
 
-// The clock has the same deadline, or the same pause and minutes, and fits in its new policy.
+// Once it's rounded, the clock has the same deadline, or the same pause and minutes, and fits in
+// its new policy.
 spec fn is_kept_exactly(clock: MovedClock) -> Bool {
   match clock.before {
     :absent => clock.after is :absent
@@ -73,31 +80,33 @@ pub proof fn nothing_changes_unreported(
   claim if findings(moved, new_desk).is_empty() { is_kept_exactly(moved.clock(kind)) }
 
   clock = moved.clock(kind)
+  cutover = moved.ticket.cutover()
   if findings(moved, new_desk).is_empty() {
-    prove every change: ClockChange { not change.is_true_of(clock) } by {
+    prove every change: ClockChange { not change.is_true_of(clock, cutover) } by {
       prove not Finding.clock(kind, change).is_true_of(moved, new_desk)
     }
 
-    prove not ClockChange.untracked.is_true_of(clock)
-    prove not ClockChange.added_running.is_true_of(clock)
-    prove not ClockChange.added_paused.is_true_of(clock)
+    prove not ClockChange.untracked.is_true_of(clock, cutover)
+    prove not ClockChange.added_running.is_true_of(clock, cutover)
+    prove not ClockChange.added_paused.is_true_of(clock, cutover)
     if clock.after is :running(allowance, _) | :paused(allowance) {
-      prove not ClockChange.negative_credit(allowance.credit).is_true_of(clock)
+      prove not ClockChange.negative_credit(allowance.credit).is_true_of(clock, cutover)
     }
 
     if clock.after is :running(_, due) {
       prove if clock.before is :running(from) {
-        not ClockChange.due_earlier(from, due).is_true_of(clock)
+        not ClockChange.due_earlier(from, due).is_true_of(clock, cutover)
       }
 
       prove if clock.before is :paused(left) {
-        not ClockChange.pause_lost(left, due).is_true_of(clock)
+        not ClockChange.pause_lost(left, due).is_true_of(clock, cutover)
       }
     }
   }
 }
 
-// A clock that the move makes overdue has a deadline that's moved back past the cutover.
+// A clock that the move makes overdue had under a minute left, or has a deadline that's moved back
+// past the cutover.
 pub proof fn newly_overdue_is_found(
   moved: MovedTicket,
   old_desk: Desk,
@@ -108,11 +117,12 @@ pub proof fn newly_overdue_is_found(
 
   spec clock = moved.clock(kind)
   spec cutover = moved.ticket.cutover()
-  claim (clock.is_overdue(cutover) and not clock.before.is_overdue(cutover))
-    == (clock.before is :running(from)
-      and clock.after is :running(_, to)
-      and to <= cutover < from
-      and findings(moved, new_desk).has(:clock(kind, :due_earlier(from, to))))
+  claim (clock.is_overdue(cutover) and not clock.exact.is_overdue(cutover))
+    == (findings(moved, new_desk).has(:clock(kind, :under_a_minute))
+      or (clock.before is :running(from)
+        and clock.after is :running(_, to)
+        and to <= cutover < from
+        and findings(moved, new_desk).has(:clock(kind, :due_earlier(from, to)))))
 
   if clock.after is :running(allowance, due) {
     credit_settles_deadline(allowance, due, new_desk.calendars[moved.policy.calendar], cutover)
@@ -142,14 +152,16 @@ pub fn findings(moved: MovedTicket, new_desk: Desk) -> List<Finding> {
           and if finding is :clock(each, _) { ClockKind.all[..index].has(each) })
     }
 
-    found.append(changes(moved.clock(kind)).map(change => Finding.clock(kind, change)))
+    found.append(
+      changes(moved.clock(kind), moved.ticket.cutover()).map(change => Finding.clock(kind, change))
+    )
   }
 
   found
 }
 
-fn changes(clock: MovedClock) -> List<ClockChange> {
-  claim every change: ClockChange { result.has(change) == change.is_true_of(clock) }
+fn changes(clock: MovedClock, cutover: Minute) -> List<ClockChange> {
+  claim every change: ClockChange { result.has(change) == change.is_true_of(clock, cutover) }
 
   // A deadline is reported exactly when it moves, and so is a pause that ends.
   claim if clock.before is :running(from) and clock.after is :running(_, to) {
@@ -168,6 +180,10 @@ fn changes(clock: MovedClock) -> List<ClockChange> {
     (:absent, :running(_, _)) => found.push(:added_running)
     (:absent, :paused(_)) => found.push(:added_paused)
     else => {}
+  }
+
+  if not clock.exact.is_overdue(cutover) and clock.exact.rounded().is_overdue(cutover) {
+    found.push(:under_a_minute)
   }
 
   if clock.after is :running(allowance, _) | :paused(allowance) and allowance.credit < 0 {

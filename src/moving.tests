@@ -2,7 +2,7 @@
 // new desk's a minute at a time.
 import ./calendar { Calendar, Hours, Shift }
 import ./desk { Policies }
-import ./findings { findings }
+import ./findings { Finding, findings }
 import ./minutes { timestamp_of }
 import ./samples { at, ticket_json }
 import ./ticket { read_tickets }
@@ -225,5 +225,13 @@ test "a desk that gains a policy, wherever it's listed, takes its tickets as the
   new_desk.calendars["rival"] = rota.calendar()
   moved = move_ticket(life.ticket(old_desk), old_desk, new_desk)
   expect moved.policy == kept
-  expect findings(moved, new_desk) == []
+
+  // All that can be lost is a clock's last seconds.
+  last_seconds = ClockKind.all.filter(kind => match model_old_clock(life, setup, kind) {
+    :running(deadline) => 0 < deadline - life.cutover() * 60 < 60
+    :paused(seconds_left) => 0 < seconds_left < 60
+    else => false
+  })
+
+  expect findings(moved, new_desk) == last_seconds.map(kind => Finding.clock(kind, :under_a_minute))
 }

@@ -16,7 +16,7 @@ table Section | heading: Str {
 
 fn section_of(finding: Finding) -> Section {
   match finding {
-    :clock(_, :due_earlier(_, _) | :negative_credit(_)) => :promises
+    :clock(_, :due_earlier(_, _) | :under_a_minute | :negative_credit(_)) => :promises
     :clock(_, :pause_lost(_, _)) | :no_such_status | :status_would_pause(_) => :pauses
     :clock(_, :untracked | :added_running | :added_paused) | :closest_has_no_response(_) => :clocks
   }
@@ -65,7 +65,8 @@ fn Notes.rows(self, section: Section) -> List<List<Text>> {
 }
 
 spec fn makes_overdue(finding: Finding, moved: MovedTicket) -> Bool {
-  finding is :clock(_, :due_earlier(from, to)) and to <= moved.ticket.cutover() < from
+  finding is :clock(_, :under_a_minute)
+    or (finding is :clock(_, :due_earlier(from, to)) and to <= moved.ticket.cutover() < from)
 }
 
 spec fn has_line(lines: [Line], moved: MovedTicket, finding: Finding) -> Bool {
@@ -160,6 +161,7 @@ fn describe_change(
       warning = if to <= cutover < from { ", and is NOW OVERDUE" } else { "" }
       "moves from {local(from, time_zone)}, outside the new hours, to {local(to, time_zone)}{warning}"
     }
+    :under_a_minute => "has under a minute left, and is NOW OVERDUE"
     :negative_credit(credit) =>
       "has {length(-credit)} more than its policy allows, so its credit is negative"
     :pause_lost(minutes_left, deadline) => "is no longer paused: it has {remaining(minutes_left)}, and is due {local(deadline, time_zone)}"

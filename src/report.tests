@@ -94,3 +94,36 @@ test "an added response clock that's paused isn't said to be timed from the cuto
   expect report_on([ticket], from: old_desk_json.replace(`"response_minutes": 30,`, ""))
     .ends_with("  A  response is timed once its pause ends, since the old policy didn't time it\n")
 }
+
+test "a clock with under a minute left is NOW OVERDUE, besides any other row" {
+  moves = "  A  resolution moves from Fri 2027-01-08 18:00 GMT, outside the new hours, to Fri 2027-01-08 17:00 GMT\n"
+  text = report_on([answered("A", "P1", each("14:00:01", "14:00:59"), "open")])
+  expect text.contains("Overdue: 0 before the move, 1 after.")
+  expect text.ends_with(
+    "Promises\n{moves}  A  resolution has under a minute left, and is NOW OVERDUE\n"
+  )
+}
+
+test "an untracked response is rounded too, and may be left with no time" {
+  untimed =
+    new_desk_json.replace(`"response_minutes": 30,`, "").replace(`"response_minutes": 90,`, "")
+  ticket = ticket_json("A", "P1", ["2027-01-08 10:00 open", "2027-01-08 10:29:01 waiting"])
+  text = report_on([ticket], to: untimed)
+  expect text.contains("Overdue: 0 before the move, 1 after.")
+  expect text.ends_with(`
+    Promises
+      A  response has under a minute left, and is NOW OVERDUE
+
+    Clocks
+      A  response isn't timed by any new policy: it has 0h00m left
+
+    `)
+}
+
+test "a deadline that's seconds after the next opening time has just the row that moves it" {
+  expect report_on([answered("A", "P2", "09:00:30", "open")], to: old_desk_json).ends_with(`
+    Promises
+      A  resolution moves from Mon 2027-01-11 09:00 GMT, outside the new hours, to Fri 2027-01-08 17:00 GMT, and is NOW OVERDUE
+
+    `)
+}
