@@ -23,6 +23,8 @@ The old desk's clocks are measured to the second.
   report's rows, start from the rounded clock.
 - Rounding alone is no note, unless it makes a clock overdue. Then the clock has a row under Promises,
   after any that moves its deadline, which says that it has under a minute left.
+- The line after "Overdue:" counts the running and paused old clocks that rounding changed, and is
+  left out if there are none.
 - A clock is due when its last working minute ends, so closing time can be a deadline and opening
   time can't. A deadline outside the new hours moves back to the closing time before it, and so does
   one that's under a minute after opening time.

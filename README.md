@@ -47,7 +47,9 @@ clock has no deadline. A response that has been given is `met` or `missed`. One 
 but that no new policy times, is `untracked`, and has its old deadline or minutes.
 
 The new desk takes whole minutes. So once an old clock is worked out, its deadline is rounded down
-to the minute, or its time left if it's paused.
+to the minute, or its time left if it's paused. The report counts the clocks that this changed.
+Rounding alone is no note, and the ticket still counts as moved exactly, unless a clock had under a
+minute left. That one arrives overdue, and its row ends NOW OVERDUE.
 
 ## Limits
 - The new desk has to accept a negative credit. A ticket can have more time left than its new policy

@@ -15,10 +15,10 @@ fn with_tickets(tickets: [Text], scene: fn()) {
   })
 }
 
-// Returns the first ticket that was written, with no white space.
-fn first_written() -> Text {
+// Returns a ticket that was written, with no white space.
+fn written(index: Int) -> Text {
   moved = json.parse(scenarios.read_file("moved") else panic("the tickets were written"))
-  moved.at("tickets").item(0).json().words().list().join("")
+  moved.at("tickets").item(index).json().words().list().join("")
 }
 
 fn refusal(message: Str) -> CommandResult {
@@ -31,7 +31,7 @@ test "a ticket is written with its new clocks, and all that it came with" with s
     .replace(`"history"`, `"details": {"cost": 1.50, "tags": [null, "é,{"]}, "history"`)
   with_tickets([ticket], () => {
     expect run_command(command).exit_code == 0
-    expect first_written()
+    expect written(0)
       == `{"id":"A","priority":"Normal","status":"pending","overdue":false,`
         + `"response":{"state":"met"},`
         + `"resolution":{"state":"paused","target_minutes":600,"credit_minutes":165,`
@@ -46,7 +46,7 @@ test "an overdue clock that the new desk can't track keeps its ticket overdue" w
     untimed = new_desk_json.replace(`"response_minutes": 30,`, "")
     write_file("new", untimed.replace(`"response_minutes": 90,`, ""))
     _ = run_command(command)
-    expect first_written().contains(
+    expect written(0).contains(
       `"overdue":true,"response":{"state":"untracked","deadline":"2027-01-08T16:00:00Z"},`
         + `"resolution":{"state":"running","target_minutes":600,"credit_minutes":-3540,`
         + `"minutes_left":4140,"deadline":"2027-01-11T15:00:00Z"}`
@@ -195,12 +195,94 @@ fn resolution(credit: Int, due: Str? = none) -> Text {
     + "\"credit_minutes\":{credit},\"minutes_left\":{60 - credit}{deadline}}"
 }
 
+// The report on one ticket that had one clock rounded, and wasn't overdue before the move.
+fn noted(overdue_after: Int, section: Str, rows: [Str]) -> CommandResult {
+  CommandResult {
+    exit_code: 1,
+    stdout: "Moved 1 ticket: 0 exactly, 1 with notes.\n"
+      + "Overdue: 0 before the move, {overdue_after} after.\n"
+      + "Rounded down to a whole minute: 1 clock.\n\nPolicies\n  P1  ->  P1  1 ticket\n"
+      + "\n{section}\n{rows.map(row => "  A  {row}\n").join("")}",
+  }
+}
+
 test "the seconds of each stretch add up, and can make a ticket overdue" with scenarios {
   history = ["09:00 open", "09:29:59 waiting", "10:00 open", "10:20:59 waiting", "11:50 open"]
   with_tickets([on_friday(history)], () => {
-    outcome = move_at("12:00")
-    expect first_written().contains(`"overdue":true,` + resolution(61, due: "11:59"))
-    expect outcome.exit_code == 0
-    expect outcome.stdout.contains("Overdue: 1 before the move, 1 after.")
+    expect move_at("12:00") == CommandResult {
+      stdout: "Moved 1 ticket: 1 exactly, 0 with notes.\nOverdue: 1 before the move, 1 after.\n"
+        + "Rounded down to a whole minute: 1 clock.\n\nPolicies\n  P1  ->  P1  1 ticket\n",
+    }
+
+    expect written(0).contains(`"overdue":true,` + resolution(61, due: "11:59"))
+  })
+}
+
+test "a paused clock with 30 seconds left arrives overdue" with scenarios {
+  with_tickets([on_friday(["09:00 open", "09:59:30 waiting"])], () => {
+    expect move_at("12:00")
+      == noted(1, "Promises", ["resolution has under a minute left, and is NOW OVERDUE"])
+    expect written(0).contains(`"overdue":true,` + resolution(60))
+  })
+}
+
+test "a running clock with 20 seconds left arrives overdue" with scenarios {
+  with_tickets([on_friday(["11:00:20 open"])], () => {
+    expect move_at("12:00")
+      == noted(1, "Promises", ["resolution has under a minute left, and is NOW OVERDUE"])
+    expect written(0).contains(`"overdue":true,` + resolution(60, due: "12:00"))
+  })
+}
+
+test "a deadline 30 seconds after opening time moves back to closing time" with scenarios {
+  with_tickets([on_friday(["16:00:30 open"])], () => {
+    row = "resolution moves from Mon 2027-01-11 09:00 GMT, outside the new hours, to Fri 2027-01-08 17:00 GMT"
+    expect move_at("16:30") == noted(0, "Promises", [row])
+    expect written(0).contains(`"overdue":false,` + resolution(30, due: "17:00"))
+  })
+}
+
+test "fractions, and seconds outside working hours, leave nothing to round" with scenarios {
+  tickets = [
+    on_friday(["09:00:40.900 open", "09:20:40.100 waiting"]),
+    on_friday(["08:59:30 open", "09:10 waiting"], id: "B"),
+  ]
+
+  with_tickets(tickets, () => {
+    expect move_at("12:00") == CommandResult {
+      stdout: "Moved 2 tickets: 2 exactly, 0 with notes.\nOverdue: 0 before the move, 0 after.\n"
+        + "\nPolicies\n  P1  ->  P1  2 tickets\n",
+    }
+
+    expect written(0).contains(resolution(20)) and written(1).contains(resolution(10))
+  })
+}
+
+test "a response at its deadline is met, and one a second later is missed" with scenarios {
+  timed = hour_desk.replace(`"resolution_minutes"`, `"response_minutes": 30, "resolution_minutes"`)
+  tickets = [
+    on_friday(["11:10:30 open"], responded: "11:40:30"),
+    on_friday(["11:10:30 open"], responded: "11:40:31", id: "B"),
+  ]
+
+  with_tickets(tickets, () => {
+    expect move_at("12:00", from: timed, to: timed) == CommandResult {
+      stdout: "Moved 2 tickets: 2 exactly, 0 with notes.\nOverdue: 0 before the move, 0 after.\n"
+        + "Rounded down to a whole minute: 2 clocks.\n\nPolicies\n  P1  ->  P1  2 tickets\n",
+    }
+
+    expect written(0).contains(`"response":{"state":"met"},` + resolution(50, due: "12:10"))
+    expect written(1).contains(`"response":{"state":"missed"},` + resolution(50, due: "12:10"))
+  })
+}
+
+test "a clock that loses its pause runs on with its whole minutes" with scenarios {
+  with_tickets([on_friday(["09:00 open", "09:20:01 waiting"])], () => {
+    no_pauses = hour_desk.replace(`, {"name": "waiting", "pauses": ["response", "resolution"]}`, "")
+    expect move_at("12:00", to: no_pauses) == noted(0, "Pauses", [
+      `status is "open", since nothing replaces "waiting"`,
+      "resolution is no longer paused: it has 0h39m left, and is due Fri 2027-01-08 12:39 GMT",
+    ])
+    expect written(0).contains(resolution(21, due: "12:39"))
   })
 }

@@ -58,6 +58,14 @@ pub fn ExactClock.rounded(self) -> OldClock {
   }
 }
 
+pub fn ExactClock.is_changed_by_rounding(self) -> Bool {
+  match self {
+    :absent | :finished(_) => false
+    :running(deadline) => deadline % 60 != 0
+    :paused(seconds_left) => seconds_left % 60 != 0
+  }
+}
+
 // A deadline falls outside the years 0 to 9999, so it can't be written.
 pub data DeadlineOutOfRange {}
 

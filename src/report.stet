@@ -1,7 +1,7 @@
 // Tells the people who run the desk what the move did, and what it couldn't carry over.
 import unicode
 import zone
-import ./desk { Desk }
+import ./desk { ClockKind, Desk }
 import ./findings { ClockChange, Finding, findings }
 import ./minutes { Minute, moment_of }
 import ./moving { MovedClock, MovedTicket }
@@ -113,6 +113,16 @@ fn summary(moves: [MovedTicket], changed: Int) -> Text {
   overdue_after = moves.count(moved => moved.is_overdue())
   "Moved {moves.size.with_noun("ticket", "tickets")}: {moves.size - changed} exactly, "
     + "{changed} with notes.\nOverdue: {overdue_before} before the move, {overdue_after} after.\n"
+    + rounding_line(moves)
+}
+
+fn rounding_line(moves: [MovedTicket]) -> Text {
+  count = moves.sum(moved => {
+    ClockKind.all.count(kind => moved.clock(kind).exact.is_changed_by_rounding())
+  })
+
+  if count == 0 { return "" }
+  "Rounded down to a whole minute: {count.with_noun("clock", "clocks")}.\n"
 }
 
 fn policy_rows(moves: [MovedTicket]) -> List<List<Text>> {

@@ -127,3 +127,15 @@ test "a deadline that's seconds after the next opening time has just the row tha
 
     `)
 }
+
+test "each clock that rounding changes is counted, but not a response that's been given" {
+  opened = "2027-01-08 16:00:30 open"
+  tickets = [
+    ticket_json("both", "P2", [opened]),
+    ticket_json("answered", "P2", [opened], responded: "2027-01-08 16:10:10"),
+    ticket_json("overrun", "P2", ["2027-01-04 09:00 open", "2027-01-06 09:00:10 waiting"]),
+    ticket_json("neither", "P2", [opened, "2027-01-08 16:10:30 waiting"]),
+  ]
+
+  expect report_on(tickets).contains(" after.\nRounded down to a whole minute: 5 clocks.\n\n")
+}
