@@ -108,6 +108,6 @@ Only tested:
 The proofs take on trust the time zone data that's built in, and the claims of Stet's libraries.
 That data is as old as the toolchain that built the program.
 
-The tests compare moves with clocks that tick a minute at a time. They also check 5,000 tickets and
-every line about them in the report against a separate model in Python, at each of two cutovers. The
-program moves those in about half a second.
+The tests compare moves with clocks that tick, a second at a time on the old desk. They also check
+5,000 tickets and every line about them in the report against a separate model in Python, at each of
+two cutovers, with and without seconds. The program moves those in about half a second.

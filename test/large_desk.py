@@ -2,7 +2,8 @@
 """Moves 5,000 tickets between desks in several time zones, and checks what's written and reported.
 
 The check shares nothing with the program: it lists each calendar's working minutes by asking
-Python's zoneinfo about every one, over a year that has both clock changes.
+Python's zoneinfo about every one, over a year that has both clock changes. The tickets' times are
+in whole minutes in two of the moves, and have seconds in two more.
 """
 import json
 import os
@@ -19,12 +20,18 @@ KINDS = ["response", "resolution"]
 DAY = 24 * 60
 
 
+def second_of(text):
+    return int(datetime.fromisoformat(text.replace("Z", "+00:00")).timestamp())
+
+
 def minute_of(text):
-    return int(datetime.fromisoformat(text.replace("Z", "+00:00")).timestamp()) // 60
+    minute, seconds = divmod(second_of(text), 60)
+    assert seconds == 0
+    return minute
 
 
-def text_of(minute):
-    return datetime.fromtimestamp(minute * 60, timezone.utc).isoformat()
+def text_of(second):
+    return datetime.fromtimestamp(second, timezone.utc).isoformat()
 
 
 # Both new calendars are open at the first, and shut at the second.
@@ -83,36 +90,51 @@ def find(items, field, value):
     return next(item for item in items if item.get(field) == value)
 
 
-def make_ticket(number, cutover):
+def make_ticket(number, cutover, step):
+    """Makes a ticket whose times are all multiples of `step` seconds."""
     age = random.choice([300, 3 * DAY, 20 * DAY, 220 * DAY])
     if age > 20 * DAY:  # An old ticket is running, so its deadline is within the listed minutes.
         last = "open"
     else:
         last = random.choice(OLD["statuses"])["name"]
-    times = sorted(cutover - random.randrange(age) for _ in range(random.randint(1, 8)))
+    times = sorted(cutover * 60 - random.randrange(0, age * 60, step)
+                   for _ in range(random.randint(1, 8)))
     statuses = [random.choice(OLD["statuses"])["name"] for _ in times[1:]] + [last]
     ticket = {"id": f"T{number}", "priority": random.choice(list(CLOSEST)),
               "history": [{"at": text_of(t), "status": s} for t, s in zip(times, statuses)],
               "details": {"subject": f'"quoted", \\ and é {number}'}}
     if random.random() < 0.5:
-        ticket["responded"] = text_of(random.randint(times[0], cutover))
+        ticket["responded"] = text_of(random.randrange(times[0], cutover * 60 + 1, step))
     return ticket
 
 
+def seconds_before(working, time):
+    """Counts the working seconds before a time."""
+    minute, seconds = divmod(time, 60)
+    whole = bisect_left(working, minute)
+    return whole * 60 + (seconds if working[whole] == minute else 0)
+
+
+def end_of_second(working, count):
+    """Returns the time by which that many working seconds have passed."""
+    whole, seconds = divmod(count - 1, 60)
+    return working[whole] * 60 + seconds + 1
+
+
 def old_clock(ticket, kind, cutover):
-    """Returns whether the clock is paused, the minutes it has left, and its deadline if it runs on."""
+    """Returns whether the clock is paused, the seconds it has left, and its deadline if it runs on."""
     old_policy = find(OLD["policies"], "priority", ticket["priority"])
-    working, left = WORKING[old_policy["calendar"]], old_policy[f"{kind}_minutes"]
-    times = [minute_of(change["at"]) for change in ticket["history"]] + [cutover]
+    working, left = WORKING[old_policy["calendar"]], old_policy[f"{kind}_minutes"] * 60
+    times = [second_of(change["at"]) for change in ticket["history"]] + [cutover * 60]
+    counts = [seconds_before(working, time) for time in times]
     deadline = None
-    for change, start, end in zip(ticket["history"], times, times[1:]):
+    for change, first, after in zip(ticket["history"], counts, counts[1:]):
         is_paused = kind in find(OLD["statuses"], "name", change["status"]).get("pauses", [])
         if not is_paused:
-            first, after = bisect_left(working, start), bisect_left(working, end)
             if 0 < left <= after - first:
-                deadline = working[first + left - 1] + 1
+                deadline = end_of_second(working, first + left)
             left -= after - first
-    return is_paused, left, deadline or working[bisect_left(working, cutover) + left - 1] + 1
+    return is_paused, left, deadline or end_of_second(working, counts[-1] + left)
 
 
 def length(minutes):
@@ -136,10 +158,15 @@ def check_status(ticket, moved, note):
 def check_clock(ticket, moved, kind, cutover, note):
     """Checks one clock that was written, notes what the report owes, and returns its case."""
     clock = moved[kind]
-    was_paused, old_left, promised = old_clock(ticket, kind, cutover)
+    was_paused, seconds_left, exactly_due = old_clock(ticket, kind, cutover)
     if kind == "response" and "responded" in ticket:
-        assert clock == {"state": "missed" if minute_of(ticket["responded"]) > promised else "met"}
+        assert clock == {"state": "missed" if second_of(ticket["responded"]) > exactly_due else "met"}
         return clock["state"]
+
+    old_left, promised = seconds_left // 60, exactly_due // 60
+    is_out_of_time = old_left <= 0 if was_paused else promised <= cutover
+    if is_out_of_time and seconds_left > 0:
+        note("Promises", f"{kind} has under a minute left, and is NOW OVERDUE")
 
     new_policy = find(NEW["policies"], "priority", moved["priority"])
     working = WORKING[new_policy["calendar"]]
@@ -147,7 +174,7 @@ def check_clock(ticket, moved, kind, cutover, note):
     is_paused = kind in find(NEW["statuses"], "name", moved["status"]).get("pauses", [])
     assert clock["state"] == ("paused" if is_paused else "running")
     assert clock["minutes_left"] == left
-    assert old_left > 0 or (left <= 0 and moved["overdue"])
+    assert not is_out_of_time or (left <= 0 and moved["overdue"])
     if not is_paused:
         deadline = working[bisect_left(working, cutover) + left - 1] + 1
         assert minute_of(clock["deadline"]) == deadline
@@ -166,23 +193,23 @@ def check_clock(ticket, moved, kind, cutover, note):
         return "paused" if is_paused else "resumed"
 
     assert not is_paused
-    assert deadline == working[bisect_left(working, promised) - 1] + 1 <= promised
+    assert deadline == working[bisect_left(working, promised) - 1] + 1 <= exactly_due / 60
     if deadline != promised:
-        warning = ", and is NOW OVERDUE" if left <= 0 < old_left else ""
+        warning = ", and is NOW OVERDUE" if left <= 0 and not is_out_of_time else ""
         note("Promises", f"{kind} moves from {local(promised, hours)}, outside the new "
                          f"hours, to {local(deadline, hours)}{warning}")
     return "kept" if deadline == promised else "earlier"
 
 
-def check_move(cutover):
+def check_move(cutover, step):
     """Moves 5,000 tickets, and returns how many the move made overdue."""
-    tickets = [make_ticket(number, cutover) for number in range(5000)]
+    tickets = [make_ticket(number, cutover, step) for number in range(5000)]
     for name, value in [("old", OLD), ("new", NEW), ("tickets", tickets)]:
         with open(name, "w") as file:
             json.dump(value, file)
 
     run = subprocess.run([os.environ["PROGRAM"], "tickets", "--from", "old", "--to", "new", "--at",
-                          text_of(cutover), "--out", "moved"], capture_output=True, text=True)
+                          text_of(cutover * 60), "--out", "moved"], capture_output=True, text=True)
     assert run.returncode == 1, run.stderr
     with open("moved", encoding="utf-8") as file:
         document = json.load(file)
@@ -208,15 +235,22 @@ def check_move(cutover):
     lines = [(heading, *re.split("  +", row.strip())) for heading, *rows in sections for row in rows]
     assert sorted(lines) == sorted(owed), sorted(set(lines) ^ set(owed))[:4]
     noted = len({name for _, name, _ in owed})
-    were_overdue = sum(any(old_clock(ticket, kind, cutover)[1] <= 0 for kind in KINDS
-                           if kind == "resolution" or "responded" not in ticket)
-                       for ticket in tickets)
+    open_clocks = [[old_clock(ticket, kind, cutover) for kind in KINDS
+                    if kind == "resolution" or "responded" not in ticket] for ticket in tickets]
+    were_overdue = sum(any(left <= 0 for _, left, _ in clocks) for clocks in open_clocks)
     are_overdue = sum(moved["overdue"] for moved in written)
+    rounded = sum((left if is_paused else due) % 60 != 0
+                  for clocks in open_clocks for is_paused, left, due in clocks)
+    assert (rounded > 0) == (step < 60)
     assert summary == [f"Moved 5,000 tickets: {5000 - noted} exactly, {noted} with notes.",
-                       f"Overdue: {were_overdue} before the move, {are_overdue} after."], summary
+                       f"Overdue: {were_overdue} before the move, {are_overdue} after.",
+                       *([f"Rounded down to a whole minute: {rounded:,} clocks."] if rounded else [])
+                       ], summary
     return are_overdue - were_overdue
 
 
 random.seed(1)
-assert check_move(CUTOVERS[0]) == 0
-assert check_move(CUTOVERS[1]) > 100
+assert check_move(CUTOVERS[0], step=60) == 0
+assert check_move(CUTOVERS[1], step=60) > 100
+assert check_move(CUTOVERS[0], step=1) > 0  # Some clocks have under a minute left.
+assert check_move(CUTOVERS[1], step=1) > 100
