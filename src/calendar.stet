@@ -7,7 +7,9 @@ import json { Json }
 import time
 import tzdata
 import zone
-import ./minutes { Minute, first_minute, last_minute, minutes_per_day, moment_of }
+import ./minutes {
+  Minute, MinuteEnd, end_of_time, first_minute, last_minute, minutes_per_day, moment_of,
+}
 import ./timetable { Timetable, counts_working_minutes }
 
 pub data Calendar { zone: ZoneName, hours: Hours, holidays: List<time.Date> = [] }
@@ -143,7 +145,7 @@ pub spec fn Calendar.is_listed_in(self, timetable: Timetable, start: Int, end: I
   (every minute: Int {
     if timetable.is_working(minute) { @is_working(minute) }
   })
-    and every time: Minute {
+    and every time: MinuteEnd {
       if start <= time <= end or timetable.is_working(time - 1) {
         timetable.count_before(time) - timetable.count_before(start)
           == @minutes_between(start, time)
@@ -152,7 +154,7 @@ pub spec fn Calendar.is_listed_in(self, timetable: Timetable, start: Int, end: I
 }
 
 // Lists the working minutes from `start` up to but not including `end`.
-fn Calendar.lay_out(self, start: Minute, end: Minute) -> Timetable {
+fn Calendar.lay_out(self, start: Minute, end: MinuteEnd) -> Timetable {
   claim every minute: Int {
     result.is_working(minute) == (start <= minute < end and @is_working(minute))
   }
@@ -210,7 +212,7 @@ fn add_shifts(
   shifts: [Shift],
   midnight: Int,
   start: Minute,
-  end: Minute,
+  end: MinuteEnd,
 ) {
   proved require is_in_order(shifts)
   claim every minute: Int {
@@ -248,24 +250,24 @@ pub fn Calendar.timetable(self, start: Minute, end: Minute, before: Int, after: 
   proved require start <= end
   claim @is_listed_in(result, start, end)
   claim result.count_before(start) >= min(before, @minutes_between(first_minute, start))
-  claim result.count_before(last_minute) - result.count_before(end)
-    >= min(after, @minutes_between(end, last_minute))
+  claim result.count_before(end_of_time) - result.count_before(end)
+    >= min(after, @minutes_between(end, end_of_time))
 
   var reach_back = minutes_per_day, reach_on = minutes_per_day
   loop {
     invariant reach_back > 0 and reach_on > 0
 
     from = max(start - reach_back, first_minute)
-    until = min(end + reach_on, last_minute)
+    until = min(end + reach_on, end_of_time)
     timetable = @lay_out(from, until)
-    prove every time: Minute {
+    prove every time: MinuteEnd {
       timetable.count_before(time) == @minutes_between(from, max(from, min(time, until)))
     } by {
       counts_agree(self, timetable, from, until, time)
     }
 
     needs_earlier = from > first_minute and timetable.worked_by(start) < before
-    needs_later = until < last_minute and timetable.total() - timetable.worked_by(end) < after
+    needs_later = until < end_of_time and timetable.total() - timetable.worked_by(end) < after
     if not needs_earlier and not needs_later { return timetable }
     if needs_earlier { reach_back *= 4 }
     if needs_later { reach_on *= 4 }

@@ -58,7 +58,7 @@ test "a timetable reaches as far as it's asked to" {
 test "a timetable stops at the years 0 and 9999" {
   expect always_open().timetable(first_minute, first_minute, 9, 0).worked_by(first_minute) == 0
   late = always_open().timetable(last_minute, last_minute, 0, 9)
-  expect late.total() == late.worked_by(last_minute)
+  expect late.total() == late.worked_by(last_minute) + 1
 }
 
 test "two calendars are as far apart as the minutes that just one of them works in a year" {

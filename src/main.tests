@@ -73,6 +73,28 @@ test "a deadline after the year 9999 is refused" with scenarios {
   })
 }
 
+test "a deadline in the last minute of the year 9999 is rounded like any other" with scenarios {
+  opened = each("9999-12-31 19:59", "9999-12-31 19:59:01", "9999-12-31 19:59:59")
+  with_tickets([ticket_json("A", "P1", ["{opened} open"], responded: opened)], () => {
+    write_file("new", old_desk_json)
+    expect run_command(command.replace("2027-01-08T18", "9999-12-31T23")).exit_code == 0
+    expect written(0).contains(`"deadline":"9999-12-31T23:59:00Z"`)
+  })
+}
+
+test "a deadline just as the year 9999 ends is refused, on either desk" with scenarios {
+  ticket = each(
+    ticket_json("A", "P1", ["9999-12-31 20:00 open"]),
+    ticket_json("A", "P1", ["9999-12-31 20:00 open", "9999-12-31 23:00 waiting"]),
+  )
+
+  with_tickets([ticket], () => {
+    write_file("new", old_desk_json.replace("waiting", "on hold"))
+    expect run_command(command.replace("2027-01-08T18", "9999-12-31T23"))
+      == refusal(`ticket "A": a deadline is outside the years 0 to 9999`)
+  })
+}
+
 test "a cutover that isn't on a whole minute is refused" with scenarios {
   with_tickets([ticket_json("A", "P1", ["2027-01-08 16:00 open"])], () => {
     outcome = run_command(command.replace(":00Z", each(":01Z", ":30Z", ":59Z", ":00.000000001Z")))

@@ -10,8 +10,13 @@ pub type Minute = Int where first_minute <= it <= last_minute
 pub const first_minute = -1_036_120_320
 pub const last_minute = 4_223_371_679
 
+// Where a run of minutes stops. That may be as the year 9999 ends, which no timestamp can name.
+pub type MinuteEnd = Int where first_minute <= it <= end_of_time
+
+pub const end_of_time = last_minute + 1
+
 // A time, in seconds since 1970 began in UTC.
-pub type Second = Int where first_minute * 60 <= it < (last_minute + 1) * 60
+pub type Second = Int where first_minute * 60 <= it < end_of_time * 60
 
 pub const minutes_per_day = 24 * 60
 

@@ -183,5 +183,5 @@ fn keep_minutes(
 fn start(allowance: Allowance, timetable: Timetable, cutover: Minute) -> NewClock {
   deadline = timetable.end_of_minute(timetable.worked_by(cutover) + allowance.minutes_left())
     else fail DeadlineOutOfRange {}
-  :running(allowance, deadline)
+  :running(allowance, Minute.of(deadline) else fail DeadlineOutOfRange {})
 }

@@ -2,7 +2,7 @@
 // seconds, so a clock is worked out to the second, and only then rounded for the new desk.
 import ./calendar { Calendar, counts_each_second }
 import ./desk { ClockKind }
-import ./minutes { Minute, Second, last_minute }
+import ./minutes { Minute, Second, end_of_time }
 import ./ticket { Stay, Stays, Ticket }
 import ./timetable { Timetable }
 
@@ -131,12 +131,12 @@ pub proof fn overdue_means_used_up(
       and used_by(ticket, kind, calendar, ticket.cutover() * 60) >= target * 60)
 }
 
-// A running clock would still have time left at the end of the year 9999.
+// A running clock would still have time left in the last second of the year 9999.
 spec fn never_runs_out(ticket: Ticket, kind: ClockKind, calendar: Calendar) -> Bool {
   ticket.policy.target(kind) is some(target)
     and not (kind == :response and ticket.responded is not none)
     and not ticket.status().pauses.has(kind)
-    and used_by(ticket, kind, calendar, last_minute * 60) < target * 60
+    and used_by(ticket, kind, calendar, end_of_time * 60 - 1) < target * 60
 }
 
 // Returns the response clock, and then the resolution clock.
@@ -166,8 +166,8 @@ fn read_clock(
 ) -> ExactClock {
   proved require calendar.is_listed_in(timetable, ticket.opened().floor_div(60), ticket.cutover())
   proved require if ticket.policy.target(kind) is some(allowed) {
-    timetable.count_before(last_minute) - timetable.count_before(ticket.cutover())
-      >= min(allowed, calendar.minutes_between(ticket.cutover(), last_minute))
+    timetable.count_before(end_of_time) - timetable.count_before(ticket.cutover())
+      >= min(allowed, calendar.minutes_between(ticket.cutover(), end_of_time))
   }
 
   claim fails == never_runs_out(ticket, kind, calendar)

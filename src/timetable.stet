@@ -1,10 +1,10 @@
 // The working minutes of a calendar over a stretch of time, in UTC. All of the clock arithmetic
 // rests on two questions: how many working minutes have passed by a given time, and at what time a
 // given number of them have passed. The old desk asks the same of seconds.
-import ./minutes { Minute, Second }
+import ./minutes { Minute, MinuteEnd, Second, end_of_time }
 
 // An unbroken run of working minutes, from `start` up to but not including `end`.
-data Span { start: Minute, end: Minute, worked_before: Int } where start < end
+data Span { start: Minute, end: MinuteEnd, worked_before: Int } where start < end
 
 pub type Timetable { spans: List<Span> = [] }
   claim every i in 0..@spans.size {
@@ -34,7 +34,7 @@ pub spec fn Timetable.seconds_before(self, time: Int) -> Int {
 pub fn Timetable.new() -> Timetable { Timetable {} }
 
 // Makes the minutes from `start` up to `end` working minutes. They come after all earlier ones.
-pub fn Timetable.add(edit self, start: Minute, end: Minute) {
+pub fn Timetable.add(edit self, start: Minute, end: MinuteEnd) {
   require start < end
   require if @spans.last() is some(last) { last.end <= start }
   claim every minute: Int {
@@ -51,7 +51,7 @@ pub fn Timetable.total(self) -> Int {
   last.worked_before + (last.end - last.start)
 }
 
-pub fn Timetable.worked_by(self, time: Minute) -> Int {
+pub fn Timetable.worked_by(self, time: MinuteEnd) -> Int {
   claim result == @count_before(time)
 
   at = @spans.partition_point(span => span.end <= time)
@@ -60,7 +60,7 @@ pub fn Timetable.worked_by(self, time: Minute) -> Int {
 }
 
 // Returns the time at which the working minute number `count` ends, counting from 1.
-pub fn Timetable.end_of_minute(self, count: Int) -> Minute? {
+pub fn Timetable.end_of_minute(self, count: Int) -> MinuteEnd? {
   claim (result is not none) == (1 <= count <= @total())
   claim if result is some(end) { @count_before(end) == count and @is_working(end - 1) }
 
@@ -78,16 +78,17 @@ pub fn Timetable.seconds_worked_by(self, time: Second) -> Int {
   span.worked_before * 60 + max(0, time - span.start * 60)
 }
 
-// Returns the time at which the working second number `count` ends, counting from 1.
+// Returns the time at which the working second number `count` ends, counting from 1, unless that's
+// after the year 9999.
 pub fn Timetable.end_of_second(self, count: Int) -> Second? {
-  claim (result is not none) == (1 <= count <= @total() * 60)
+  claim (result is not none) == (1 <= count <= @seconds_before(end_of_time * 60 - 1))
   claim if result is some(end) {
     @seconds_before(end) == count and @is_working((end - 1).floor_div(60))
   }
 
   minutes = count.ceil_div(60)
   end = try @end_of_minute(minutes)
-  end * 60 - (minutes * 60 - count)
+  Second.of(end * 60 - (minutes * 60 - count))
 }
 
 // How many minutes are working minutes in both timetables.

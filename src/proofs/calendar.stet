@@ -42,8 +42,8 @@ proof fn counts_agree(
   calendar: Calendar,
   timetable: Timetable,
   from: Minute,
-  until: Minute,
-  time: Minute,
+  until: MinuteEnd,
+  time: MinuteEnd,
 ) {
   require from <= until
   require every minute: Int {
