@@ -8,7 +8,7 @@ import time
 import tzdata
 import zone
 import ./minutes {
-  Minute, MinuteEnd, end_of_time, first_minute, last_minute, minutes_per_day, moment_of,
+  Minute, MinuteEnd, Second, end_of_time, first_minute, last_minute, minutes_per_day, moment_of,
 }
 import ./timetable { Timetable, counts_working_minutes }
 

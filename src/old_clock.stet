@@ -1,6 +1,6 @@
 // Works out where a ticket's clocks stand at the cutover, by the old desk's rules. It counts
 // seconds, so a clock is worked out to the second, and only then rounded for the new desk.
-import ./calendar { Calendar, counts_each_second }
+import ./calendar { Calendar, counts_each_second, reaches_far_enough, seconds_agree }
 import ./desk { ClockKind }
 import ./minutes { Minute, Second, end_of_time }
 import ./ticket { Stay, Stays, Ticket }
@@ -184,9 +184,13 @@ fn read_clock(
   seconds_left = target * 60 - usage.seconds
   if ticket.status().pauses.has(kind) { return :paused(seconds_left) }
   if usage.ran_out is some(ran_out) { return :running(ran_out) }
+  spec (first, last) = (ticket.opened().floor_div(60), ticket.cutover())
+  proof seconds_agree(calendar, timetable, first, last, last * 60)
+  proof reaches_far_enough(calendar, timetable, first, last, target)
   deadline = timetable.end_of_second(
     timetable.seconds_worked_by(ticket.cutover() * 60) + seconds_left
   ) else fail DeadlineOutOfRange {}
+  proof seconds_agree(calendar, timetable, first, last, deadline)
   proof counts_each_second(calendar, deadline - 1)
   :running(deadline)
 }
@@ -230,6 +234,7 @@ fn add_up(
   )
   claim result.is_total_of(stays, stays[stays.size - 1].end, kind, target, calendar)
 
+  spec (first, last) = (stays[0].start.floor_div(60), stays[stays.size - 1].end.floor_div(60))
   var usage = Usage { seconds: 0, ran_out: none }
   for index, stay in stays {
     invariant index == 0 or stays[0].start <= stays[index - 1].end
@@ -254,10 +259,13 @@ fn add_up(
     if stay.status.pauses.has(kind) { continue }
     before = timetable.seconds_worked_by(stay.start)
     worked = timetable.seconds_worked_by(stay.end) - before
+    proof seconds_agree(calendar, timetable, first, last, stay.start)
+    proof seconds_agree(calendar, timetable, first, last, stay.end)
     prove worked == calendar.seconds_between(stay.start, stay.end)
     if usage.seconds < target <= usage.seconds + worked {
       deadline = timetable.end_of_second(before + target - usage.seconds)
         else panic("that second is in the stay")
+      proof seconds_agree(calendar, timetable, first, last, deadline)
       proof counts_each_second(calendar, deadline - 1)
       prove calendar.seconds_between(stay.start, deadline) == target - usage.seconds
       prove calendar.seconds_between(stay.start, deadline - 1) == target - usage.seconds - 1

@@ -27,6 +27,7 @@ pub spec fn Timetable.count_before(self, time: Int) -> Int { length_before(@span
 
 // How many working seconds come before the second `time`.
 pub spec fn Timetable.seconds_before(self, time: Int) -> Int {
+  opaque
   minute = time.floor_div(60)
   @count_before(minute) * 60 + if @is_working(minute) { time.floor_mod(60) } else { 0 }
 }

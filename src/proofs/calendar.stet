@@ -37,6 +37,60 @@ pub proof fn counts_each_second(calendar: Calendar, second: Int) {
     == if calendar.is_working(second.floor_div(60)) { 1 } else { 0 }
 }
 
+pub proof fn counts_seconds_forward(calendar: Calendar, earlier: Int, later: Int) {
+  about calendar.seconds_before(earlier), calendar.seconds_before(later)
+  claim if earlier <= later { calendar.seconds_between(earlier, later) >= 0 }
+
+  decreases later - earlier
+
+  if earlier < later {
+    counts_seconds_forward(calendar, earlier, later - 1)
+    counts_each_second(calendar, later - 1)
+  }
+}
+
+// Where a timetable lists a calendar's working minutes, it has its count of seconds too.
+pub proof fn seconds_agree(
+  calendar: Calendar,
+  timetable: Timetable,
+  start: Minute,
+  end: Minute,
+  time: Second,
+) {
+  require calendar.is_listed_in(timetable, start, end)
+  require start * 60 <= time <= end * 60 or timetable.is_working((time - 1).floor_div(60))
+  claim timetable.seconds_before(time) - timetable.count_before(start) * 60
+    == calendar.seconds_before(time) - calendar.count_before(start) * 60
+
+  minute = time.floor_div(60)
+  counts_each_minute(calendar, minute)
+  counts_working_minutes(timetable, minute)
+}
+
+// A timetable that reaches `after` minutes on from `end`, or as far as the calendar does, does so
+// in seconds too.
+pub proof fn reaches_far_enough(
+  calendar: Calendar,
+  timetable: Timetable,
+  start: Minute,
+  end: Minute,
+  after: Int,
+) {
+  require start <= end and calendar.is_listed_in(timetable, start, end)
+  require timetable.count_before(end_of_time) - timetable.count_before(end)
+    >= min(after, calendar.minutes_between(end, end_of_time))
+
+  spec last_second = end_of_time * 60 - 1
+  claim timetable.seconds_before(last_second) - timetable.seconds_before(end * 60)
+    >= min(after * 60, calendar.seconds_between(end * 60, last_second))
+
+  counts_each_minute(calendar, last_minute)
+  counts_working_minutes(timetable, last_minute)
+  if timetable.is_working(last_minute) {
+    seconds_agree(calendar, timetable, start, end, last_second)
+  }
+}
+
 // A timetable that has a calendar's working minutes from `from` to `until` has its counts too.
 proof fn counts_agree(
   calendar: Calendar,
