@@ -185,7 +185,6 @@ fn read_clock(
   if ticket.status().pauses.has(kind) { return :paused(seconds_left) }
   if usage.ran_out is some(ran_out) { return :running(ran_out) }
   spec (first, last) = (ticket.opened().floor_div(60), ticket.cutover())
-  proof seconds_agree(calendar, timetable, first, last, last * 60)
   proof reaches_far_enough(calendar, timetable, first, last, target)
   deadline = timetable.end_of_second(
     timetable.seconds_worked_by(ticket.cutover() * 60) + seconds_left

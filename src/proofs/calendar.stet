@@ -43,10 +43,7 @@ pub proof fn counts_seconds_forward(calendar: Calendar, earlier: Int, later: Int
 
   decreases later - earlier
 
-  if earlier < later {
-    counts_seconds_forward(calendar, earlier, later - 1)
-    counts_each_second(calendar, later - 1)
-  }
+  if earlier < later { counts_seconds_forward(calendar, earlier, later - 1) }
 }
 
 // Where a timetable lists a calendar's working minutes, it has its count of seconds too.
@@ -86,9 +83,6 @@ pub proof fn reaches_far_enough(
 
   counts_each_minute(calendar, last_minute)
   counts_working_minutes(timetable, last_minute)
-  if timetable.is_working(last_minute) {
-    seconds_agree(calendar, timetable, start, end, last_second)
-  }
 }
 
 // A timetable that has a calendar's working minutes from `from` to `until` has its counts too.
