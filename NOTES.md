@@ -1,9 +1,9 @@
 # Notes
 
 ## Open questions
-- **Are fractions of a second dropped before times are checked?** We assume that they're only dropped
-  for counting. So an `--at` of 12:00:00.5 isn't on a whole minute, and a history that's out of
-  order by a fraction of a second is refused.
+- **Are fractions of a second dropped before times are checked?** We assume that they're only
+  dropped for counting. So an `--at` of 12:00:00.5 isn't on a whole minute, and a history that's out
+  of order by a fraction of a second is refused.
 
 ## Rules that must always hold
 The old desk's clocks are measured to the second.
@@ -21,8 +21,8 @@ The old desk's clocks are measured to the second.
 - Once an old clock is worked out, its deadline or its time left is rounded down to the minute, even
   if it's untracked: 39m59s becomes 39, and an overrun of 10 seconds becomes -1. The move, and the
   report's rows, start from the rounded clock.
-- Rounding alone is no note, unless it makes a clock overdue. Then the clock has a row under Promises,
-  after any that moves its deadline, which says that it has under a minute left.
+- Rounding alone is no note, unless it makes a clock overdue. Then the clock has a row under
+  Promises, after any that moves its deadline, which says that it has under a minute left.
 - The line after "Overdue:" counts the running and paused old clocks that rounding changed, and is
   left out if there are none.
 - A clock is due when its last working minute ends, so closing time can be a deadline and opening

@@ -62,18 +62,21 @@ minute left. That one arrives overdue, and its row ends NOW OVERDUE.
 ## What's proved, and what's tested
 The proofs start from the desks and tickets as they were decoded from JSON. They end at the record
 that's encoded for the output file, and at the rows of the report's tables. In them, a working
-minute is one when the wall clock of the calendar's zone is in a shift, on a day that's no holiday.
+minute is one that begins when the wall clock of the calendar's zone is in a shift, on a day that's
+no holiday. Its 60 seconds are the working seconds.
 
 Proved, for every ticket that's written:
-- Its old clocks are just what its history, its old policy and that policy's calendar give. A
-  running clock is due at the first time by which its target is used, and a response after that is
-  late.
-- No running deadline moves later. One inside the new hours stays, and any other moves to the end of
-  the nearest earlier working minute.
+- Its old clocks are just what its history, its old policy and that policy's calendar give, to the
+  second. A running clock is due at the first second by which its target is used, and a response
+  after that is late.
+- Rounding gives a clock no time, and takes less than a minute from it, however often it was paused.
+- No running deadline moves later. Once it's rounded, one inside the new hours stays, and any other
+  moves to the end of the nearest earlier working minute.
 - The credit, counted on from the cutover in the new policy's calendar, gives just the deadline
   that's written. A clock is paused just when its new status pauses it, and a running one never is.
-- An overdue ticket stays overdue, with a credit that uses up all of the new target.
-- A paused clock keeps exactly its remaining working minutes.
+- A ticket that was overdue, even by a second, stays overdue, with a credit that uses up all of the
+  new target.
+- A paused clock keeps exactly its remaining whole working minutes.
 - The one exception to those is an untracked clock, which has no credit. That only happens if no new
   policy has such a clock, and it still makes its ticket overdue.
 
@@ -85,20 +88,23 @@ Proved of the choice of policy and status:
 Proved of the whole command:
 - The output has every ticket of the input, in order, with its original. It's saved once, at
   `--out`, and no other file is changed. With exit code 2, nothing is saved.
-- The report has a row for each deadline that moves, negative credit, pause that ends, clock that's
-  untracked or added, status that isn't the counterpart and policy that isn't the closest. A clock
-  that the move makes overdue has a row that ends NOW OVERDUE.
+- The report has a row for each rounded deadline that moves, clock that rounding makes overdue,
+  negative credit, pause that ends, clock that's untracked or added, status that isn't the
+  counterpart and policy that isn't the closest. A clock that the move makes overdue, by rounding or
+  otherwise, has a row that ends NOW OVERDUE.
 - Once the tickets are saved and the report is printed, the exit code is 0 if there's none of those,
-  and otherwise 1. With none, every clock has kept its deadline, or its pause and its minutes.
+  and otherwise 1. With none, every rounded clock has kept its deadline, or its pause and its
+  minutes.
 - Tickets that can be decoded are only refused for a repeated id, a priority or status that the old
   desk lacks, an empty history, a time that's out of order, or a deadline outside the years 0 to
   9999.
 
 Only tested:
-- Reading the options and the JSON, including shifts such as `09:00-17:00`, and that a valid desk is
-  accepted.
+- Reading the options and the JSON, including shifts such as `09:00-17:00` and an `--at` that isn't
+  on a whole minute, and that a valid desk is accepted.
 - Turning the output's record into JSON.
-- The report's wording, times, totals and layout, and that it has no row that isn't owed.
+- The report's wording, times, layout and totals, such as the count of rounded clocks, and that it
+  has no row that isn't owed.
 - Otherwise, which of several policies with equally near resolution targets is chosen, and which
   status stands in for a counterpart.
 - That `--out` can't be an input, and that a crash leaves no half-written output.
