@@ -226,12 +226,23 @@ test "a desk that gains a policy, wherever it's listed, takes its tickets as the
   moved = move_ticket(life.ticket(old_desk), old_desk, new_desk)
   expect moved.policy == kept
 
-  // All that can be lost is a clock's last seconds.
-  last_seconds = ClockKind.all.filter(kind => match model_old_clock(life, setup, kind) {
-    :running(deadline) => 0 < deadline - life.cutover() * 60 < 60
-    :paused(seconds_left) => 0 < seconds_left < 60
-    else => false
-  })
+  // All that can be lost is a clock's last seconds. They may be all that it had left, or all that
+  // it had after opening time.
+  var owed = List<Finding>()
+  for kind in ClockKind.all {
+    match model_old_clock(life, setup, kind) {
+      :running(deadline) => {
+        rounded = deadline / 60
+        if deadline % 60 != 0 and not setup.rota.is_open(rounded - 1) {
+          owed.push(:clock(kind, :due_earlier(rounded, tick_to_deadline(setup.rota, rounded, 0))))
+        }
 
-  expect findings(moved, new_desk) == last_seconds.map(kind => Finding.clock(kind, :under_a_minute))
+        if 0 < deadline - life.cutover() * 60 < 60 { owed.push(:clock(kind, :under_a_minute)) }
+      }
+      :paused(seconds_left) => if 0 < seconds_left < 60 { owed.push(:clock(kind, :under_a_minute)) }
+      :absent | :finished(_) => {}
+    }
+  }
+
+  expect findings(moved, new_desk) == owed
 }
