@@ -1,12 +1,10 @@
 # Notes
 
 ## Open questions
-- **Are fractions of a second dropped before times are checked?** We assume that they're only
-  dropped for counting. So an `--at` of 12:00:00.5 isn't on a whole minute, and a history that's out
-  of order by a fraction of a second is refused.
+None.
 
 ## Rules that must always hold
-The old desk's clocks are measured to the second.
+The old desk's clocks are measured to the second. These hold under any plan, and with none.
 1. No running ticket's deadline moves later.
 2. An overdue ticket stays overdue.
 3. A paused clock gains no time, and keeps exactly its remaining whole working minutes.
@@ -16,8 +14,13 @@ The old desk's clocks are measured to the second.
 6. Every clock, pause and promise that the new desk can't represent is in the report.
 7. A clock that the move makes overdue has a row that ends NOW OVERDUE.
 8. No ticket is lost: all of them are written, or none is.
+9. A response that's owed stays timed, if any new policy can time it.
+10. A ticket with a list in the plan gets a usable policy on it, and no other usable one there would
+    make fewer of its clocks overdue.
 
 ## Other rules
+- Fractions of a second are only dropped for counting. So an `--at` of 12:00:00.5 isn't on a whole
+  minute, and a history that's out of order by a fraction of a second is refused.
 - Once an old clock is worked out, its deadline or its time left is rounded down to the minute, even
   if it's untracked: 39m59s becomes 39, and an overrun of 10 seconds becomes -1. The move, and the
   report's rows, start from the rounded clock.
@@ -41,7 +44,18 @@ The old desk's clocks are measured to the second.
   if the old one has, then the nearest response target, then the shorter resolution target. Then
   they go to the same calendar, or else to the one whose working minutes differ least from the old
   one's in the 365 days after the cutover, then to the same priority, and then to the first listed.
-- A ticket that's owed a response takes the closest policy that has a response clock, if any has.
+- A ticket is owed a response if its old policy times one and it has had none, even if that clock is
+  paused or overdue. Only policies with a response clock are then usable, if there are any.
+- A ticket with no list takes the closest usable policy. One with a list takes the usable entry that
+  makes the fewest of its clocks overdue, and the first of those. Its own list replaces its old
+  priority's.
+- A clock that rounding makes overdue counts alike under every policy, so it never decides a choice.
+- A deadline outside the years 0 to 9999 plays no part in a choice or in advice. It only stops the
+  move if it's under the policy that the ticket gets.
+- Missing a list's first entry is a note. Advice is given only with a plan, even `{}`, and is no note.
+  An id in the plan that matches no ticket makes the exit code 1, and changes no total.
+- A plan is checked after the desks and the tickets, and all of its lists are, used or not. Every
+  wrong name is reported. If there's none, so is every ticket with no usable policy on its list.
 - If only the new policy has a response clock, an unanswered ticket starts it with no credit, at the
   cutover or when its pause ends. An answered one is `met`.
 - If a ticket's status has no counterpart, or the counterpart would pause a running clock, it gets
@@ -55,4 +69,4 @@ The old desk's clocks are measured to the second.
 - The report gives times in the zone of the ticket's new calendar, and the output file in UTC.
 - One faulty ticket stops the whole move, as does a deadline outside the years 0 to 9999.
 - A JSON object can't repeat a name, even inside `details`.
-- `--out` replaces an existing file, unless that's one of the inputs.
+- `--out` replaces an existing file, unless that's one of the inputs, such as the plan.
