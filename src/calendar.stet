@@ -274,6 +274,15 @@ pub fn Calendar.timetable(self, start: Minute, end: Minute, before: Int, after: 
   }
 }
 
+// Whether any minute from `start` up to but not including `end` is a working minute. It looks no
+// further than it takes to find one, however far off `end` is.
+pub fn Calendar.works_between(self, start: Minute, end: Minute) -> Bool {
+  claim result == (@minutes_between(start, end) > 0)
+
+  timetable = @timetable(start, start, before: 0, after: 1)
+  timetable.worked_by(end) > timetable.worked_by(start)
+}
+
 // How many minutes only one of the two calendars works, in the 365 days from `start`. That's long
 // enough to take in holidays and clock changes.
 pub fn Calendar.minutes_apart(self, other: Calendar, start: Minute) -> Int {

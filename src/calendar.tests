@@ -107,3 +107,12 @@ test "a timetable agrees with looking at the wall clock every minute" (
     expect (timetable.worked_by(minute + 1) > timetable.worked_by(minute)) == is_working
   }
 }
+
+test "the office doesn't work between Friday's closing and Monday's opening" {
+  closing = at("2027-01-08 17:00")
+  opening = at("2027-01-11 09:00")
+  expect not office().works_between(closing, opening)
+  expect office().works_between(closing - 1, closing)
+  expect office().works_between(closing, each(opening + 1, last_minute))
+  expect not office().works_between(opening, opening)
+}

@@ -4,6 +4,7 @@ import ./calendar { Calendar, Hours, Shift }
 import ./desk { Policies }
 import ./findings { Finding, findings }
 import ./minutes { timestamp_of }
+import ./placement { count_made_overdue }
 import ./samples { at, ticket_json }
 import ./ticket { read_tickets }
 
@@ -245,4 +246,22 @@ test "a desk that gains a policy, wherever it's listed, takes its tickets as the
   }
 
   expect findings(moved, new_desk) == owed
+}
+
+// Counts the clocks that weren't overdue on the old desk, and are on the new one.
+fn MovedTicket.newly_overdue(self) -> Int {
+  [@response, @resolution].count(clock => {
+    clock.is_overdue(@ticket.cutover()) and not clock.exact.is_overdue(@ticket.cutover())
+  })
+}
+
+test "the clocks that a move makes overdue can be counted without making it" (
+  life: Life,
+  from: Setup,
+  to: Setup,
+) {
+  moved = move_ticket(life.ticket(from.desk()), from.desk(), to.desk())
+  clocks = (moved.response.exact, moved.resolution.exact)
+  expect count_made_overdue(clocks, moved.policy, to.desk(), life.cutover())
+    == moved.newly_overdue()
 }

@@ -2,6 +2,7 @@
 import ./calendar { Calendar }
 import ./desk { ClockKind, Desk, Policies, Policy, Status, Statuses }
 import ./minutes { Minute }
+import ./old_clock { ExactClock }
 
 // How far a new policy's targets are from an old one's. The parts are compared in order, and the
 // last settles a tie in favor of the stricter policy.
@@ -82,6 +83,60 @@ pub fn choose_policy(
   } else {
     closest_of(timed, old_policy, old_calendar, desk, cutover)
   }
+}
+
+// The clock isn't overdue yet, but it has under a minute left, or it's running and the new policy
+// has no working minute before it's due.
+pub spec fn is_made_overdue(
+  clock: ExactClock,
+  kind: ClockKind,
+  policy: Policy,
+  desk: Desk,
+  cutover: Int,
+) -> Bool {
+  match clock {
+    :absent | :finished(_) => false
+    :paused(seconds_left) => 0 < seconds_left < 60
+    :running(deadline) => deadline > cutover * 60
+      and (deadline < cutover * 60 + 60
+        or (policy.target(kind) is not none
+          and desk.calendars.get(policy.calendar) is some(calendar)
+          and calendar.minutes_between(cutover, deadline.floor_div(60)) <= 0))
+  }
+}
+
+// A ticket's response clock, and then its resolution clock.
+pub type Clocks = (ExactClock, ExactClock)
+
+pub spec fn made_overdue(clocks: Clocks, policy: Policy, desk: Desk, cutover: Int) -> Int {
+  Int(is_made_overdue(clocks.0, :response, policy, desk, cutover))
+    + Int(is_made_overdue(clocks.1, :resolution, policy, desk, cutover))
+}
+
+// How many of these clocks a move to `policy` would make overdue. It doesn't try the move, since a
+// policy that the ticket never takes could make that slow, or put a deadline out of range.
+pub fn count_made_overdue(clocks: Clocks, policy: Policy, desk: Desk, cutover: Minute) -> Int {
+  claim result == made_overdue(clocks, policy, desk, cutover)
+
+  Int(would_make_overdue(clocks.0, :response, policy, desk, cutover))
+    + Int(would_make_overdue(clocks.1, :resolution, policy, desk, cutover))
+}
+
+fn would_make_overdue(
+  clock: ExactClock,
+  kind: ClockKind,
+  policy: Policy,
+  desk: Desk,
+  cutover: Minute,
+) -> Bool {
+  claim result == is_made_overdue(clock, kind, policy, desk, cutover)
+
+  if clock.is_overdue(cutover) { return false }
+  rounded = clock.rounded()
+  rounded.is_overdue(cutover)
+    or (rounded is :running(deadline)
+      and policy.target(kind) is not none
+      and not desk.calendar_of(policy).works_between(cutover, deadline))
 }
 
 // Returns the new status that says it replaces the old one, or else the one with the same name.
