@@ -101,6 +101,10 @@ pub spec fn Desk.promises_the_same(
     and @calendars.get(policy.calendar) == some(calendar)
 }
 
+pub fn Desk.has_priority(self, name: Str) -> Bool {
+  @policies.any(policy => policy.priority == name)
+}
+
 pub fn Desk.calendar_of(self, policy: Policy) -> read Calendar {
   @calendars.get(policy.calendar) else panic("read_desk checks that a policy's calendar exists")
 }

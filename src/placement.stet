@@ -55,8 +55,27 @@ fn closest_of(
   }) else panic("the nearest ties with itself")
 }
 
-// A ticket that's still owed a response takes the closest policy that has a response clock, if any
+// A ticket that's still owed a response can only use a policy that has a response clock, if any
 // has, since its deadline would otherwise be lost.
+pub spec fn is_usable(policy: Policy, desk: Desk, is_owed_response: Bool) -> Bool {
+  not is_owed_response
+    or policy.response_minutes is not none
+    or every other in desk.policies { other.response_minutes is none }
+}
+
+pub fn usable_policies(desk: Desk, is_owed_response: Bool) -> Policies {
+  claim every policy: Policy {
+    result.has(policy) == (desk.policies.has(policy) and is_usable(policy, desk, is_owed_response))
+  }
+
+  timed = desk.policies.filter(policy => policy.response_minutes is not none)
+  if is_owed_response and not timed.is_empty() { timed } else { desk.policies }
+}
+
+// The new priorities that a ticket may take, best first.
+pub type Choices = List<Text> where it.size > 0, "can't be empty"
+
+// A ticket with no list takes the closest policy that it can use.
 pub fn choose_policy(
   old_policy: Policy,
   old_calendar: Calendar,
@@ -77,11 +96,11 @@ pub fn choose_policy(
 
   closest = closest_policy(old_policy, old_calendar, desk, cutover)
   if not is_owed_response or closest.response_minutes is not none { return closest }
-  timed = desk.policies.filter(policy => policy.response_minutes is not none)
-  if timed.is_empty() {
+  usable = usable_policies(desk, is_owed_response)
+  if usable.has(closest) {
     closest
   } else {
-    closest_of(timed, old_policy, old_calendar, desk, cutover)
+    closest_of(usable, old_policy, old_calendar, desk, cutover)
   }
 }
 

@@ -40,6 +40,11 @@ pub fn Ticket.cutover(self) -> Minute { @stays[@stays.size - 1].end.floor_div(60
 
 pub fn Ticket.status(self) -> read Status { @stays[@stays.size - 1].status }
 
+// Its response clock is running or paused.
+pub fn Ticket.is_owed_response(self) -> Bool {
+  @policy.response_minutes is not none and @responded is none
+}
+
 // If the file has the right shape, there's a line for each ticket at fault, so that one run finds
 // them all.
 pub data InvalidTickets { reasons: List<Text> }

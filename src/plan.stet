@@ -1,0 +1,76 @@
+// Reads a plan, which says where tickets may go, and checks it against the desks and the tickets.
+import json { Json }
+import ./desk { Desk }
+import ./placement { Choices, usable_policies }
+import ./ticket { Ticket }
+
+pub data Plan {
+  priorities: Map<Text, Choices> = Map(),  // By the old desk's priority.
+  tickets: Map<Text, Choices> = Map(),     // By id.
+}
+
+Plan is Json
+
+// A ticket's own list replaces its old priority's.
+pub fn Plan.list_for(self, ticket: Ticket) -> read Choices? {
+  @tickets.get(ticket.id) else @priorities.get(ticket.policy.priority)
+}
+
+pub data InvalidPlan { reasons: List<Text> }
+
+pub fn read_plan(source: [u8], old_desk: Desk, new_desk: Desk, tickets: [Ticket]) -> Plan {
+  plan = json.decode_strict<Plan>(source) catch e { fail InvalidPlan { reasons: [explain(e)] } }
+
+  // Names come first, since one that's misspelled could leave every ticket with nowhere to go.
+  refuse(plan.wrong_names(old_desk, new_desk))
+  refuse(tickets.filter(ticket => plan.strands(ticket, new_desk)).map(ticket => {
+    "ticket {json.quote(ticket.id)} is owed a response, and no policy on its list has a response clock"
+  }))
+
+  plan
+}
+
+// The error's own text hides the names in its path, and those say which list or field is at fault.
+fn explain(error: json.Error) -> Text {
+  if error.path.is_empty() { "{error}" } else { "{json.quote(error.path)}: {error.reason}" }
+}
+
+fn refuse(reasons: [Text]) {
+  if not reasons.is_empty() { fail InvalidPlan { reasons } }
+}
+
+fn Plan.wrong_names(self, old_desk: Desk, new_desk: Desk) -> List<Text> {
+  var reasons = List<Text>()
+  for priority, list in @priorities {
+    if not old_desk.has_priority(priority) {
+      reasons.push("the old desk has no priority {json.quote(priority)}")
+    }
+
+    reasons.append(wrong_names_in(list, "priority {json.quote(priority)}", new_desk))
+  }
+
+  for id, list in @tickets {
+    reasons.append(wrong_names_in(list, "ticket {json.quote(id)}", new_desk))
+  }
+
+  reasons
+}
+
+fn wrong_names_in(list: Choices, owner: Str, new_desk: Desk) -> List<Text> {
+  var reasons = List<Text>()
+  for index, name in list {
+    if not new_desk.has_priority(name) {
+      reasons.push("{owner}: the new desk has no priority {json.quote(name)}")
+    } else if list[..index].has(name) {
+      reasons.push("{owner}: {json.quote(name)} is listed more than once")
+    }
+  }
+
+  reasons
+}
+
+// The ticket has a list, and can use nothing on it.
+fn Plan.strands(self, ticket: Ticket, new_desk: Desk) -> Bool {
+  list = @list_for(ticket) else return false
+  not usable_policies(new_desk, ticket.is_owed_response()).any(policy => list.has(policy.priority))
+}
