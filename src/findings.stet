@@ -50,8 +50,9 @@ pub spec fn Finding.is_true_of(self, moved: MovedTicket, new_desk: Desk) -> Bool
     :status_would_pause(name) => name != moved.status.name
       and counterpart(moved.ticket.status(), new_desk.statuses) is some(status)
       and status.name == name
-    :closest_has_no_response(priority) =>
-      priority != moved.policy.priority and moved.closest_policy.priority == priority
+    :closest_has_no_response(priority) => priority != moved.policy.priority
+      and moved.first_choice is :closest(closest)
+      and closest.priority == priority
   }
 }
 
@@ -134,8 +135,8 @@ pub fn findings(moved: MovedTicket, new_desk: Desk) -> List<Finding> {
   claim every finding: Finding { result.has(finding) == finding.is_true_of(moved, new_desk) }
 
   var found = List<Finding>()
-  if moved.closest_policy.priority != moved.policy.priority {
-    found.push(:closest_has_no_response(moved.closest_policy.priority))
+  if moved.first_choice is :closest(closest) and closest.priority != moved.policy.priority {
+    found.push(:closest_has_no_response(closest.priority))
   }
 
   match counterpart(moved.ticket.status(), new_desk.statuses) {

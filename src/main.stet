@@ -1,4 +1,4 @@
-// keep-clocks TICKETS --from OLD --to NEW --at TIME --out FILE
+// keep-clocks TICKETS --from OLD --to NEW --at TIME --out FILE [--plan FILE]
 //
 // This is the only module that touches files. It writes nothing unless every ticket can be moved.
 import cli
@@ -9,6 +9,7 @@ import ./desk { Desk, read_desk }
 import ./minutes { Cutover, minute_of }
 import ./moving { MovedTicket, move_ticket }
 import ./output { write_tickets }
+import ./plan { Plan, read_plan }
 import ./report { has_nothing_to_report, report }
 import ./ticket { Ticket, read_tickets }
 
@@ -19,6 +20,7 @@ data Options {
   new_desk: cli.File,  // the same for the new desk
   cutover: Cutover,    // when the new desk takes over, such as 2027-01-08T18:00:00Z
   out: cli.File,       // where to write the moved tickets
+  plan: cli.File?,     // the new priorities that tickets may take, by old priority or by id
 }
 
 Options is cli.Cli {
@@ -26,7 +28,8 @@ Options is cli.Cli {
   old_desk as "--from OLD",
   new_desk as "--to NEW",
   cutover as "--at TIME",
-  out as "--out FILE"
+  out as "--out FILE",
+  plan as "--plan FILE"
 }
 
 type Failure = bad_input(List<Text>) | cannot_write(Text)
@@ -40,17 +43,28 @@ fn load_desk(file: cli.File, label: Str) -> Desk {
   read_desk(source) catch e { fail Failure.bad_input(["{label}: {e.reason}"]) }
 }
 
-fn refuse_to_overwrite_input(options: Options) {
-  for input in [options.tickets, options.old_desk, options.new_desk] {
-    is_same = io.is_same_file(input.path(), options.out.path()) catch e {
-      fail Failure.bad_input(["{e}"])
-    }
-
-    if is_same { fail Failure.bad_input(["--out is one of the inputs"]) }
+fn load_plan(file: cli.File, old_desk: Desk, new_desk: Desk, tickets: [Ticket]) -> Plan {
+  source = read_file(file)
+  read_plan(source, old_desk, new_desk, tickets) catch e {
+    fail Failure.bad_input(e.reasons.map(reason => "the plan: {reason}"))
   }
 }
 
-fn move_all(tickets: [Ticket], old_desk: Desk, new_desk: Desk) -> List<MovedTicket> {
+fn is_same_file(first: cli.File, second: cli.File) -> Bool {
+  io.is_same_file(first.path(), second.path()) catch e { fail Failure.bad_input(["{e}"]) }
+}
+
+fn refuse_to_overwrite_input(options: Options) {
+  for input in [options.tickets, options.old_desk, options.new_desk] {
+    if is_same_file(input, options.out) { fail Failure.bad_input(["--out is one of the inputs"]) }
+  }
+
+  if options.plan is some(plan) and is_same_file(plan, options.out) {
+    fail Failure.bad_input(["--out is the plan"])
+  }
+}
+
+fn move_all(tickets: [Ticket], old_desk: Desk, new_desk: Desk, plan: Plan?) -> List<MovedTicket> {
   claim if succeeds {
     result.map(moved => moved.ticket.id) == tickets.map(ticket => ticket.id)
   }
@@ -59,7 +73,7 @@ fn move_all(tickets: [Ticket], old_desk: Desk, new_desk: Desk) -> List<MovedTick
     every index, moved in result { moved.is_move_of(tickets[index], old_desk, new_desk) }
   }
 
-  tickets.map(ticket => move_ticket(ticket, old_desk, new_desk) catch _ {
+  tickets.map(ticket => move_ticket(ticket, old_desk, new_desk, plan) catch _ {
     reason = "ticket {json.quote(ticket.id)}: a deadline is outside the years 0 to 9999"
     fail Failure.bad_input([reason])
   })
@@ -73,7 +87,7 @@ fn run(options: Options) -> u8 {
       and last write_tickets(written, at) returned text
       and contents == text.bytes
       and at == minute_of(options.cutover)
-      and last move_all(given, from, to) returned moved
+      and last move_all(given, from, to, _) returned moved
       and identical(written, moved)
       and last read_tickets(bytes, checked_by, cutover) returned read
       and identical(given, read)
@@ -94,7 +108,7 @@ fn run(options: Options) -> u8 {
   // The report is about those moves, it's printed in full, and the exit code says if it has notes.
   claim if succeeds {
     io.save returned _
-      and last move_all(_, _, to) returned moved
+      and last move_all(_, _, to, _) returned moved
       and io.printed() == report(moved, to).text.bytes
       and result == if has_nothing_to_report(moved, to) { 0 } else { 1 }
   }
@@ -107,7 +121,8 @@ fn run(options: Options) -> u8 {
     fail Failure.bad_input(e.reasons)
   }
 
-  moves = move_all(tickets, old_desk, new_desk)
+  plan = options.plan.map(file => load_plan(file, old_desk, new_desk, tickets))
+  moves = move_all(tickets, old_desk, new_desk, plan)
   io.save(options.out.path(), write_tickets(moves, minute_of(options.cutover))) catch e {
     fail Failure.cannot_write("{e}")
   }

@@ -2,7 +2,7 @@
 import server/scenarios {
   CommandResult, check_all_or_nothing, start_command, run_command, write_file,
 }
-import ./samples { new_desk_json, office_json, old_desk_json, ticket_json }
+import ./samples { always_json, new_desk_json, office_json, old_desk_json, ticket_json }
 
 const command = "tickets --from old --to new --at 2027-01-08T18:00:00Z --out moved"
 
@@ -306,5 +306,122 @@ test "a clock that loses its pause runs on with its whole minutes" with scenario
       "resolution is no longer paused: it has 0h39m left, and is due Fri 2027-01-08 12:39 GMT",
     ])
     expect written(0).contains(resolution(21, due: "12:39"))
+  })
+}
+
+// The desks of the cases that came with the request for plans.
+const utc_calendars = (
+  `{"calendars": {"office": ` + office_json + `, "always": ` + always_json + "},"
+).replace("Europe/London", "UTC")
+
+const two_statuses =
+  `"statuses": [{"name": "open"}, {"name": "waiting", "pauses": ["response", "resolution"]}]}`
+
+const two_policy_desk = utc_calendars
+  + `
+    "policies": [
+      {"priority": "P2", "calendar": "always", "response_minutes": 60, "resolution_minutes": 1440},
+      {"priority": "P3", "calendar": "office", "response_minutes": 240, "resolution_minutes": 1440}
+    ],
+    `
+  + two_statuses
+
+const five_policy_desk = utc_calendars
+  + `
+    "policies": [
+      {"priority": "Urgent", "calendar": "always", "response_minutes": 15, "resolution_minutes": 240},
+      {"priority": "Cover", "calendar": "always", "response_minutes": 60, "resolution_minutes": 720},
+      {"priority": "High", "calendar": "office", "response_minutes": 60, "resolution_minutes": 480},
+      {"priority": "Normal", "calendar": "office", "response_minutes": 240, "resolution_minutes": 1440},
+      {"priority": "Low", "calendar": "office", "resolution_minutes": 4800}
+    ],
+    `
+  + two_statuses
+
+const planned_command =
+  "tickets --from old --to new --at 2027-01-07T18:00:00Z --out moved --plan plan"
+
+fn move_by(plan: Str, to: Str = five_policy_desk) -> CommandResult {
+  write_file("old", two_policy_desk)
+  write_file("new", to)
+  write_file("plan", plan)
+  run_command(planned_command)
+}
+
+// Writes a ticket whose history is all on the day of that cutover.
+fn on_thursday(id: Str, priority: Str, history: [Str], responded: Str? = none) -> Text {
+  entries = history.map(entry => "2027-01-07 {entry}")
+  response = responded.map(time => "2027-01-07 {time}")
+  ticket_json(id, priority, entries.map(entry => entry[..]), response)
+}
+
+// In office hours, A's deadline can be kept, and B's moves back past the cutover.
+const ticket_a = on_thursday("A", "P2", ["12:00 open"], responded: "12:10")
+const ticket_b = on_thursday("B", "P2", ["07:00 open"], responded: "07:10")
+const ticket_g = on_thursday("G", "P3", ["09:00 open"], responded: "09:30")
+
+// Returns each written ticket's priority and resolution credit.
+fn placements() -> List<Text> {
+  moved = json.parse(scenarios.read_file("moved") else panic("the tickets were written"))
+  moved.at("tickets").items().map(ticket => {
+    "{ticket.at("priority").text()} {ticket.at("resolution").at("credit_minutes").int()}"
+  })
+}
+
+test "a ticket takes its first entry, unless a later one saves a promise" with scenarios {
+  ticket_c = on_thursday("C", "P2", ["17:30 open"], responded: "17:40")
+  with_tickets([ticket_a, ticket_b, ticket_c], () => {
+    outcome = move_by(`{"priorities": {"P2": ["High", "Urgent", "Cover"]}}`)
+    expect outcome.exit_code == 1
+    expect placements() == ["High 300", "Urgent -540", "High 0"]
+  })
+}
+
+test "a plan is refused for each ticket that can use nothing on its list" with scenarios {
+  tickets = [
+    ticket_g,
+    on_thursday("INC-41", "P3", ["16:00 open"]),
+    on_thursday("INC-42", "P3", ["15:00 open", "15:30 waiting"]),
+  ]
+
+  with_tickets(tickets, () => {
+    why = "is owed a response, and no policy on its list has a response clock"
+    expect move_by(`{"priorities": {"P3": ["Low"]}}`) == refusal(
+      "the plan: ticket \"INC-41\" {why}\nkeep-clocks: the plan: ticket \"INC-42\" {why}"
+    )
+    expect scenarios.read_file("moved") is none
+  })
+}
+
+test "a plan is refused for a misspelled priority that no ticket would take" with scenarios {
+  with_tickets([ticket_a], () => {
+    expect move_by(`{"priorities": {"P2": ["High"], "P3": ["Normal", "Lwo"]}}`)
+      == refusal(`the plan: priority "P3": the new desk has no priority "Lwo"`)
+    expect scenarios.read_file("moved") is none
+  })
+}
+
+test "a plan that's malformed, missing or the output is refused" with scenarios {
+  with_tickets([ticket_a], () => {
+    expect move_by("\{") == refusal("the plan: must be JSON, but ends too soon")
+    expect run_command(planned_command.replace("plan plan", "plan gone"))
+      == refusal(`"gone": no such file or folder`)
+    write_file("plan", "\{}")
+    expect run_command(planned_command.replace("moved", each("plan", "./plan")))
+      == refusal("--out is the plan")
+    expect scenarios.read_file("moved") is none and scenarios.read_file("plan") == "\{}"
+  })
+}
+
+test "a deadline that's out of range only matters under the policy that's taken" with scenarios {
+  with_tickets([ticket_json("A", "P3", ["9999-12-31 16:00 waiting"])], () => {
+    // Its pause is lost, and the office has closed for the last time.
+    write_file("old", two_policy_desk.replace("1440", "120").replace("240", "30"))
+    write_file("new", five_policy_desk.replace("waiting", "on hold"))
+    last_day = planned_command.replace("2027-01-07", "9999-12-31")
+    write_file("plan", `{"tickets": {"A": ["Cover", "High"]}}`)
+    expect run_command(last_day).exit_code == 1 and placements() == ["Cover 600"]
+    write_file("plan", `{"tickets": {"A": ["High", "Cover"]}}`)
+    expect run_command(last_day) == refusal(`ticket "A": a deadline is outside the years 0 to 9999`)
   })
 }

@@ -3,16 +3,20 @@ import ./desk { ClockKind, Desk, Policy, Status }
 import ./minutes { Minute }
 import ./new_clock { NewClock, Terms, carry }
 import ./old_clock { ExactClock, OldClock, read_clocks, used_by }
-import ./placement { choose_policy, choose_status, closest_policy, counterpart }
+import ./placement { choose_listed, choose_policy, choose_status, closest_policy, counterpart }
+import ./plan { Plan }
 import ./ticket { Ticket }
 
 // `exact` is the clock on the old desk, and `before` is that clock once it's rounded.
 pub data MovedClock { exact: ExactClock, before: OldClock, after: NewClock }
 
+// Where a ticket goes if nothing stands in the way. That's the first entry if it has a list.
+pub type FirstChoice = closest(Policy) | listed(priority: Text)
+
 pub data MovedTicket {
   ticket: Ticket,
   policy: Policy,
-  closest_policy: Policy,  // This is `policy`, unless it would lose a response that's owed.
+  first_choice: FirstChoice,
   status: Status,
   response: MovedClock,
   resolution: MovedClock,
@@ -55,14 +59,15 @@ pub spec fn MovedTicket.is_move_of(self, ticket: Ticket, old_desk: Desk, new_des
     and new_desk.statuses.has(@status)
     and old_desk.calendars.get(ticket.policy.calendar) is some(old_calendar)
     and new_desk.calendars.get(@policy.calendar) is some(new_calendar)
-    and (if closest_policy(
-      ticket.policy,
-      old_calendar,
-      new_desk,
-      ticket.cutover(),
-    ) returns closest {
-      @closest_policy == closest
-    })
+    and (if @first_choice is :closest(first)
+        and closest_policy(
+          ticket.policy,
+          old_calendar,
+          new_desk,
+          ticket.cutover(),
+        ) returns closest {
+          first == closest
+        })
     and every kind: ClockKind {
       clock = @clock(kind)
       new_terms = Terms { target: @policy.target(kind), is_paused: @status.pauses.has(kind) }
@@ -102,7 +107,13 @@ pub proof fn no_promise_is_put_off(
   }
 }
 
-pub fn move_ticket(ticket: Ticket, old_desk: Desk, new_desk: Desk) -> MovedTicket {
+pub fn move_ticket(
+  ticket: Ticket,
+  old_desk: Desk,
+  new_desk: Desk,
+  plan: Plan? = none,
+) -> MovedTicket {
+  spec has_no_list = plan?.list_for(ticket) is none
   claim if succeeds { result.is_move_of(ticket, old_desk, new_desk) }
 
   // It's only refused for a deadline that's out of range.
@@ -171,8 +182,9 @@ pub fn move_ticket(ticket: Ticket, old_desk: Desk, new_desk: Desk) -> MovedTicke
     }
   }
 
-  // No policy has a nearer resolution target, unless it would lose a response that's owed.
-  claim if succeeds {
+  // With no list, no policy has a nearer resolution target, unless it would lose a response that's
+  // owed.
+  claim if succeeds and has_no_list {
     spec allowed = ticket.policy.resolution_minutes
     every other in new_desk.policies {
       (allowed - result.policy.resolution_minutes).abs()
@@ -183,8 +195,8 @@ pub fn move_ticket(ticket: Ticket, old_desk: Desk, new_desk: Desk) -> MovedTicke
     }
   }
 
-  // A ticket never loses its targets or its hours if the new desk has a policy with both.
-  claim if succeeds {
+  // With no list, a ticket never loses its targets or its hours if a new policy has both.
+  claim if succeeds and has_no_list {
     spec hours = old_desk.calendars[ticket.policy.calendar]
     every other in new_desk.policies {
       if new_desk.promises_the_same(other, ticket.policy, hours) {
@@ -194,9 +206,9 @@ pub fn move_ticket(ticket: Ticket, old_desk: Desk, new_desk: Desk) -> MovedTicke
   }
 
   // The closest policy is only passed over to keep a clock for a response that's owed.
-  claim if succeeds and result.closest_policy != result.policy {
+  claim if succeeds and result.first_choice is :closest(closest) and closest != result.policy {
     result.response.before is :running(_) | :paused(_)
-      and result.closest_policy.response_minutes is none
+      and closest.response_minutes is none
       and result.policy.response_minutes is not none
   }
 
@@ -205,8 +217,19 @@ pub fn move_ticket(ticket: Ticket, old_desk: Desk, new_desk: Desk) -> MovedTicke
   (exact_response, exact_resolution) = read_clocks(ticket, old_calendar)
   (response, resolution) = (exact_response.rounded(), exact_resolution.rounded())
 
-  is_owed_response = response is :running(_) | :paused(_)
-  policy = choose_policy(ticket.policy, old_calendar, new_desk, cutover, is_owed_response)
+  clocks = (exact_response, exact_resolution)
+  is_owed_response = ticket.is_owed_response()
+  (policy, first_choice) = match plan?.list_for(ticket) {
+    some(list) => (
+      choose_listed(list, clocks, new_desk, cutover, is_owed_response),
+      FirstChoice.listed(list[0]),
+    )
+    none => (
+      choose_policy(ticket.policy, old_calendar, new_desk, cutover, is_owed_response),
+      FirstChoice.closest(closest_policy(ticket.policy, old_calendar, new_desk, cutover)),
+    )
+  }
+
   var must_run = List<ClockKind>()
   if response is :running(_) and policy.response_minutes is not none { must_run.push(:response) }
   if resolution is :running(_) { must_run.push(:resolution) }
@@ -218,7 +241,7 @@ pub fn move_ticket(ticket: Ticket, old_desk: Desk, new_desk: Desk) -> MovedTicke
   MovedTicket {
     ticket,
     policy,
-    closest_policy: closest_policy(ticket.policy, old_calendar, new_desk, cutover),
+    first_choice,
     status,
     response: MovedClock { exact: exact_response, before: response, after: new_response },
     resolution: MovedClock { exact: exact_resolution, before: resolution, after: new_resolution },

@@ -1,10 +1,12 @@
 // Compares whole moves with a model that ticks the old desk's clocks a second at a time, and the
 // new desk's a minute at a time.
+import json
 import ./calendar { Calendar, Hours, Shift }
 import ./desk { Policies }
 import ./findings { Finding, findings }
 import ./minutes { timestamp_of }
 import ./placement { count_made_overdue }
+import ./plan { InvalidPlan, read_plan }
 import ./samples { at, ticket_json }
 import ./ticket { read_tickets }
 
@@ -264,4 +266,59 @@ test "the clocks that a move makes overdue can be counted without making it" (
   clocks = (moved.response.exact, moved.resolution.exact)
   expect count_made_overdue(clocks, moved.policy, to.desk(), life.cutover())
     == moved.newly_overdue()
+}
+
+// A new policy, and its rank on the ticket's list if it's there.
+data Offer { setup: Setup, rank: Hour? }
+type Offers = List<Offer> where 1 <= it.size <= 4
+
+// The desk has a policy for each offer, which is named by its index, and the first one's statuses.
+fn desk_of(offers: Offers) -> Desk {
+  Desk {
+    calendars: Map.of(Rota.all, rota => (rota.name, rota.calendar())),
+    policies: List.filled_by(offers.size, index => {
+      setup = offers[index].setup
+      Policy { ..setup.desk().policies[0], priority: "{index}", calendar: setup.rota.name }
+    }),
+    statuses: offers[0].setup.desk().statuses,
+  }
+}
+
+// Tries the move to each usable policy, as if the desk had no other.
+fn trial_moves(life: Life, from: Setup, new_desk: Desk) -> List<MovedTicket> {
+  is_owed = model_old_clock(life, from, :response) is :running(_) | :paused(_)
+  must_time = is_owed and new_desk.policies.any(policy => policy.response_minutes is not none)
+  new_desk.policies
+    .filter(policy => not must_time or policy.response_minutes is not none)
+    .map(policy => {
+      move_ticket(life.ticket(from.desk()), from.desk(), Desk { ..new_desk, policies: [policy] })
+    })
+}
+
+test "a ticket with a list gets the first of the trial moves that make fewest clocks overdue" (
+  life: Life,
+  from: Setup,
+  offers: Offers,
+) {
+  (ticket, new_desk) = (life.ticket(from.desk()), desk_of(offers))
+  listed = List.filled_by(offers.size, index => index).filter(at => offers[at].rank is not none)
+  list = listed.sorted_by(index => offers[index].rank else 0).map(index => "{index}")
+  source = json.encode(Map.of_pairs([("tickets", Map.of_pairs([("A", list)]))]))
+
+  trials = trial_moves(life, from, new_desk)
+  var best: MovedTicket? = none
+  for name in list {
+    trial = trials.first_where(each => each.policy.priority == name) else continue
+    if best is some(earlier) and earlier.newly_overdue() <= trial.newly_overdue() { continue }
+    best = trial
+  }
+
+  expected = best else {
+    expect read_plan(source, from.desk(), new_desk, [ticket]) fails InvalidPlan { .. }
+    return
+  }
+
+  plan = read_plan(source, from.desk(), new_desk, [ticket])
+  expect move_ticket(ticket, from.desk(), new_desk, plan)
+    == MovedTicket { ..expected, first_choice: :listed(list[0]) }
 }

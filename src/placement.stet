@@ -72,9 +72,6 @@ pub fn usable_policies(desk: Desk, is_owed_response: Bool) -> Policies {
   if is_owed_response and not timed.is_empty() { timed } else { desk.policies }
 }
 
-// The new priorities that a ticket may take, best first.
-pub type Choices = List<Text> where it.size > 0, "can't be empty"
-
 // A ticket with no list takes the closest policy that it can use.
 pub fn choose_policy(
   old_policy: Policy,
@@ -156,6 +153,27 @@ fn would_make_overdue(
     or (rounded is :running(deadline)
       and policy.target(kind) is not none
       and not desk.calendar_of(policy).works_between(cutover, deadline))
+}
+
+// The new priorities that a ticket may take, best first.
+pub type Choices = List<Text> where it.size > 0, "can't be empty"
+
+// A ticket with a list takes the usable entry that makes the fewest of its clocks overdue, and the
+// first of those.
+pub fn choose_listed(
+  list: Choices,
+  clocks: Clocks,
+  desk: Desk,
+  cutover: Minute,
+  is_owed_response: Bool,
+) -> Policy {
+  usable_policies(desk, is_owed_response)
+      .filter(policy => list.has(policy.priority))
+      .min_by(policy => {
+        place = list.find(policy.priority) else panic("it's on the list")
+        (count_made_overdue(clocks, policy, desk, cutover), place)
+      })
+    else panic("read_plan checks that a ticket's list has a usable policy")
 }
 
 // Returns the new status that says it replaces the old one, or else the one with the same name.
