@@ -3,13 +3,15 @@ import ./desk { ClockKind, Desk }
 import ./minutes { Minute }
 import ./moving { MovedClock, MovedTicket }
 import ./new_clock { credit_settles_deadline }
-import ./placement { counterpart }
+import ./placement { counterpart, is_usable, usable_policies }
 
 pub type Finding =
   | clock(ClockKind, ClockChange)
   | no_such_status
   | status_would_pause(counterpart: Text)
   | closest_has_no_response(priority: Text)
+  | first_entry_has_no_response(priority: Text)
+  | first_entry_makes_overdue(priority: Text)
 
 pub type ClockChange =
   | due_earlier(from: Minute, to: Minute)
@@ -53,6 +55,16 @@ pub spec fn Finding.is_true_of(self, moved: MovedTicket, new_desk: Desk) -> Bool
     :closest_has_no_response(priority) => priority != moved.policy.priority
       and moved.first_choice is :closest(closest)
       and closest.priority == priority
+    :first_entry_has_no_response(priority) =>
+      moved.missed_entry() == priority and not could_use(moved, priority, new_desk)
+    :first_entry_makes_overdue(priority) =>
+      moved.missed_entry() == priority and could_use(moved, priority, new_desk)
+  }
+}
+
+spec fn could_use(moved: MovedTicket, priority: Str, new_desk: Desk) -> Bool {
+  any policy in new_desk.policies {
+    policy.priority == priority and is_usable(policy, new_desk, moved.ticket.is_owed_response())
   }
 }
 
@@ -137,6 +149,15 @@ pub fn findings(moved: MovedTicket, new_desk: Desk) -> List<Finding> {
   var found = List<Finding>()
   if moved.first_choice is :closest(closest) and closest.priority != moved.policy.priority {
     found.push(:closest_has_no_response(closest.priority))
+  }
+
+  if moved.missed_entry() is some(first) {
+    usable = usable_policies(new_desk, moved.ticket.is_owed_response())
+    if usable.any(policy => policy.priority == first) {
+      found.push(:first_entry_makes_overdue(first))
+    } else {
+      found.push(:first_entry_has_no_response(first))
+    }
   }
 
   match counterpart(moved.ticket.status(), new_desk.statuses) {

@@ -108,8 +108,8 @@ fn run(options: Options) -> u8 {
   // The report is about those moves, it's printed in full, and the exit code says if it has notes.
   claim if succeeds {
     io.save returned _
-      and last move_all(_, _, to, _) returned moved
-      and io.printed() == report(moved, to).text.bytes
+      and last move_all(_, _, to, followed) returned moved
+      and io.printed() == report(moved, to, followed).text.bytes
       and result == if has_nothing_to_report(moved, to) { 0 } else { 1 }
   }
 
@@ -127,7 +127,7 @@ fn run(options: Options) -> u8 {
     fail Failure.cannot_write("{e}")
   }
 
-  outcome = report(moves, new_desk)
+  outcome = report(moves, new_desk, plan)
   io.write_stdout(outcome.text) catch e {
     fail Failure.cannot_write("the tickets were written, but the report was lost: {e}")
   }

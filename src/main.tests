@@ -371,9 +371,122 @@ fn placements() -> List<Text> {
 test "a ticket takes its first entry, unless a later one saves a promise" with scenarios {
   ticket_c = on_thursday("C", "P2", ["17:30 open"], responded: "17:40")
   with_tickets([ticket_a, ticket_b, ticket_c], () => {
-    outcome = move_by(`{"priorities": {"P2": ["High", "Urgent", "Cover"]}}`)
-    expect outcome.exit_code == 1
+    expect move_by(`{"priorities": {"P2": ["High", "Urgent", "Cover"]}}`) == CommandResult {
+      exit_code: 1,
+      stdout: `
+        Moved 3 tickets: 1 exactly, 2 with notes.
+        Overdue: 0 before the move, 0 after.
+        Placed by the plan: 3 tickets, 1 by a later choice.
+
+        Policies
+          P2  ->  High    2 tickets
+          P2  ->  Urgent  1 ticket
+
+        Promises
+          B  resolution has 9h00m more than its policy allows, so its credit is negative
+          C  resolution moves from Fri 2027-01-08 17:30 UTC, outside the new hours, to Fri 2027-01-08 17:00 UTC
+
+        Plan
+          B  priority is "Urgent", since "High" would make a clock overdue
+
+        `,
+    }
+
     expect placements() == ["High 300", "Urgent -540", "High 0"]
+  })
+}
+
+test "getting the first entry is no note, and a ticket with no list takes the closest"
+    with scenarios {
+  with_tickets([ticket_a, ticket_g], () => {
+    expect move_by(`{"priorities": {"P2": ["High"]}}`) == CommandResult {
+      stdout: `
+        Moved 2 tickets: 2 exactly, 0 with notes.
+        Overdue: 0 before the move, 0 after.
+        Placed by the plan: 1 ticket, 0 by a later choice.
+
+        Policies
+          P2  ->  High    1 ticket
+          P3  ->  Normal  1 ticket
+
+        `,
+    }
+
+    expect placements() == ["High 300", "Normal 480"]
+  })
+}
+
+test "an overdue response hides no other clock, and rounding decides nothing" with scenarios {
+  tickets = [
+    on_thursday("D", "P2", ["07:00 open"]),
+    ticket_json("E", "P2", ["2027-01-06 18:00:30 open"], responded: "2027-01-06 18:10"),
+  ]
+
+  with_tickets(tickets, () => {
+    expect move_by(`{"priorities": {"P2": ["High", "Cover"]}}`) == CommandResult {
+      exit_code: 1,
+      stdout: `
+        Moved 2 tickets: 0 exactly, 2 with notes.
+        Overdue: 1 before the move, 2 after.
+        Rounded down to a whole minute: 1 clock.
+        Placed by the plan: 2 tickets, 1 by a later choice.
+
+        Policies
+          P2  ->  Cover  1 ticket
+          P2  ->  High   1 ticket
+
+        Promises
+          D  resolution has 1h00m more than its policy allows, so its credit is negative
+          E  resolution moves from Thu 2027-01-07 18:00 UTC, outside the new hours, to Thu 2027-01-07 17:00 UTC
+          E  resolution has under a minute left, and is NOW OVERDUE
+
+        Plan
+          D  priority is "Cover", since "High" would make a clock overdue
+
+        `,
+    }
+
+    expect placements() == ["Cover -60", "High 480"]
+  })
+}
+
+test "a response that's owed, running or paused, skips an entry that can't time it" with scenarios {
+  tickets = [
+    on_thursday("F", "P3", ["16:00 open"]),
+    ticket_g,
+    on_thursday("H", "P3", ["15:00 open", "15:30 waiting"]),
+  ]
+
+  with_tickets(tickets, () => {
+    expect move_by(`{"priorities": {"P3": ["Low", "Normal"]}}`) == CommandResult {
+      exit_code: 1,
+      stdout: `
+        Moved 3 tickets: 1 exactly, 2 with notes.
+        Overdue: 0 before the move, 0 after.
+        Placed by the plan: 3 tickets, 2 by a later choice.
+
+        Policies
+          P3  ->  Low     1 ticket
+          P3  ->  Normal  2 tickets
+
+        Plan
+          F  priority is "Normal", since "Low" has no response clock
+          H  priority is "Normal", since "Low" has no response clock
+
+        `,
+    }
+
+    expect placements() == ["Normal 60", "Low 3840", "Normal 30"]
+  })
+}
+
+test "only a ticket with no list has a row about its priority under Clocks" with scenarios {
+  with_tickets(["listed", "unlisted"].map(id => on_thursday(id, "P3", ["16:00 open"])), () => {
+    // Low is now the closest to P3.
+    new_desk = five_policy_desk.replace("1440", "1500").replace("4800", "1440")
+    expect move_by(`{"tickets": {"listed": ["Normal"]}}`, to: new_desk).stdout.ends_with(
+      "\nClocks\n  unlisted  priority is \"Normal\", since \"Low\" has no response clock\n"
+    )
   })
 }
 

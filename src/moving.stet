@@ -29,6 +29,11 @@ pub fn MovedTicket.clock(self, kind: ClockKind) -> MovedClock {
   }
 }
 
+// Returns the first entry on the ticket's list, if it has a list and got a later one.
+pub fn MovedTicket.missed_entry(self) -> Text? {
+  if @first_choice is :listed(first) and first != @policy.priority { first } else { none }
+}
+
 // A clock that the new desk can't track still makes its ticket overdue.
 pub fn MovedClock.is_overdue(self, cutover: Minute) -> Bool {
   match @after {

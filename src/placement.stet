@@ -167,13 +167,11 @@ pub fn choose_listed(
   cutover: Minute,
   is_owed_response: Bool,
 ) -> Policy {
-  usable_policies(desk, is_owed_response)
-      .filter(policy => list.has(policy.priority))
-      .min_by(policy => {
-        place = list.find(policy.priority) else panic("it's on the list")
-        (count_made_overdue(clocks, policy, desk, cutover), place)
-      })
-    else panic("read_plan checks that a ticket's list has a usable policy")
+  listed = usable_policies(desk, is_owed_response).filter(policy => list.has(policy.priority))
+  listed.min_by(policy => {
+    place = list.find(policy.priority) else panic("it's on the list")
+    (count_made_overdue(clocks, policy, desk, cutover), place)
+  }) else panic("read_plan checks that a ticket's list has a usable policy")
 }
 
 // Returns the new status that says it replaces the old one, or else the one with the same name.

@@ -5,6 +5,7 @@ import ./desk { ClockKind, Desk }
 import ./findings { ClockChange, Finding, findings }
 import ./minutes { Minute, moment_of }
 import ./moving { MovedClock, MovedTicket }
+import ./plan { Plan }
 
 pub data Report { text: Text, has_findings: Bool }
 
@@ -12,6 +13,7 @@ table Section | heading: Str {
   promises    | "Promises"
   pauses      | "Pauses"
   clocks      | "Clocks"
+  plan        | "Plan"
 }
 
 fn section_of(finding: Finding) -> Section {
@@ -19,6 +21,7 @@ fn section_of(finding: Finding) -> Section {
     :clock(_, :due_earlier(_, _) | :under_a_minute | :negative_credit(_)) => :promises
     :clock(_, :pause_lost(_, _)) | :no_such_status | :status_would_pause(_) => :pauses
     :clock(_, :untracked | :added_running | :added_paused) | :closest_has_no_response(_) => :clocks
+    :first_entry_has_no_response(_) | :first_entry_makes_overdue(_) => :plan
   }
 }
 
@@ -30,7 +33,7 @@ pub spec fn has_nothing_to_report(moves: [MovedTicket], new_desk: Desk) -> Bool 
   }
 }
 
-pub fn report(moves: [MovedTicket], new_desk: Desk) -> Report {
+pub fn report(moves: [MovedTicket], new_desk: Desk, plan: Plan? = none) -> Report {
   claim result.has_findings == not has_nothing_to_report(moves, new_desk)
 
   // The text has a table for each section, which has all of that section's lines.
@@ -39,7 +42,9 @@ pub fn report(moves: [MovedTicket], new_desk: Desk) -> Report {
   }
 
   notes = notes_on(moves, new_desk)
-  var text = summary(moves, notes.changed) + block("Policies", policy_rows(moves))
+  var text = summary(moves, notes.changed)
+  if plan is not none { text.add(plan_line(moves)) }
+  text.add(block("Policies", policy_rows(moves)))
   for index, section in Section.all {
     invariant every earlier in Section.all[..index] {
       text.contains(block(earlier.heading, notes.rows(earlier)))
@@ -125,6 +130,12 @@ fn rounding_line(moves: [MovedTicket]) -> Text {
   "Rounded down to a whole minute: {count.with_noun("clock", "clocks")}.\n"
 }
 
+fn plan_line(moves: [MovedTicket]) -> Text {
+  listed = moves.count(moved => moved.first_choice is :listed(_))
+  later = moves.count(moved => moved.missed_entry() is not none)
+  "Placed by the plan: {listed.with_noun("ticket", "tickets")}, {later} by a later choice.\n"
+}
+
 fn policy_rows(moves: [MovedTicket]) -> List<List<Text>> {
   var counts = Map<(Text, Text), Int>()
   for moved in moves {
@@ -155,8 +166,10 @@ fn describe(finding: Finding, moved: MovedTicket, time_zone: zone.Zone) -> Text 
     :no_such_status => "status is \"{new_status}\", since nothing replaces \"{old_status}\""
     :status_would_pause(counterpart) =>
       "status is \"{new_status}\", since \"{counterpart}\" would pause a running clock"
-    :closest_has_no_response(closest) =>
-      "priority is \"{moved.policy.priority}\", since \"{closest}\" has no response clock"
+    :closest_has_no_response(first) | :first_entry_has_no_response(first) =>
+      "priority is \"{moved.policy.priority}\", since \"{first}\" has no response clock"
+    :first_entry_makes_overdue(first) =>
+      "priority is \"{moved.policy.priority}\", since \"{first}\" would make a clock overdue"
   }
 }
 
