@@ -12,6 +12,8 @@ pub type Finding =
   | closest_has_no_response(priority: Text)
   | first_entry_has_no_response(priority: Text)
   | first_entry_makes_overdue(priority: Text)
+  // This is advice and no note, but a ticket that has it always has a note for an overdue clock.
+  | fewer_overdue_under(priority: Text)
 
 pub type ClockChange =
   | due_earlier(from: Minute, to: Minute)
@@ -59,6 +61,7 @@ pub spec fn Finding.is_true_of(self, moved: MovedTicket, new_desk: Desk) -> Bool
       moved.missed_entry() == priority and not could_use(moved, priority, new_desk)
     :first_entry_makes_overdue(priority) =>
       moved.missed_entry() == priority and could_use(moved, priority, new_desk)
+    :fewer_overdue_under(priority) => moved.advice?.priority == priority
   }
 }
 
@@ -159,6 +162,8 @@ pub fn findings(moved: MovedTicket, new_desk: Desk) -> List<Finding> {
       found.push(:first_entry_has_no_response(first))
     }
   }
+
+  if moved.advice is some(better) { found.push(:fewer_overdue_under(better.priority)) }
 
   match counterpart(moved.ticket.status(), new_desk.statuses) {
     none => found.push(:no_such_status)

@@ -490,6 +490,71 @@ test "only a ticket with no list has a row about its priority under Clocks" with
   })
 }
 
+test "a ticket is told of a policy that would save a promise, list or no list" with scenarios {
+  with_tickets([ticket_b, ticket_b.replace(`"B"`, `"B2"`)], () => {
+    expect move_by(`{"tickets": {"B": ["High", "Normal"]}}`) == CommandResult {
+      exit_code: 1,
+      stdout: `
+        Moved 2 tickets: 0 exactly, 2 with notes.
+        Overdue: 0 before the move, 2 after.
+        Placed by the plan: 1 ticket, 0 by a later choice.
+
+        Policies
+          P2  ->  High    1 ticket
+          P2  ->  Normal  1 ticket
+
+        Promises
+          B   resolution moves from Fri 2027-01-08 07:00 UTC, outside the new hours, to Thu 2027-01-07 17:00 UTC, and is NOW OVERDUE
+          B2  resolution moves from Fri 2027-01-08 07:00 UTC, outside the new hours, to Thu 2027-01-07 17:00 UTC, and is NOW OVERDUE
+
+        Plan
+          B   "Cover" would make fewer clocks overdue
+          B2  "Cover" would make fewer clocks overdue
+
+        `,
+    }
+
+    expect placements() == ["High 480", "Normal 1440"]
+  })
+}
+
+test "an empty plan adds its line and its advice, and changes nothing else" with scenarios {
+  with_tickets([ticket_a, ticket_b], () => {
+    planned = move_by("\{}")
+    saved = scenarios.read_file("moved")
+    plain = run_command(planned_command.trim_suffix(" --plan plan"))
+    expect scenarios.read_file("moved") == saved
+    line = "Placed by the plan: 0 tickets, 0 by a later choice.\n"
+    advice = "\nPlan\n  B  \"Cover\" would make fewer clocks overdue\n"
+    expect planned == CommandResult {
+      ..plain,
+      stdout: plain.stdout.replace(" after.\n", " after.\n{line}") + advice,
+    }
+  })
+}
+
+test "a later choice can have advice too, which names a policy that loses fewest" with scenarios {
+  // It's due at 18:30, and at 08:00 the next day. High loses both, and Early only the first.
+  with_tickets([on_thursday("A", "P2", ["17:30 open"])], () => {
+    write_file("old", two_policy_desk.replace("1440", "870"))
+    early = office_json.replace("09:00", "07:00")
+    write_file(
+      "new",
+      five_policy_desk
+        .replace(`"calendars": {`, `"calendars": {"early": ` + early + ",")
+        .replace(`"Normal", "calendar": "office"`, `"Early", "calendar": "early"`)
+        .replace("1440", "870"),
+    )
+    write_file("plan", `{"tickets": {"A": ["High", "Early"]}}`)
+    expect run_command(planned_command).stdout.ends_with(`
+      Plan
+        A  priority is "Early", since "High" would make a clock overdue
+        A  "Cover" would make fewer clocks overdue
+
+      `)
+  })
+}
+
 test "a plan is refused for each ticket that can use nothing on its list" with scenarios {
   tickets = [
     ticket_g,

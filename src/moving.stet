@@ -3,7 +3,9 @@ import ./desk { ClockKind, Desk, Policy, Status }
 import ./minutes { Minute }
 import ./new_clock { NewClock, Terms, carry }
 import ./old_clock { ExactClock, OldClock, read_clocks, used_by }
-import ./placement { choose_listed, choose_policy, choose_status, closest_policy, counterpart }
+import ./placement {
+  better_policy, choose_listed, choose_policy, choose_status, closest_policy, counterpart,
+}
 import ./plan { Plan }
 import ./ticket { Ticket }
 
@@ -17,6 +19,7 @@ pub data MovedTicket {
   ticket: Ticket,
   policy: Policy,
   first_choice: FirstChoice,
+  advice: Policy?,  // With a plan, a usable policy that would make fewer clocks overdue.
   status: Status,
   response: MovedClock,
   resolution: MovedClock,
@@ -235,6 +238,12 @@ pub fn move_ticket(
     )
   }
 
+  advice = if plan is none {
+    none
+  } else {
+    better_policy(policy, clocks, ticket.policy, old_calendar, new_desk, cutover, is_owed_response)
+  }
+
   var must_run = List<ClockKind>()
   if response is :running(_) and policy.response_minutes is not none { must_run.push(:response) }
   if resolution is :running(_) { must_run.push(:resolution) }
@@ -247,6 +256,7 @@ pub fn move_ticket(
     ticket,
     policy,
     first_choice,
+    advice,
     status,
     response: MovedClock { exact: exact_response, before: response, after: new_response },
     resolution: MovedClock { exact: exact_resolution, before: resolution, after: new_resolution },

@@ -319,6 +319,31 @@ test "a ticket with a list gets the first of the trial moves that make fewest cl
   }
 
   plan = read_plan(source, from.desk(), new_desk, [ticket])
+  advice = model_advice(expected, trials, from, new_desk)
   expect move_ticket(ticket, from.desk(), new_desk, plan)
-    == MovedTicket { ..expected, first_choice: :listed(list[0]) }
+    == MovedTicket { ..expected, first_choice: :listed(list[0]), advice }
+}
+
+// This is where the ticket would go with no plan, if only the best trials' policies were offered.
+fn model_advice(moved: MovedTicket, trials: [MovedTicket], from: Setup, new_desk: Desk) -> Policy? {
+  for count in 0..moved.newly_overdue() {
+    policies = trials.filter(trial => trial.newly_overdue() == count).map(trial => trial.policy)
+    if policies.is_empty() { continue }
+    return move_ticket(moved.ticket, from.desk(), Desk { ..new_desk, policies }).policy
+  }
+
+  none
+}
+
+test "a ticket with no list moves as it would with no plan, and only gains advice" (
+  life: Life,
+  from: Setup,
+  offers: Offers,
+) {
+  (ticket, new_desk) = (life.ticket(from.desk()), desk_of(offers))
+  plain = move_ticket(ticket, from.desk(), new_desk)
+  expect plain.advice is none
+
+  advice = model_advice(plain, trial_moves(life, from, new_desk), from, new_desk)
+  expect move_ticket(ticket, from.desk(), new_desk, Plan {}) == MovedTicket { ..plain, advice }
 }

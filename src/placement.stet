@@ -174,6 +174,28 @@ pub fn choose_listed(
   }) else panic("read_plan checks that a ticket's list has a usable policy")
 }
 
+// If a usable policy would make fewer clocks overdue than `taken` does, returns the closest of
+// those that make fewest.
+pub fn better_policy(
+  taken: Policy,
+  clocks: Clocks,
+  old_policy: Policy,
+  old_calendar: Calendar,
+  desk: Desk,
+  cutover: Minute,
+  is_owed_response: Bool,
+) -> Policy? {
+  lost = count_made_overdue(clocks, taken, desk, cutover)
+  if lost == 0 { return none }
+  usable = usable_policies(desk, is_owed_response)
+  safest = usable.min_by(policy => count_made_overdue(clocks, policy, desk, cutover))
+    else panic("there's a policy")
+  fewest = count_made_overdue(clocks, safest, desk, cutover)
+  if fewest >= lost { return none }
+  tied = usable.filter(policy => count_made_overdue(clocks, policy, desk, cutover) == fewest)
+  closest_of(tied, old_policy, old_calendar, desk, cutover)
+}
+
 // Returns the new status that says it replaces the old one, or else the one with the same name.
 pub fn counterpart(old_status: Status, statuses: Statuses) -> Status? {
   spec is_replaced = any status in statuses { status.replaces.has(old_status.name) }

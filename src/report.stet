@@ -21,7 +21,8 @@ fn section_of(finding: Finding) -> Section {
     :clock(_, :due_earlier(_, _) | :under_a_minute | :negative_credit(_)) => :promises
     :clock(_, :pause_lost(_, _)) | :no_such_status | :status_would_pause(_) => :pauses
     :clock(_, :untracked | :added_running | :added_paused) | :closest_has_no_response(_) => :clocks
-    :first_entry_has_no_response(_) | :first_entry_makes_overdue(_) => :plan
+    :first_entry_has_no_response(_) | :first_entry_makes_overdue(_) | :fewer_overdue_under(_) =>
+      :plan
   }
 }
 
@@ -170,6 +171,7 @@ fn describe(finding: Finding, moved: MovedTicket, time_zone: zone.Zone) -> Text 
       "priority is \"{moved.policy.priority}\", since \"{first}\" has no response clock"
     :first_entry_makes_overdue(first) =>
       "priority is \"{moved.policy.priority}\", since \"{first}\" would make a clock overdue"
+    :fewer_overdue_under(better) => "\"{better}\" would make fewer clocks overdue"
   }
 }
 
