@@ -555,6 +555,46 @@ test "a later choice can have advice too, which names a policy that loses fewest
   })
 }
 
+test "an id that matches no ticket makes the exit code 1, and changes no total" with scenarios {
+  with_tickets([ticket_a], () => {
+    plan = `{"priorities": {"P2": ["High"]}, "tickets": {"Z9": ["Low"], "A": ["Normal"], "Z10": ["High"]}}`
+    expect move_by(plan) == CommandResult {
+      exit_code: 1,
+      stdout: `
+        Moved 1 ticket: 1 exactly, 0 with notes.
+        Overdue: 0 before the move, 0 after.
+        Placed by the plan: 1 ticket, 0 by a later choice.
+
+        Policies
+          P2  ->  Normal  1 ticket
+
+        Plan
+          Z10  isn't among the tickets
+          Z9   isn't among the tickets
+
+        `,
+    }
+
+    expect placements() == ["Normal 1260"]
+  })
+}
+
+test "ids that match no ticket come last, in code point order" with scenarios {
+  with_tickets([ticket_b], () => {
+    lists = ["😀", "b", "Ａ", "é", "A"].map(id => "\"{id}\": [\"Low\"]")
+    expect move_by(`{"tickets": {` + lists.join(", ") + "}}").stdout.ends_with(`
+      Plan
+        B   "Cover" would make fewer clocks overdue
+        A   isn't among the tickets
+        b   isn't among the tickets
+        é   isn't among the tickets
+        Ａ  isn't among the tickets
+        😀  isn't among the tickets
+
+      `)
+  })
+}
+
 test "a plan is refused for each ticket that can use nothing on its list" with scenarios {
   tickets = [
     ticket_g,

@@ -16,6 +16,14 @@ pub fn Plan.list_for(self, ticket: Ticket) -> read Choices? {
   @tickets.get(ticket.id) else @priorities.get(ticket.policy.priority)
 }
 
+// Returns the plan's ids that aren't among these, in code point order.
+pub fn Plan.ids_missing_from(self, ids: [Text]) -> List<Text> {
+  claim every id: Text { result.has(id) == (@tickets.has(id) and not ids.has(id)) }
+
+  present = Set.of(ids)
+  @tickets.keys().filter(id => not present.has(id)).sorted()
+}
+
 pub data InvalidPlan { reasons: List<Text> }
 
 pub fn read_plan(source: [u8], old_desk: Desk, new_desk: Desk, tickets: [Ticket]) -> Plan {

@@ -28,21 +28,30 @@ fn section_of(finding: Finding) -> Section {
 
 data Line { finding: Finding, id: Text, message: Text }
 
-pub spec fn has_nothing_to_report(moves: [MovedTicket], new_desk: Desk) -> Bool {
+spec fn has_no_findings(moves: [MovedTicket], new_desk: Desk) -> Bool {
   every moved in moves {
     every finding: Finding { not finding.is_true_of(moved, new_desk) }
   }
 }
 
+// The plan has a list for this id, and no ticket has it.
+spec fn is_missing(id: Text, moves: [MovedTicket], plan: Plan?) -> Bool {
+  plan is some(given) and given.tickets.has(id) and every moved in moves { moved.ticket.id != id }
+}
+
+pub spec fn has_nothing_to_report(moves: [MovedTicket], new_desk: Desk, plan: Plan?) -> Bool {
+  has_no_findings(moves, new_desk) and every id: Text { not is_missing(id, moves, plan) }
+}
+
 pub fn report(moves: [MovedTicket], new_desk: Desk, plan: Plan? = none) -> Report {
-  claim result.has_findings == not has_nothing_to_report(moves, new_desk)
+  claim result.has_findings == not has_nothing_to_report(moves, new_desk, plan)
 
   // The text has a table for each section, which has all of that section's lines.
   claim every section in Section.all {
-    result.text.contains(block(section.heading, notes_on(moves, new_desk).rows(section)))
+    result.text.contains(block(section.heading, notes_on(moves, new_desk, plan).rows(section)))
   }
 
-  notes = notes_on(moves, new_desk)
+  notes = notes_on(moves, new_desk, plan)
   var text = summary(moves, notes.changed)
   if plan is not none { text.add(plan_line(moves)) }
   text.add(block("Policies", policy_rows(moves)))
@@ -54,20 +63,26 @@ pub fn report(moves: [MovedTicket], new_desk: Desk, plan: Plan? = none) -> Repor
     text.add(block(section.heading, notes.rows(section)))
   }
 
-  Report { text, has_findings: notes.changed > 0 }
+  Report { text, has_findings: notes.changed > 0 or not notes.missing_ids.is_empty() }
 }
 
 // `changed` counts the tickets that have a line.
-data Notes { lines: List<Line>, changed: Int }
+data Notes { lines: List<Line>, changed: Int, missing_ids: List<Text> }
 
 fn Notes.rows(self, section: Section) -> List<List<Text>> {
   claim every line in @lines {
     if section_of(line.finding) == section { result.has(["", line.id, line.message]) }
   }
 
-  @lines
+  claim every id in @missing_ids {
+    if section == :plan { result.has(["", id, "isn't among the tickets"]) }
+  }
+
+  rows = @lines
     .filter(line => section_of(line.finding) == section)
     .map(line => row([line.id, line.message]))
+  if section != :plan { return rows }
+  rows + @missing_ids.map(id => row([id, "isn't among the tickets"]))
 }
 
 spec fn makes_overdue(finding: Finding, moved: MovedTicket) -> Bool {
@@ -83,8 +98,9 @@ spec fn has_line(lines: [Line], moved: MovedTicket, finding: Finding) -> Bool {
   }
 }
 
-fn notes_on(moves: [MovedTicket], new_desk: Desk) -> Notes {
-  claim (result.changed > 0) == not has_nothing_to_report(moves, new_desk)
+fn notes_on(moves: [MovedTicket], new_desk: Desk, plan: Plan?) -> Notes {
+  claim (result.changed > 0) == not has_no_findings(moves, new_desk)
+  claim every id: Text { result.missing_ids.has(id) == is_missing(id, moves, plan) }
   claim every moved in moves {
     every finding: Finding {
       if finding.is_true_of(moved, new_desk) { has_line(result.lines, moved, finding) }
@@ -93,7 +109,7 @@ fn notes_on(moves: [MovedTicket], new_desk: Desk) -> Notes {
 
   var lines = List<Line>(), changed = 0
   for index, moved in moves {
-    invariant changed >= 0 and (changed > 0) == not has_nothing_to_report(moves[..index], new_desk)
+    invariant changed >= 0 and (changed > 0) == not has_no_findings(moves[..index], new_desk)
     invariant every earlier in moves[..index] {
       every finding: Finding {
         if finding.is_true_of(earlier, new_desk) { has_line(lines, earlier, finding) }
@@ -111,7 +127,8 @@ fn notes_on(moves: [MovedTicket], new_desk: Desk) -> Notes {
     }))
   }
 
-  Notes { lines, changed }
+  missing_ids = plan?.ids_missing_from(moves.map(moved => moved.ticket.id)) else List<Text>()
+  Notes { lines, changed, missing_ids }
 }
 
 fn summary(moves: [MovedTicket], changed: Int) -> Text {
