@@ -3,7 +3,7 @@
 
 The check shares nothing with the program: it lists each calendar's working minutes by asking
 Python's zoneinfo about every one, over a year that has both clock changes. The tickets' times are
-in whole minutes in two of the moves, and have seconds in two more.
+in whole minutes in two of the moves, and have seconds in three more. The last has a plan.
 """
 import json
 import os
@@ -201,15 +201,66 @@ def check_clock(ticket, moved, kind, cutover, note):
     return "kept" if deadline == promised else "earlier"
 
 
-def check_move(cutover, step):
+def make_plan():
+    """Gives lists to two priorities, and to some ids, of which a few match no ticket."""
+    names = list(CLOSEST.values())
+    return {"priorities": {"P1": ["High", "Urgent"], "P3": ["Low", "High"]},
+            "tickets": {f"T{number}": random.sample(names, random.randint(1, 3))
+                        for number in random.sample(range(5100), 1500)}}
+
+
+def list_for(ticket, plan):
+    return plan["tickets"].get(ticket["id"]) or plan["priorities"].get(ticket["priority"])
+
+
+def made_overdue(ticket, new_policy, cutover):
+    """Counts the clocks that have time left on the old desk, and would have none on the new."""
+    working, count = WORKING[new_policy["calendar"]], 0
+    for kind in ["resolution"] if "responded" in ticket else KINDS:
+        was_paused, seconds_left, due = old_clock(ticket, kind, cutover)
+        left = (seconds_left // 60 if was_paused
+                else bisect_left(working, due // 60) - bisect_left(working, cutover))
+        count += seconds_left > 0 >= left
+    return count
+
+
+def planned_priority(ticket, plan, cutover, note):
+    """Returns the ticket's new priority, and notes what the report owes for it."""
+    lost = {each["priority"]: made_overdue(ticket, each, cutover) for each in NEW["policies"]}
+    choices = list_for(ticket, plan) or [CLOSEST[ticket["priority"]]]
+    taken = min(choices, key=lost.get)
+    if taken != choices[0]:
+        note("Plan", f'priority is "{taken}", since "{choices[0]}" would make a clock overdue')
+
+    allowed = find(OLD["policies"], "priority", ticket["priority"])["resolution_minutes"]
+    best = min(NEW["policies"], key=lambda each: (lost[each["priority"]],
+                                                  abs(each["resolution_minutes"] - allowed)))
+    if lost[best["priority"]] < lost[taken]:
+        note("Plan", f'"{best["priority"]}" would make fewer clocks overdue')
+    return taken
+
+
+def check_plan(plan, tickets, owed):
+    """Returns the summary's line about the plan, and the rows for ids that match no ticket."""
+    listed = sum(bool(list_for(ticket, plan)) for ticket in tickets)
+    later = sum(message.startswith("priority is") for _, _, message in owed)
+    advised = sum(message.endswith("fewer clocks overdue") for _, _, message in owed)
+    missing = sorted(plan["tickets"].keys() - {ticket["id"] for ticket in tickets})
+    assert min(later, advised, len(missing)) > 10
+    return (f"Placed by the plan: {listed:,} tickets, {later} by a later choice.",
+            [("Plan", name, "isn't among the tickets") for name in missing])
+
+
+def check_move(cutover, step, plan=None):
     """Moves 5,000 tickets, and returns how many the move made overdue."""
     tickets = [make_ticket(number, cutover, step) for number in range(5000)]
-    for name, value in [("old", OLD), ("new", NEW), ("tickets", tickets)]:
+    for name, value in [("old", OLD), ("new", NEW), ("tickets", tickets), ("plan", plan)]:
         with open(name, "w") as file:
             json.dump(value, file)
 
     run = subprocess.run([os.environ["PROGRAM"], "tickets", "--from", "old", "--to", "new", "--at",
-                          text_of(cutover * 60), "--out", "moved"], capture_output=True, text=True)
+                          text_of(cutover * 60), "--out", "moved", *(["--plan", "plan"] if plan else [])],
+                         capture_output=True, text=True)
     assert run.returncode == 1, run.stderr
     with open("moved", encoding="utf-8") as file:
         document = json.load(file)
@@ -222,7 +273,9 @@ def check_move(cutover, step):
         def note(section, message):
             owed.append((section, ticket["id"], message))
 
-        assert (moved["id"], moved["priority"]) == (ticket["id"], CLOSEST[ticket["priority"]])
+        priority = (planned_priority(ticket, plan, cutover, note) if plan
+                    else CLOSEST[ticket["priority"]])
+        assert (moved["id"], moved["priority"]) == (ticket["id"], priority)
         assert moved["overdue"] == any(moved[kind].get("minutes_left", 1) <= 0 for kind in KINDS)
         check_status(ticket, moved, note)
         cases.update(check_clock(ticket, moved, kind, cutover, note) for kind in KINDS)
@@ -233,8 +286,15 @@ def check_move(cutover, step):
     # The report has just the lines that are owed, each in its section, and the right totals.
     summary, _policies, *sections = (block.splitlines() for block in run.stdout.split("\n\n"))
     lines = [(heading, *re.split("  +", row.strip())) for heading, *rows in sections for row in rows]
+    noted = len({name for _, name, message in owed if not message.endswith("fewer clocks overdue")})
+    if plan:
+        plan_line, missing = check_plan(plan, tickets, owed)
+        assert summary.pop() == plan_line
+        owed += missing
+        in_order = [line for line in owed if line[0] == "Plan"]
+        assert lines[-len(in_order):] == in_order
+
     assert sorted(lines) == sorted(owed), sorted(set(lines) ^ set(owed))[:4]
-    noted = len({name for _, name, _ in owed})
     open_clocks = [[old_clock(ticket, kind, cutover) for kind in KINDS
                     if kind == "resolution" or "responded" not in ticket] for ticket in tickets]
     were_overdue = sum(any(left <= 0 for _, left, _ in clocks) for clocks in open_clocks)
@@ -254,3 +314,4 @@ assert check_move(CUTOVERS[0], step=60) == 0
 assert check_move(CUTOVERS[1], step=60) > 100
 assert check_move(CUTOVERS[0], step=1) > 0  # Some clocks have under a minute left.
 assert check_move(CUTOVERS[1], step=1) > 100
+assert check_move(CUTOVERS[1], step=1, plan=make_plan()) > 100
