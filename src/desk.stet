@@ -45,7 +45,7 @@ Desk is Json
 
 pub data InvalidDesk { reason: Text }
 
-spec fn has_no_repeats(names: [Text]) -> Bool {
+pub spec fn has_no_repeats(names: [Text]) -> Bool {
   every i in 0..names.size {
     every j in 0..i { names[j] != names[i] }
   }

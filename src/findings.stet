@@ -1,9 +1,10 @@
 // Finds what a move couldn't carry over as it was.
 import ./desk { ClockKind, Desk }
 import ./minutes { Minute }
-import ./moving { MovedClock, MovedTicket }
+import ./moving { MovedClock, MovedTicket, count_comes_true }
 import ./new_clock { credit_settles_deadline }
 import ./placement { counterpart, is_usable, usable_policies }
+import ./plan { Plan }
 
 pub type Finding =
   | clock(ClockKind, ClockChange)
@@ -143,6 +144,19 @@ pub proof fn newly_overdue_is_found(
   if clock.after is :running(allowance, due) {
     credit_settles_deadline(allowance, due, new_desk.calendars[moved.policy.calendar], cutover)
   }
+}
+
+// Advice never decides whether a ticket has notes, since it only comes with a clock that the move
+// makes overdue.
+pub proof fn advice_is_never_alone(moved: MovedTicket, plan: Plan, old_desk: Desk, new_desk: Desk) {
+  require moved.is_move_of(moved.ticket, old_desk, new_desk) and moved.follows(plan, new_desk)
+  claim if moved.advice is not none {
+    any finding in findings(moved, new_desk) { finding is :clock(_, _) }
+  }
+
+  count_comes_true(moved, old_desk, new_desk)
+  newly_overdue_is_found(moved, old_desk, new_desk, :response)
+  newly_overdue_is_found(moved, old_desk, new_desk, :resolution)
 }
 
 pub fn findings(moved: MovedTicket, new_desk: Desk) -> List<Finding> {

@@ -73,6 +73,10 @@ fn move_all(tickets: [Ticket], old_desk: Desk, new_desk: Desk, plan: Plan?) -> L
     every index, moved in result { moved.is_move_of(tickets[index], old_desk, new_desk) }
   }
 
+  claim if succeeds {
+    every moved in result { moved.follows(plan, new_desk) }
+  }
+
   tickets.map(ticket => move_ticket(ticket, old_desk, new_desk, plan) catch _ {
     reason = "ticket {json.quote(ticket.id)}: a deadline is outside the years 0 to 9999"
     fail Failure.bad_input([reason])
@@ -81,13 +85,14 @@ fn move_all(tickets: [Ticket], old_desk: Desk, new_desk: Desk, plan: Plan?) -> L
 
 // Returns the exit code, which is 1 if the report has something to look at.
 fn run(options: Options) -> u8 {
-  // What's saved is every ticket of the file that was named, moved from --from to --to at --at.
+  // What's saved is every ticket of the file that was named, moved from --from to --to at --at,
+  // by the plan that was named, if any.
   claim before io.save(path, contents, _) {
     path == options.out.path()
       and last write_tickets(written, at) returned text
       and contents == text.bytes
       and at == minute_of(options.cutover)
-      and last move_all(given, from, to, _) returned moved
+      and last move_all(given, from, to, followed) returned moved
       and identical(written, moved)
       and last read_tickets(bytes, checked_by, cutover) returned read
       and identical(given, read)
@@ -100,6 +105,12 @@ fn run(options: Options) -> u8 {
       and (any load_desk(file, _) returned loaded {
         file == options.new_desk and identical(loaded, to)
       })
+      and match options.plan {
+        none => followed is none
+        some(named) => any load_plan(file, _, _, _) returned loaded {
+          file == named and identical(followed, some(loaded))
+        }
+      }
   }
 
   claim never uses files except [files.read, io.save]

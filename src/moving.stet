@@ -1,10 +1,11 @@
 // Moves one ticket: reads its old clocks, places it on the new desk and carries the clocks over.
 import ./desk { ClockKind, Desk, Policy, Status }
 import ./minutes { Minute }
-import ./new_clock { NewClock, Terms, carry }
+import ./new_clock { NewClock, Terms, carry, credit_settles_deadline }
 import ./old_clock { ExactClock, OldClock, read_clocks, used_by }
 import ./placement {
-  better_policy, choose_listed, choose_policy, choose_status, closest_policy, counterpart,
+  Clocks, better_policy, choose_listed, choose_policy, choose_status, closest_policy, counterpart,
+  is_best_listed, is_made_overdue, is_right_advice, is_usable, made_overdue,
 }
 import ./plan { Plan }
 import ./ticket { Ticket }
@@ -89,6 +90,74 @@ pub spec fn MovedTicket.is_move_of(self, ticket: Ticket, old_desk: Desk, new_des
     }
 }
 
+pub spec fn MovedTicket.old_clocks(self) -> Clocks { (@response.exact, @resolution.exact) }
+
+// The ticket is placed by its list if it has one, and has advice only if there's a plan.
+pub spec fn MovedTicket.follows(self, plan: Plan?, new_desk: Desk) -> Bool {
+  given = plan else return @first_choice is :closest(_) and @advice is none
+  (clocks, cutover, is_owed) = (@old_clocks(), @ticket.cutover(), @ticket.is_owed_response())
+  is_right_advice(@advice, @policy, clocks, new_desk, cutover, is_owed)
+    and match given.list_for(@ticket) {
+      some(list) => @first_choice == :listed(list[0])
+        and is_best_listed(@policy, list, clocks, new_desk, cutover, is_owed)
+      none => @first_choice is :closest(_)
+    }
+}
+
+// Counts the clocks that weren't overdue on the old desk, and are on the new one.
+pub spec fn MovedTicket.clocks_lost(self) -> Int {
+  cutover = @ticket.cutover()
+  Int(@response.is_overdue(cutover) and not @response.exact.is_overdue(cutover))
+    + Int(@resolution.is_overdue(cutover) and not @resolution.exact.is_overdue(cutover))
+}
+
+// The count that policies are chosen by is just what a move to each would come to.
+pub proof fn count_comes_true(moved: MovedTicket, old_desk: Desk, new_desk: Desk) {
+  require moved.is_move_of(moved.ticket, old_desk, new_desk)
+  claim moved.clocks_lost()
+    == made_overdue(moved.old_clocks(), moved.policy, new_desk, moved.ticket.cutover())
+
+  forecast_comes_true(moved, old_desk, new_desk, :response)
+  forecast_comes_true(moved, old_desk, new_desk, :resolution)
+}
+
+proof fn forecast_comes_true(moved: MovedTicket, old_desk: Desk, new_desk: Desk, kind: ClockKind) {
+  require moved.is_move_of(moved.ticket, old_desk, new_desk)
+
+  spec clock = moved.clock(kind)
+  spec cutover = moved.ticket.cutover()
+  claim (clock.is_overdue(cutover) and not clock.exact.is_overdue(cutover))
+    == is_made_overdue(clock.exact, kind, moved.policy, new_desk, cutover)
+
+  calendar = new_desk.calendars[moved.policy.calendar]
+  if clock.before is :running(promised) and clock.after is :running(allowance, due) {
+    credit_settles_deadline(allowance, due, calendar, cutover)
+    prove calendar.minutes_between(due, promised) == 0
+  }
+}
+
+// This is rule 10 by what happens to the clocks, with no word of how policies are chosen. No other
+// move of the ticket to a usable policy on its list makes fewer clocks overdue.
+pub proof fn no_listed_move_does_better(
+  moved: MovedTicket,
+  other: MovedTicket,
+  plan: Plan,
+  old_desk: Desk,
+  new_desk: Desk,
+) {
+  require moved.is_move_of(moved.ticket, old_desk, new_desk) and moved.follows(plan, new_desk)
+  require other.is_move_of(moved.ticket, old_desk, new_desk)
+  require is_usable(other.policy, new_desk, moved.ticket.is_owed_response())
+  claim if plan.list_for(moved.ticket) is some(list) {
+    list.has(moved.policy.priority)
+      and if list.has(other.policy.priority) { moved.clocks_lost() <= other.clocks_lost() }
+  }
+
+  count_comes_true(moved, old_desk, new_desk)
+  count_comes_true(other, old_desk, new_desk)
+  prove moved.old_clocks() == other.old_clocks()
+}
+
 // This is rule 1 from the requester's side, with no word of the deadlines that the program works
 // out. At any second when the old desk would have found a running clock out of time, so does the
 // new one, counting whole minutes on from its credit.
@@ -123,6 +192,19 @@ pub fn move_ticket(
 ) -> MovedTicket {
   spec has_no_list = plan?.list_for(ticket) is none
   claim if succeeds { result.is_move_of(ticket, old_desk, new_desk) }
+  claim if succeeds { result.follows(plan, new_desk) }
+
+  // A response is owed just if its old clock is running or paused, and then it stays timed if any
+  // new policy can time it.
+  claim if succeeds {
+    ticket.is_owed_response() == (result.response.exact is :running(_) | :paused(_))
+  }
+
+  claim if succeeds
+      and ticket.is_owed_response()
+      and new_desk.policies.any(policy => policy.response_minutes is not none) {
+    result.response.after is :running(_, _) | :paused(_)
+  }
 
   // It's only refused for a deadline that's out of range.
   claim if fails { read_clocks failed _ or carry failed _ }

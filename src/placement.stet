@@ -160,6 +160,27 @@ pub type Choices = List<Text> where it.size > 0, "can't be empty"
 
 // A ticket with a list takes the usable entry that makes the fewest of its clocks overdue, and the
 // first of those.
+pub spec fn is_best_listed(
+  policy: Policy,
+  list: Choices,
+  clocks: Clocks,
+  desk: Desk,
+  cutover: Int,
+  is_owed_response: Bool,
+) -> Bool {
+  place = list.find(policy.priority) else return false
+  lost = made_overdue(clocks, policy, desk, cutover)
+  desk.policies.has(policy)
+    and is_usable(policy, desk, is_owed_response)
+    and every other in desk.policies {
+      if list.find(other.priority) is some(other_place)
+          and is_usable(other, desk, is_owed_response) {
+        lost < made_overdue(clocks, other, desk, cutover)
+          or (lost == made_overdue(clocks, other, desk, cutover) and place <= other_place)
+      }
+    }
+}
+
 pub fn choose_listed(
   list: Choices,
   clocks: Clocks,
@@ -167,6 +188,8 @@ pub fn choose_listed(
   cutover: Minute,
   is_owed_response: Bool,
 ) -> Policy {
+  claim is_best_listed(result, list, clocks, desk, cutover, is_owed_response)
+
   listed = usable_policies(desk, is_owed_response).filter(policy => list.has(policy.priority))
   listed.min_by(policy => {
     place = list.find(policy.priority) else panic("it's on the list")
@@ -174,8 +197,30 @@ pub fn choose_listed(
   }) else panic("read_plan checks that a ticket's list has a usable policy")
 }
 
-// If a usable policy would make fewer clocks overdue than `taken` does, returns the closest of
-// those that make fewest.
+// There's advice just if a usable policy would make fewer clocks overdue than `taken` does. It
+// names one of those that make fewest.
+pub spec fn is_right_advice(
+  advice: Policy?,
+  taken: Policy,
+  clocks: Clocks,
+  desk: Desk,
+  cutover: Int,
+  is_owed_response: Bool,
+) -> Bool {
+  fewest = made_overdue(clocks, advice else taken, desk, cutover)
+  (every other in desk.policies {
+    if is_usable(other, desk, is_owed_response) {
+      fewest <= made_overdue(clocks, other, desk, cutover)
+    }
+  })
+    and if advice is some(better) {
+      desk.policies.has(better)
+        and is_usable(better, desk, is_owed_response)
+        and fewest < made_overdue(clocks, taken, desk, cutover)
+    }
+}
+
+// Of the policies that would be right to advise, this returns the closest.
 pub fn better_policy(
   taken: Policy,
   clocks: Clocks,
@@ -185,6 +230,8 @@ pub fn better_policy(
   cutover: Minute,
   is_owed_response: Bool,
 ) -> Policy? {
+  claim is_right_advice(result, taken, clocks, desk, cutover, is_owed_response)
+
   lost = count_made_overdue(clocks, taken, desk, cutover)
   if lost == 0 { return none }
   usable = usable_policies(desk, is_owed_response)

@@ -1,7 +1,7 @@
 // Reads a plan, which says where tickets may go, and checks it against the desks and the tickets.
 import json { Json }
-import ./desk { Desk }
-import ./placement { Choices, usable_policies }
+import ./desk { Desk, has_no_repeats }
+import ./placement { Choices, is_usable, usable_policies }
 import ./ticket { Ticket }
 
 pub data Plan {
@@ -11,8 +11,15 @@ pub data Plan {
 
 Plan is Json
 
-// A ticket's own list replaces its old priority's.
 pub fn Plan.list_for(self, ticket: Ticket) -> read Choices? {
+  // A ticket's own list replaces its old priority's.
+  claim result
+    == if @tickets.has(ticket.id) {
+      @tickets.get(ticket.id)
+    } else {
+      @priorities.get(ticket.policy.priority)
+    }
+
   @tickets.get(ticket.id) else @priorities.get(ticket.policy.priority)
 }
 
@@ -26,7 +33,36 @@ pub fn Plan.ids_missing_from(self, ids: [Text]) -> List<Text> {
 
 pub data InvalidPlan { reasons: List<Text> }
 
+spec fn is_valid_list(list: [Text], new_desk: Desk) -> Bool {
+  has_no_repeats(list) and every name in list { new_desk.has_priority(name) }
+}
+
+spec fn Plan.has_right_names(self, old_desk: Desk, new_desk: Desk) -> Bool {
+  (every priority, list in @priorities {
+    old_desk.has_priority(priority) and is_valid_list(list, new_desk)
+  }) and every _, list in @tickets { is_valid_list(list, new_desk) }
+}
+
+spec fn Plan.can_place(self, ticket: Ticket, new_desk: Desk) -> Bool {
+  list = @list_for(ticket) else return true
+  any policy in new_desk.policies {
+    list.has(policy.priority) and is_usable(policy, new_desk, ticket.is_owed_response())
+  }
+}
+
 pub fn read_plan(source: [u8], old_desk: Desk, new_desk: Desk, tickets: [Ticket]) -> Plan {
+  claim if succeeds {
+    json.decode_strict<Plan>(source) returns decoded and identical(result, decoded)
+  }
+
+  // A plan that has the right shape is refused just for a wrong name, or a ticket with nowhere to
+  // go.
+  claim if json.decode_strict<Plan>(source) returns decoded {
+    succeeds
+      == (decoded.has_right_names(old_desk, new_desk)
+        and every ticket in tickets { decoded.can_place(ticket, new_desk) })
+  }
+
   plan = json.decode_strict<Plan>(source) catch e { fail InvalidPlan { reasons: [explain(e)] } }
 
   // Names come first, since one that's misspelled could leave every ticket with nowhere to go.
@@ -48,6 +84,8 @@ fn refuse(reasons: [Text]) {
 }
 
 fn Plan.wrong_names(self, old_desk: Desk, new_desk: Desk) -> List<Text> {
+  claim result.is_empty() == @has_right_names(old_desk, new_desk)
+
   var reasons = List<Text>()
   for priority, list in @priorities {
     if not old_desk.has_priority(priority) {
@@ -65,8 +103,12 @@ fn Plan.wrong_names(self, old_desk: Desk, new_desk: Desk) -> List<Text> {
 }
 
 fn wrong_names_in(list: Choices, owner: Str, new_desk: Desk) -> List<Text> {
+  claim result.is_empty() == is_valid_list(list, new_desk)
+
   var reasons = List<Text>()
   for index, name in list {
+    invariant reasons.is_empty() == is_valid_list(list[..index], new_desk)
+
     if not new_desk.has_priority(name) {
       reasons.push("{owner}: the new desk has no priority {json.quote(name)}")
     } else if list[..index].has(name) {
@@ -79,6 +121,8 @@ fn wrong_names_in(list: Choices, owner: Str, new_desk: Desk) -> List<Text> {
 
 // The ticket has a list, and can use nothing on it.
 fn Plan.strands(self, ticket: Ticket, new_desk: Desk) -> Bool {
+  claim result == not @can_place(ticket, new_desk)
+
   list = @list_for(ticket) else return false
   not usable_policies(new_desk, ticket.is_owed_response()).any(policy => list.has(policy.priority))
 }
