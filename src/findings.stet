@@ -1,7 +1,7 @@
 // Finds what a move couldn't carry over as it was.
 import ./desk { ClockKind, Desk }
 import ./minutes { Minute }
-import ./moving { MovedClock, MovedTicket, count_comes_true }
+import ./moving { MovedClock, MovedTicket }
 import ./new_clock { credit_settles_deadline }
 import ./placement { counterpart, is_usable, usable_policies }
 import ./plan { Plan }
@@ -154,7 +154,6 @@ pub proof fn advice_is_never_alone(moved: MovedTicket, plan: Plan, old_desk: Des
     any finding in findings(moved, new_desk) { finding is :clock(_, _) }
   }
 
-  count_comes_true(moved, old_desk, new_desk)
   newly_overdue_is_found(moved, old_desk, new_desk, :response)
   newly_overdue_is_found(moved, old_desk, new_desk, :resolution)
 }

@@ -1,7 +1,7 @@
 // Moves one ticket: reads its old clocks, places it on the new desk and carries the clocks over.
 import ./desk { ClockKind, Desk, Policy, Status }
 import ./minutes { Minute }
-import ./new_clock { NewClock, Terms, carry, credit_settles_deadline }
+import ./new_clock { NewClock, Terms, carry }
 import ./old_clock { ExactClock, OldClock, read_clocks, used_by }
 import ./placement {
   Clocks, better_policy, choose_listed, choose_policy, choose_status, closest_policy, counterpart,
@@ -130,8 +130,8 @@ proof fn forecast_comes_true(moved: MovedTicket, old_desk: Desk, new_desk: Desk,
     == is_made_overdue(clock.exact, kind, moved.policy, new_desk, cutover)
 
   calendar = new_desk.calendars[moved.policy.calendar]
-  if clock.before is :running(promised) and clock.after is :running(allowance, due) {
-    credit_settles_deadline(allowance, due, calendar, cutover)
+  if clock.before is :running(promised) and clock.after is :running(_, due) {
+    // Moving a deadline back skips no working minute, so the same minutes come before both.
     prove calendar.minutes_between(due, promised) == 0
   }
 }

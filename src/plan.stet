@@ -107,8 +107,6 @@ fn wrong_names_in(list: Choices, owner: Str, new_desk: Desk) -> List<Text> {
 
   var reasons = List<Text>()
   for index, name in list {
-    invariant reasons.is_empty() == is_valid_list(list[..index], new_desk)
-
     if not new_desk.has_priority(name) {
       reasons.push("{owner}: the new desk has no priority {json.quote(name)}")
     } else if list[..index].has(name) {

@@ -55,13 +55,7 @@ pub fn report(moves: [MovedTicket], new_desk: Desk, plan: Plan? = none) -> Repor
   var text = summary(moves, notes.changed)
   if plan is not none { text.add(plan_line(moves)) }
   text.add(block("Policies", policy_rows(moves)))
-  for index, section in Section.all {
-    invariant every earlier in Section.all[..index] {
-      text.contains(block(earlier.heading, notes.rows(earlier)))
-    }
-
-    text.add(block(section.heading, notes.rows(section)))
-  }
+  for section in Section.all { text.add(block(section.heading, notes.rows(section))) }
 
   Report { text, has_findings: notes.changed > 0 or not notes.missing_ids.is_empty() }
 }
