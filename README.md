@@ -2,8 +2,8 @@
 
 `keep-clocks` moves open service tickets to a desk with different priorities, working hours and
 pause rules. It works out where each response and resolution clock stands on the old desk, chooses
-the closest new policy, and gives each clock the starting credit that keeps its deadline. It writes
-the tickets, and prints a report of what the new desk can't represent.
+the closest new policy or one from your [plan](#plans), and gives each clock the starting credit that
+keeps its deadline. It writes the tickets, and prints a report of what the new desk can't represent.
 
     stet build -o tmp/keep-clocks
     tmp/keep-clocks example/tickets.json --from example/old-desk.json --to example/new-desk.json \
@@ -15,12 +15,12 @@ prints [example/report.txt](example/report.txt).
 | Exit code | Meaning |
 |-|-|
 | 0 | Every ticket moved exactly. |
-| 1 | Every ticket moved, and the report has notes to read. |
+| 1 | Every ticket moved, and the report has notes to read, or an id in the plan that matches no ticket. |
 | 2 | An option or an input is wrong. Nothing was written. |
 | 3 | The tickets or the report couldn't be written. |
 
 ## What it reads
-All three files are JSON, and [example/](example) has one of each. An unknown field is an error.
+All of the files are JSON, and [example/](example) has one of each. An unknown field is an error.
 
 A **desk** has:
 - `calendars`, by name. Each has a `zone`, `hours` for `mon` to `sun`, and optional `holidays`. Write
@@ -34,6 +34,44 @@ A **ticket** has an `id` that isn't blank, a `priority`, and a `history` of stat
 when it was opened and ends by the cutover. `responded` is the time of its first response, if any,
 and `details` may hold anything else. Times need an offset, as in `2027-01-08T14:00:00Z`.
 The old clocks count working time to the second. Fractions of a second are dropped from each time.
+
+## Plans
+`--plan FILE` says where tickets may go. This is [example/plan.json](example/plan.json):
+
+    {
+      "priorities": {"P1": ["High", "Weekend"], "P2": ["High", "Weekend"]},
+      "tickets": {"INC-103": ["High"], "INC-99": ["Normal"]}
+    }
+
+Each list gives the new priorities that a ticket may take, best first. A ticket's own list replaces
+its old priority's, and a ticket with neither takes the closest policy. Both fields are optional.
+
+A ticket takes the *usable* policy on its list under which the move makes the fewest of its clocks
+overdue, and ties go to the first listed. Clocks that were overdue already don't count, and nor do
+closeness, moved deadlines or negative credits. Every policy is usable, with one exception: if the
+ticket is owed a response, running or paused, and any new policy times responses, only those that
+do are.
+
+Add `--plan example/plan.json` to the command above, and INC-102 keeps its Saturday deadline. The
+summary of [that report](example/planned-report.txt) counts the tickets that have a list, and those
+that didn't get its first entry. Its last section is:
+
+    Plan
+      INC-102  priority is "Weekend", since "High" would make a clock overdue
+      INC-99   isn't among the tickets
+
+| A row under Plan | When | Effect |
+|-|-|-|
+| `priority is "B", since "A" has no response clock` | The first entry wasn't usable. | A note. |
+| `priority is "B", since "A" would make a clock overdue` | A later entry did better. | A note. |
+| `"C" would make fewer clocks overdue` | A usable policy would do better than the one that the ticket got, whether or not it has a list. C is the closest of those that do best. | Only advice. The plan `{}` gets you this, and moves nothing differently. |
+| `isn't among the tickets` | An id in the plan matches no ticket. | The exit code is 1, but no total changes. |
+
+These are refused, with exit code 2:
+- A priority that its desk lacks, even in a list that no ticket uses.
+- An empty list, a name that's repeated in one, an unknown field, or a plan that can't be read.
+- An `--out` that is the plan.
+- Tickets that have no usable policy on their lists. Each one is named.
 
 ## What it writes
 Each ticket has its new `priority` and `status`, whether it's `overdue`, its `response` and
@@ -60,12 +98,12 @@ minute left. That one arrives overdue, and its row ends NOW OVERDUE.
 - A ticket's present priority applies from its opening, even if it had another one then.
 
 ## What's proved, and what's tested
-The proofs start from the desks and tickets as they were decoded from JSON. They end at the record
-that's encoded for the output file, and at the rows of the report's tables. In them, a working
+The proofs start from the desks, tickets and plan as they were decoded from JSON. They end at the
+record that's encoded for the output file, and at the rows of the report's tables. In them, a working
 minute is one that begins when the wall clock of the calendar's zone is in a shift, on a day that's
 no holiday. Its 60 seconds are the working seconds.
 
-Proved, for every ticket that's written:
+Proved, for every ticket that's written, under any plan or none:
 - Its old clocks are just what its history, its old policy and that policy's calendar give, to the
   second. A running clock is due at the first second by which its target is used, and a response
   after that is late.
@@ -81,8 +119,14 @@ Proved, for every ticket that's written:
   policy has such a clock, and it still makes its ticket overdue.
 
 Proved of the choice of policy and status:
-- No policy has a nearer resolution target, apart from those that would lose a response that's owed.
-- If a new policy has the old one's targets and calendar, the ticket's new policy has them too.
+- A response that's owed stays timed, if any new policy can time it.
+- A ticket with a list gets a usable policy on it. A move to any other usable one there would make
+  at least as many of its clocks overdue, and more if that one is listed earlier.
+- With a plan, a ticket has advice just if a usable policy would make fewer of its clocks overdue,
+  and the advice names one that makes fewest. With no plan, there's no advice.
+- For a ticket with no list, no policy has a nearer resolution target, apart from those that would
+  lose a response that's owed. If a new policy has the old one's targets and calendar, that ticket's
+  new policy has them too.
 - A status goes to its counterpart, unless there's none or that would pause a running clock.
 
 Proved of the whole command:
@@ -90,24 +134,30 @@ Proved of the whole command:
   `--out`, and no other file is changed. With exit code 2, nothing is saved.
 - The report has a row for each rounded deadline that moves, clock that rounding makes overdue,
   negative credit, pause that ends, clock that's untracked or added, status that isn't the
-  counterpart and policy that isn't the closest. A clock that the move makes overdue, by rounding or
-  otherwise, has a row that ends NOW OVERDUE.
+  counterpart, and policy that isn't the first on the ticket's list or, with no list, the closest.
+  It has one for each piece of advice, which only comes with another note, and for each id in the
+  plan that matches no ticket. A clock that the move makes overdue, by rounding or otherwise, has a
+  row that ends NOW OVERDUE.
 - Once the tickets are saved and the report is printed, the exit code is 0 if there's none of those,
   and otherwise 1. With none, every rounded clock has kept its deadline, or its pause and its
   minutes.
-- Tickets that can be decoded are only refused for a repeated id, a priority or status that the old
-  desk lacks, an empty history, a time that's out of order, or a deadline outside the years 0 to
-  9999.
+- Plans aside, tickets that can be decoded are only refused for a repeated id, a priority or status
+  that the old desk lacks, an empty history, a time that's out of order, or a deadline outside the
+  years 0 to 9999.
+- A plan that can be decoded is refused just if it has a priority that its desk lacks, repeats a
+  name in a list, or leaves a ticket with no usable policy on its list.
 
 Only tested:
 - Reading the options and the JSON, including shifts such as `09:00-17:00` and an `--at` that isn't
   on a whole minute, and that a valid desk is accepted.
 - Turning the output's record into JSON.
-- The report's wording, times, layout and totals, such as the count of rounded clocks, and that it
-  has no row that isn't owed.
-- Otherwise, which of several policies with equally near resolution targets is chosen, and which
-  status stands in for a counterpart.
-- That `--out` can't be an input, and that a crash leaves no half-written output.
+- The report's wording, times, order, layout and totals, such as the counts of rounded clocks and of
+  tickets that the plan placed, and that it has no row that isn't owed.
+- Otherwise, which of several policies with equally near resolution targets is chosen, which of
+  several equally good ones is advised, and which status stands in for a counterpart.
+- That a plan's refusal names what's at fault, and that a ticket with no list moves just as it would
+  with no plan.
+- That `--out` can't be an input or the plan, and that a crash leaves no half-written output.
 - That the program finishes without a panic. It checks a few of its own facts as it runs, such as
   that a ticket's statuses follow each other with no gap, and would panic if one were false.
 
@@ -116,4 +166,5 @@ That data is as old as the toolchain that built the program.
 
 The tests compare moves with clocks that tick, a second at a time on the old desk. They also check
 5,000 tickets and every line about them in the report against a separate model in Python, at each of
-two cutovers, with and without seconds. The program moves those in about half a second.
+two cutovers, with and without seconds, and once under a plan. The program moves those in about half
+a second. A plan's choices and advice are also compared with trial moves to every usable policy.
