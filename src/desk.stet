@@ -102,6 +102,8 @@ pub spec fn Desk.promises_the_same(
 }
 
 pub fn Desk.has_priority(self, name: Str) -> Bool {
+  claim result == @policies.map(policy => policy.priority).has(name)
+
   @policies.any(policy => policy.priority == name)
 }
 

@@ -59,11 +59,15 @@ pub spec fn Finding.is_true_of(self, moved: MovedTicket, new_desk: Desk) -> Bool
       and moved.first_choice is :closest(closest)
       and closest.priority == priority
     :first_entry_has_no_response(priority) =>
-      moved.missed_entry() == priority and not could_use(moved, priority, new_desk)
+      missed_first(moved, priority) and not could_use(moved, priority, new_desk)
     :first_entry_makes_overdue(priority) =>
-      moved.missed_entry() == priority and could_use(moved, priority, new_desk)
+      missed_first(moved, priority) and could_use(moved, priority, new_desk)
     :fewer_overdue_under(priority) => moved.advice?.priority == priority
   }
+}
+
+spec fn missed_first(moved: MovedTicket, priority: Str) -> Bool {
+  moved.first_choice is :listed(first) and first == priority and moved.policy.priority != priority
 }
 
 spec fn could_use(moved: MovedTicket, priority: Str, new_desk: Desk) -> Bool {

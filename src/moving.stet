@@ -137,7 +137,8 @@ proof fn forecast_comes_true(moved: MovedTicket, old_desk: Desk, new_desk: Desk,
 }
 
 // This is rule 10 by what happens to the clocks, with no word of how policies are chosen. No other
-// move of the ticket to a usable policy on its list makes fewer clocks overdue.
+// move of the ticket to a usable policy on its list makes fewer clocks overdue, and one that's
+// listed earlier makes more.
 pub proof fn no_listed_move_does_better(
   moved: MovedTicket,
   other: MovedTicket,
@@ -149,8 +150,11 @@ pub proof fn no_listed_move_does_better(
   require other.is_move_of(moved.ticket, old_desk, new_desk)
   require is_usable(other.policy, new_desk, moved.ticket.is_owed_response())
   claim if plan.list_for(moved.ticket) is some(list) {
-    list.has(moved.policy.priority)
-      and if list.has(other.policy.priority) { moved.clocks_lost() <= other.clocks_lost() }
+    list.find(moved.policy.priority) is some(place)
+      and if list.find(other.policy.priority) is some(other_place) {
+        moved.clocks_lost() < other.clocks_lost()
+          or (moved.clocks_lost() == other.clocks_lost() and place <= other_place)
+      }
   }
 
   count_comes_true(moved, old_desk, new_desk)
