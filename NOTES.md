@@ -1,22 +1,30 @@
 # Notes
 
 ## Open questions
-None.
+- Should `--tolerance` also hide a move that makes its clock overdue? The request for it says that
+  any move within the tolerance gets no row, but that row is the only one that says NOW OVERDUE,
+  which rule 7 demands. So such a move is still listed, and isn't counted. For example, with a
+  cutover at 17:10, a deadline that moves from 17:20 to 17:00 keeps its row under `--tolerance 30`.
 
 ## Rules that must always hold
-The old desk's clocks are measured to the second. These hold under any plan, and with none.
+The old desk's clocks are measured to the second. These hold under any plan and any tolerance, and
+with none.
 1. No running ticket's deadline moves later.
 2. An overdue ticket stays overdue.
 3. A paused clock gains no time, and keeps exactly its remaining whole working minutes.
 4. Rounding takes less than a minute from a clock, however often it was paused.
 5. Once it's rounded, a deadline inside the new working hours doesn't move. One outside them moves
    to the nearest earlier working minute, and no further.
-6. Every clock, pause and promise that the new desk can't represent is in the report.
+6. Every clock, pause and promise that the new desk can't represent is in the report, as a row or in
+   the count of moves within the tolerance.
 7. A clock that the move makes overdue has a row that ends NOW OVERDUE.
 8. No ticket is lost: all of them are written, or none is.
 9. A response that's owed stays timed, if any new policy can time it.
 10. A ticket with a list in the plan gets a usable policy on it, and no other usable one there would
     make fewer of its clocks overdue.
+11. Every rounded deadline that moves is either listed or counted, and never both.
+12. The written file is the same with any tolerance as with none.
+13. `--tolerance 0` gives the same answers as no `--tolerance`, and counts nothing.
 
 ## Other rules
 - Fractions of a second are only dropped for counting. So an `--at` of 12:00:00.5 isn't on a whole
@@ -28,6 +36,11 @@ The old desk's clocks are measured to the second. These hold under any plan, and
   Promises, after any that moves its deadline, which says that it has under a minute left.
 - The line after "Overdue:" counts the running and paused old clocks that rounding changed, and is
   left out if there are none.
+- `--tolerance` takes 0 to 1440 minutes. A deadline that moves earlier by that much elapsed time or
+  less, from where it was rounded to, is counted and is no note, unless it moves from after the
+  cutover to the cutover or before.
+- So a small move is counted if its clock was overdue already, or if rounding had made it overdue.
+  That clock keeps its row about having under a minute left.
 - A clock is due when its last working minute ends, so closing time can be a deadline and opening
   time can't. A deadline outside the new hours moves back to the closing time before it, and so does
   one that's under a minute after opening time.
