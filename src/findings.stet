@@ -1,6 +1,6 @@
 // Finds what a move couldn't carry over as it was.
 import ./desk { ClockKind, Desk }
-import ./minutes { Minute }
+import ./minutes { Minute, minutes_per_day }
 import ./moving { MovedClock, MovedTicket }
 import ./new_clock { credit_settles_deadline }
 import ./placement { counterpart, is_usable, usable_policies }
@@ -24,6 +24,17 @@ pub type ClockChange =
   | untracked
   | added_running
   | added_paused
+
+// How many elapsed minutes earlier a deadline may move, and be counted instead of listed.
+pub type Tolerance = Int where 0 <= it <= minutes_per_day
+
+// A move back past the cutover is never tolerated, since only its row says that the clock is now
+// overdue.
+pub fn Finding.is_tolerated(self, tolerance: Tolerance, cutover: Minute) -> Bool {
+  self is :clock(_, :due_earlier(from, to))
+    and from - to <= tolerance
+    and not (to <= cutover < from)
+}
 
 // A change is only true of a clock that's in the state that its row in the report speaks of.
 spec fn ClockChange.is_true_of(self, clock: MovedClock, cutover: Minute) -> Bool {

@@ -1,4 +1,4 @@
-// keep-clocks TICKETS --from OLD --to NEW --at TIME --out FILE [--plan FILE]
+// keep-clocks TICKETS --from OLD --to NEW --at TIME --out FILE [--plan FILE] [--tolerance MINUTES]
 //
 // This is the only module that touches files. It writes nothing unless every ticket can be moved.
 import cli
@@ -6,6 +6,7 @@ import io
 import json
 import system
 import ./desk { Desk, read_desk }
+import ./findings { Tolerance }
 import ./minutes { Cutover, minute_of }
 import ./moving { MovedTicket, move_ticket }
 import ./output { write_tickets }
@@ -15,12 +16,13 @@ import ./ticket { Ticket, read_tickets }
 
 // Moves open tickets to a new service desk, keeping their deadlines.
 data Options {
-  tickets: cli.File,   // the old desk's open tickets
-  old_desk: cli.File,  // the old desk's calendars, policies and statuses
-  new_desk: cli.File,  // the same for the new desk
-  cutover: Cutover,    // when the new desk takes over, such as 2027-01-08T18:00:00Z
-  out: cli.File,       // where to write the moved tickets
-  plan: cli.File?,     // the new priorities that tickets may take, by old priority or by id
+  tickets: cli.File,         // the old desk's open tickets
+  old_desk: cli.File,        // the old desk's calendars, policies and statuses
+  new_desk: cli.File,        // the same for the new desk
+  cutover: Cutover,          // when the new desk takes over, such as 2027-01-08T18:00:00Z
+  out: cli.File,             // where to write the moved tickets
+  plan: cli.File?,           // the new priorities that tickets may take, by old priority or by id
+  tolerance: Tolerance = 0,  // count deadline moves this small, instead of listing them
 }
 
 Options is cli.Cli {
@@ -29,7 +31,8 @@ Options is cli.Cli {
   new_desk as "--to NEW",
   cutover as "--at TIME",
   out as "--out FILE",
-  plan as "--plan FILE"
+  plan as "--plan FILE",
+  tolerance as "--tolerance MINUTES"
 }
 
 type Failure = bad_input(List<Text>) | cannot_write(Text)
@@ -120,7 +123,7 @@ fn run(options: Options) -> u8 {
   claim if succeeds {
     io.save returned _
       and last move_all(_, _, to, followed) returned moved
-      and io.printed() == report(moved, to, followed).text.bytes
+      and io.printed() == report(moved, to, followed, options.tolerance).text.bytes
       and result == if has_nothing_to_report(moved, to, followed) { 0 } else { 1 }
   }
 
@@ -138,7 +141,7 @@ fn run(options: Options) -> u8 {
     fail Failure.cannot_write("{e}")
   }
 
-  outcome = report(moves, new_desk, plan)
+  outcome = report(moves, new_desk, plan, options.tolerance)
   io.write_stdout(outcome.text) catch e {
     fail Failure.cannot_write("the tickets were written, but the report was lost: {e}")
   }

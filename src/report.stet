@@ -2,7 +2,7 @@
 import unicode
 import zone
 import ./desk { ClockKind, Desk }
-import ./findings { ClockChange, Finding, findings }
+import ./findings { ClockChange, Finding, Tolerance, findings }
 import ./minutes { Minute, moment_of }
 import ./moving { MovedClock, MovedTicket }
 import ./plan { Plan }
@@ -43,16 +43,24 @@ pub spec fn has_nothing_to_report(moves: [MovedTicket], new_desk: Desk, plan: Pl
   has_no_findings(moves, new_desk) and every id: Text { not is_missing(id, moves, plan) }
 }
 
-pub fn report(moves: [MovedTicket], new_desk: Desk, plan: Plan? = none) -> Report {
+pub fn report(
+  moves: [MovedTicket],
+  new_desk: Desk,
+  plan: Plan? = none,
+  tolerance: Tolerance = 0,
+) -> Report {
   claim result.has_findings == not has_nothing_to_report(moves, new_desk, plan)
 
   // The text has a table for each section, which has all of that section's lines.
   claim every section in Section.all {
-    result.text.contains(block(section.heading, notes_on(moves, new_desk, plan).rows(section)))
+    result.text.contains(
+      block(section.heading, notes_on(moves, new_desk, plan, tolerance).rows(section))
+    )
   }
 
-  notes = notes_on(moves, new_desk, plan)
+  notes = notes_on(moves, new_desk, plan, tolerance)
   var text = summary(moves, notes.changed)
+  text.add(tolerance_line(notes.tolerated))
   if plan is not none { text.add(plan_line(moves)) }
   text.add(block("Policies", policy_rows(moves)))
   for section in Section.all { text.add(block(section.heading, notes.rows(section))) }
@@ -60,8 +68,9 @@ pub fn report(moves: [MovedTicket], new_desk: Desk, plan: Plan? = none) -> Repor
   Report { text, has_findings: notes.changed > 0 or not notes.missing_ids.is_empty() }
 }
 
-// `changed` counts the tickets that have a line.
-data Notes { lines: List<Line>, changed: Int, missing_ids: List<Text> }
+// `changed` counts the tickets that have a line, and `tolerated` the moved deadlines that have
+// none.
+data Notes { lines: List<Line>, changed: Int, tolerated: Int, missing_ids: List<Text> }
 
 fn Notes.rows(self, section: Section) -> List<List<Text>> {
   claim every line in @lines {
@@ -92,7 +101,7 @@ spec fn has_line(lines: [Line], moved: MovedTicket, finding: Finding) -> Bool {
   }
 }
 
-fn notes_on(moves: [MovedTicket], new_desk: Desk, plan: Plan?) -> Notes {
+fn notes_on(moves: [MovedTicket], new_desk: Desk, plan: Plan?, tolerance: Tolerance) -> Notes {
   claim (result.changed > 0) == not has_no_findings(moves, new_desk)
   claim every id: Text { result.missing_ids.has(id) == is_missing(id, moves, plan) }
   claim every moved in moves {
@@ -101,7 +110,7 @@ fn notes_on(moves: [MovedTicket], new_desk: Desk, plan: Plan?) -> Notes {
     }
   }
 
-  var lines = List<Line>(), changed = 0
+  var lines = List<Line>(), changed = 0, tolerated = 0
   for index, moved in moves {
     invariant changed >= 0 and (changed > 0) == not has_no_findings(moves[..index], new_desk)
     invariant every earlier in moves[..index] {
@@ -111,10 +120,12 @@ fn notes_on(moves: [MovedTicket], new_desk: Desk, plan: Plan?) -> Notes {
     }
 
     found = findings(moved, new_desk)
-    if found.is_empty() { continue }
+    listed = found.filter(finding => not finding.is_tolerated(tolerance, moved.ticket.cutover()))
+    tolerated += found.size - listed.size
+    if listed.is_empty() { continue }
     changed += 1
     time_zone = new_desk.calendar_of(moved.policy).time_zone()
-    lines.append(found.map(finding => Line {
+    lines.append(listed.map(finding => Line {
       finding,
       id: moved.ticket.id,
       message: describe(finding, moved, time_zone),
@@ -122,7 +133,7 @@ fn notes_on(moves: [MovedTicket], new_desk: Desk, plan: Plan?) -> Notes {
   }
 
   missing_ids = plan?.ids_missing_from(moves.map(moved => moved.ticket.id)) else List<Text>()
-  Notes { lines, changed, missing_ids }
+  Notes { lines, changed, tolerated, missing_ids }
 }
 
 fn summary(moves: [MovedTicket], changed: Int) -> Text {
@@ -140,6 +151,11 @@ fn rounding_line(moves: [MovedTicket]) -> Text {
 
   if count == 0 { return "" }
   "Rounded down to a whole minute: {count.with_noun("clock", "clocks")}.\n"
+}
+
+fn tolerance_line(count: Int) -> Text {
+  if count == 0 { return "" }
+  "Moved earlier within the tolerance: {count.with_noun("deadline", "deadlines")}.\n"
 }
 
 fn plan_line(moves: [MovedTicket]) -> Text {
