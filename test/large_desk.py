@@ -3,7 +3,8 @@
 
 The check shares nothing with the program: it lists each calendar's working minutes by asking
 Python's zoneinfo about every one, over a year that has both clock changes. The tickets' times are
-in whole minutes in two of the moves, and have seconds in three more. The last has a plan.
+in whole minutes in two of the moves, and have seconds in the rest, of which two have a plan and
+two a tolerance.
 """
 import json
 import os
@@ -155,7 +156,7 @@ def check_status(ticket, moved, note):
         note("Pauses", 'status is "open", since "pending" would pause a running clock')
 
 
-def check_clock(ticket, moved, kind, cutover, note):
+def check_clock(ticket, moved, kind, cutover, tolerance, note):
     """Checks one clock that was written, notes what the report owes, and returns its case."""
     clock = moved[kind]
     was_paused, seconds_left, exactly_due = old_clock(ticket, kind, cutover)
@@ -196,6 +197,8 @@ def check_clock(ticket, moved, kind, cutover, note):
     assert deadline == working[bisect_left(working, promised) - 1] + 1 <= exactly_due / 60
     if deadline != promised:
         warning = ", and is NOW OVERDUE" if left <= 0 and not is_out_of_time else ""
+        if promised - deadline <= tolerance and not warning:
+            return "counted"
         note("Promises", f"{kind} moves from {local(promised, hours)}, outside the new "
                          f"hours, to {local(deadline, hours)}{warning}")
     return "kept" if deadline == promised else "earlier"
@@ -251,20 +254,32 @@ def check_plan(plan, tickets, owed):
             [("Plan", name, "isn't among the tickets") for name in missing])
 
 
-def check_move(cutover, step, plan=None):
+def move(cutover, options):
+    """Returns the report and the written file."""
+    run = subprocess.run([os.environ["PROGRAM"], "tickets", "--from", "old", "--to", "new", "--at",
+                          text_of(cutover * 60), "--out", "moved", *options],
+                         capture_output=True, text=True)
+    assert run.returncode == 1, run.stderr
+    with open("moved", "rb") as file:
+        return run.stdout, file.read()
+
+
+def check_move(cutover, step, plan=None, tolerance=0):
     """Moves 5,000 tickets, and returns how many the move made overdue."""
     tickets = [make_ticket(number, cutover, step) for number in range(5000)]
     for name, value in [("old", OLD), ("new", NEW), ("tickets", tickets), ("plan", plan)]:
         with open(name, "w") as file:
             json.dump(value, file)
 
-    run = subprocess.run([os.environ["PROGRAM"], "tickets", "--from", "old", "--to", "new", "--at",
-                          text_of(cutover * 60), "--out", "moved", *(["--plan", "plan"] if plan else [])],
-                         capture_output=True, text=True)
-    assert run.returncode == 1, run.stderr
-    with open("moved", encoding="utf-8") as file:
-        document = json.load(file)
+    options = ["--plan", "plan"] if plan else []
+    full_report, saved = move(cutover, options)
+    report = full_report
+    if tolerance:
+        assert move(cutover, [*options, "--tolerance", "0"]) == (full_report, saved)
+        report, saved_again = move(cutover, [*options, "--tolerance", str(tolerance)])
+        assert saved_again == saved
 
+    document = json.loads(saved)
     written = document["tickets"]
     assert minute_of(document["cutover"]) == cutover
     assert [moved["original"] for moved in written] == tickets
@@ -278,13 +293,17 @@ def check_move(cutover, step, plan=None):
         assert (moved["id"], moved["priority"]) == (ticket["id"], priority)
         assert moved["overdue"] == any(moved[kind].get("minutes_left", 1) <= 0 for kind in KINDS)
         check_status(ticket, moved, note)
-        cases.update(check_clock(ticket, moved, kind, cutover, note) for kind in KINDS)
+        cases.update(check_clock(ticket, moved, kind, cutover, tolerance, note) for kind in KINDS)
 
     print(dict(cases))
+    counted = cases.pop("counted", 0)
+    assert counted > 10 or not tolerance
+    assert report.count("moves from") + counted == full_report.count("moves from")
+    assert report.count("NOW OVERDUE") == full_report.count("NOW OVERDUE")
     assert len(cases) == 6 and min(cases.values()) > 100
 
     # The report has just the lines that are owed, each in its section, and the right totals.
-    summary, _policies, *sections = (block.splitlines() for block in run.stdout.split("\n\n"))
+    summary, _policies, *sections = (block.splitlines() for block in report.split("\n\n"))
     lines = [(heading, *re.split("  +", row.strip())) for heading, *rows in sections for row in rows]
     noted = len({name for _, name, message in owed if not message.endswith("fewer clocks overdue")})
     if plan:
@@ -304,7 +323,8 @@ def check_move(cutover, step, plan=None):
     assert (rounded > 0) == (step < 60)
     assert summary == [f"Moved 5,000 tickets: {5000 - noted} exactly, {noted} with notes.",
                        f"Overdue: {were_overdue} before the move, {are_overdue} after.",
-                       *([f"Rounded down to a whole minute: {rounded:,} clocks."] if rounded else [])
+                       *([f"Rounded down to a whole minute: {rounded:,} clocks."] if rounded else []),
+                       *([f"Moved earlier within the tolerance: {counted:,} deadlines."] if counted else [])
                        ], summary
     return are_overdue - were_overdue
 
@@ -315,3 +335,5 @@ assert check_move(CUTOVERS[1], step=60) > 100
 assert check_move(CUTOVERS[0], step=1) > 0  # Some clocks have under a minute left.
 assert check_move(CUTOVERS[1], step=1) > 100
 assert check_move(CUTOVERS[1], step=1, plan=make_plan()) > 100
+assert check_move(CUTOVERS[0], step=1, tolerance=60) > 0
+assert check_move(CUTOVERS[1], step=1, plan=make_plan(), tolerance=1440) > 100
