@@ -32,7 +32,7 @@ pub type Tolerance = Int where 0 <= it <= minutes_per_day
 // overdue.
 pub fn Finding.is_tolerated(self, tolerance: Tolerance, cutover: Minute) -> Bool {
   self is :clock(_, :due_earlier(from, to))
-    and from - to <= tolerance
+    and 0 < from - to <= tolerance
     and not (to <= cutover < from)
 }
 
@@ -87,35 +87,81 @@ spec fn could_use(moved: MovedTicket, priority: Str, new_desk: Desk) -> Bool {
   }
 }
 
-// Once it's rounded, the clock has the same deadline, or the same pause and minutes, and fits in
-// its new policy.
-spec fn is_kept_exactly(clock: MovedClock) -> Bool {
+spec fn has_moved(clock: MovedClock) -> Bool {
+  clock.before is :running(from) and clock.after is :running(_, to) and from != to
+}
+
+spec fn is_counted(clock: MovedClock, tolerance: Tolerance, cutover: Minute) -> Bool {
+  clock.before is :running(from)
+    and clock.after is :running(_, to)
+    and to < from <= to + tolerance
+    and (from <= cutover or cutover < to)
+}
+
+pub spec fn moved_deadlines(moved: MovedTicket) -> Int {
+  ClockKind.all.count(kind => has_moved(moved.clock(kind)))
+}
+
+pub spec fn counted_deadlines(moved: MovedTicket, tolerance: Tolerance) -> Int {
+  ClockKind.all.count(kind => is_counted(moved.clock(kind), tolerance, moved.ticket.cutover()))
+}
+
+pub spec fn Finding.is_a_move(self) -> Bool { self is :clock(_, :due_earlier(_, _)) }
+
+pub spec fn Finding.needs_row(
+  self,
+  moved: MovedTicket,
+  new_desk: Desk,
+  tolerance: Tolerance,
+) -> Bool {
+  claim if tolerance == 0 { result == @is_true_of(moved, new_desk) }
+
+  @is_true_of(moved, new_desk)
+    and if self is :clock(kind, :due_earlier(_, _)) {
+      not is_counted(moved.clock(kind), tolerance, moved.ticket.cutover())
+    }
+}
+
+// Once it's rounded, the clock has the same deadline or one that's earlier within the tolerance, or
+// the same pause and minutes, and fits in its new policy.
+spec fn is_kept(clock: MovedClock, tolerance: Tolerance) -> Bool {
   match clock.before {
     :absent => clock.after is :absent
     :finished(was_late) => clock.after == :finished(was_late)
-    :running(promised) =>
-      clock.after is :running(allowance, due) and due == promised and allowance.credit >= 0
+    :running(promised) => clock.after is :running(allowance, due)
+      and 0 <= promised - due <= tolerance
+      and allowance.credit >= 0
     :paused(minutes_left) => clock.after is :paused(allowance)
       and allowance.target - allowance.credit == minutes_left
       and allowance.credit >= 0
   }
 }
 
-// A move that has no finding has kept each clock as it was.
+// A move that needs no row has kept each clock.
 pub proof fn nothing_changes_unreported(
   moved: MovedTicket,
   old_desk: Desk,
   new_desk: Desk,
   kind: ClockKind,
+  tolerance: Tolerance,
 ) {
   require moved.is_move_of(moved.ticket, old_desk, new_desk)
-  claim if findings(moved, new_desk).is_empty() { is_kept_exactly(moved.clock(kind)) }
+
+  spec has_no_row = every finding in findings(moved, new_desk) {
+    not finding.needs_row(moved, new_desk, tolerance)
+  }
+
+  claim if has_no_row { is_kept(moved.clock(kind), tolerance) }
 
   clock = moved.clock(kind)
   cutover = moved.ticket.cutover()
-  if findings(moved, new_desk).is_empty() {
-    prove every change: ClockChange { not change.is_true_of(clock, cutover) } by {
-      prove not Finding.clock(kind, change).is_true_of(moved, new_desk)
+  if has_no_row {
+    prove every change: ClockChange {
+      if change.is_true_of(clock, cutover) {
+        change is :due_earlier(_, _) and is_counted(clock, tolerance, cutover)
+      }
+    } by {
+      prove not Finding.clock(kind, change).needs_row(moved, new_desk, tolerance)
     }
 
     prove not ClockChange.untracked.is_true_of(clock, cutover)
@@ -128,6 +174,7 @@ pub proof fn nothing_changes_unreported(
     if clock.after is :running(_, due) {
       prove if clock.before is :running(from) {
         not ClockChange.due_earlier(from, due).is_true_of(clock, cutover)
+          or is_counted(clock, tolerance, cutover)
       }
 
       prove if clock.before is :paused(left) {
@@ -163,10 +210,18 @@ pub proof fn newly_overdue_is_found(
 
 // Advice never decides whether a ticket has notes, since it only comes with a clock that the move
 // makes overdue.
-pub proof fn advice_is_never_alone(moved: MovedTicket, plan: Plan, old_desk: Desk, new_desk: Desk) {
+pub proof fn advice_is_never_alone(
+  moved: MovedTicket,
+  plan: Plan,
+  old_desk: Desk,
+  new_desk: Desk,
+  tolerance: Tolerance,
+) {
   require moved.is_move_of(moved.ticket, old_desk, new_desk) and moved.follows(plan, new_desk)
   claim if moved.advice is not none {
-    any finding in findings(moved, new_desk) { finding is :clock(_, _) }
+    any finding in findings(moved, new_desk) {
+      finding is :clock(_, _) and finding.needs_row(moved, new_desk, tolerance)
+    }
   }
 
   newly_overdue_is_found(moved, old_desk, new_desk, :response)
@@ -176,6 +231,14 @@ pub proof fn advice_is_never_alone(moved: MovedTicket, plan: Plan, old_desk: Des
 pub fn findings(moved: MovedTicket, new_desk: Desk) -> List<Finding> {
   // It finds all that's true, and nothing else.
   claim every finding: Finding { result.has(finding) == finding.is_true_of(moved, new_desk) }
+
+  // It finds each moved deadline just once.
+  spec cutover = moved.ticket.cutover()
+  claim result.count(finding => finding.is_a_move()) == moved_deadlines(moved)
+  claim every tolerance: Tolerance {
+    result.count(finding => finding.is_tolerated(tolerance, cutover))
+      == counted_deadlines(moved, tolerance)
+  }
 
   var found = List<Finding>()
   if moved.first_choice is :closest(closest) and closest.priority != moved.policy.priority {
@@ -205,6 +268,13 @@ pub fn findings(moved: MovedTicket, new_desk: Desk) -> List<Finding> {
       found.has(finding)
         == (finding.is_true_of(moved, new_desk)
           and if finding is :clock(each, _) { ClockKind.all[..index].has(each) })
+    }
+
+    invariant found.count(finding => finding.is_a_move())
+      == ClockKind.all[..index].count(each => has_moved(moved.clock(each)))
+    invariant every tolerance: Tolerance {
+      found.count(finding => finding.is_tolerated(tolerance, cutover))
+        == ClockKind.all[..index].count(each => is_counted(moved.clock(each), tolerance, cutover))
     }
 
     found.append(

@@ -124,7 +124,8 @@ fn run(options: Options) -> u8 {
     io.save returned _
       and last move_all(_, _, to, followed) returned moved
       and io.printed() == report(moved, to, followed, options.tolerance).text.bytes
-      and result == if has_nothing_to_report(moved, to, followed) { 0 } else { 1 }
+      and result
+        == if has_nothing_to_report(moved, to, followed, options.tolerance) { 0 } else { 1 }
   }
 
   refuse_to_overwrite_input(options)

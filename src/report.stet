@@ -2,7 +2,7 @@
 import unicode
 import zone
 import ./desk { ClockKind, Desk }
-import ./findings { ClockChange, Finding, Tolerance, findings }
+import ./findings { ClockChange, Finding, Tolerance, counted_deadlines, findings, moved_deadlines }
 import ./minutes { Minute, moment_of }
 import ./moving { MovedClock, MovedTicket }
 import ./plan { Plan }
@@ -28,9 +28,9 @@ fn section_of(finding: Finding) -> Section {
 
 data Line { finding: Finding, id: Text, message: Text }
 
-spec fn has_no_findings(moves: [MovedTicket], new_desk: Desk) -> Bool {
+spec fn has_no_notes(moves: [MovedTicket], new_desk: Desk, tolerance: Tolerance) -> Bool {
   every moved in moves {
-    every finding: Finding { not finding.is_true_of(moved, new_desk) }
+    every finding: Finding { not finding.needs_row(moved, new_desk, tolerance) }
   }
 }
 
@@ -39,8 +39,13 @@ spec fn is_missing(id: Text, moves: [MovedTicket], plan: Plan?) -> Bool {
   plan is some(given) and given.tickets.has(id) and every moved in moves { moved.ticket.id != id }
 }
 
-pub spec fn has_nothing_to_report(moves: [MovedTicket], new_desk: Desk, plan: Plan?) -> Bool {
-  has_no_findings(moves, new_desk) and every id: Text { not is_missing(id, moves, plan) }
+pub spec fn has_nothing_to_report(
+  moves: [MovedTicket],
+  new_desk: Desk,
+  plan: Plan?,
+  tolerance: Tolerance,
+) -> Bool {
+  has_no_notes(moves, new_desk, tolerance) and every id: Text { not is_missing(id, moves, plan) }
 }
 
 pub fn report(
@@ -49,7 +54,7 @@ pub fn report(
   plan: Plan? = none,
   tolerance: Tolerance = 0,
 ) -> Report {
-  claim result.has_findings == not has_nothing_to_report(moves, new_desk, plan)
+  claim result.has_findings == not has_nothing_to_report(moves, new_desk, plan, tolerance)
 
   // The text has a table for each section, which has all of that section's lines.
   claim every section in Section.all {
@@ -102,26 +107,47 @@ spec fn has_line(lines: [Line], moved: MovedTicket, finding: Finding) -> Bool {
 }
 
 fn notes_on(moves: [MovedTicket], new_desk: Desk, plan: Plan?, tolerance: Tolerance) -> Notes {
-  claim (result.changed > 0) == not has_no_findings(moves, new_desk)
+  claim (result.changed > 0) == not has_no_notes(moves, new_desk, tolerance)
   claim every id: Text { result.missing_ids.has(id) == is_missing(id, moves, plan) }
   claim every moved in moves {
     every finding: Finding {
-      if finding.is_true_of(moved, new_desk) { has_line(result.lines, moved, finding) }
+      if finding.needs_row(moved, new_desk, tolerance) { has_line(result.lines, moved, finding) }
     }
   }
 
-  var lines = List<Line>(), changed = 0, tolerated = 0
-  for index, moved in moves {
-    invariant changed >= 0 and (changed > 0) == not has_no_findings(moves[..index], new_desk)
-    invariant every earlier in moves[..index] {
-      every finding: Finding {
-        if finding.is_true_of(earlier, new_desk) { has_line(lines, earlier, finding) }
+  // No tolerance hides that a clock is now overdue.
+  claim every moved in moves {
+    every finding: Finding {
+      if finding.is_true_of(moved, new_desk) and makes_overdue(finding, moved) {
+        has_line(result.lines, moved, finding)
       }
     }
+  }
+
+  // Every deadline that moves is either listed or counted, and never both.
+  claim result.tolerated == moves.sum(moved => counted_deadlines(moved, tolerance))
+  claim result.lines.count(line => line.finding.is_a_move()) + result.tolerated
+    == moves.sum(moved => moved_deadlines(moved))
+
+  var lines = List<Line>(), changed = 0, tolerated = 0
+  for index, moved in moves {
+    invariant changed >= 0
+      and (changed > 0) == not has_no_notes(moves[..index], new_desk, tolerance)
+    invariant every earlier in moves[..index] {
+      every finding: Finding {
+        if finding.needs_row(earlier, new_desk, tolerance) { has_line(lines, earlier, finding) }
+      }
+    }
+
+    invariant tolerated == moves[..index].sum(earlier => counted_deadlines(earlier, tolerance))
+    invariant lines.count(line => line.finding.is_a_move()) + tolerated
+      == moves[..index].sum(earlier => moved_deadlines(earlier))
 
     found = findings(moved, new_desk)
     listed = found.filter(finding => not finding.is_tolerated(tolerance, moved.ticket.cutover()))
     tolerated += found.size - listed.size
+    prove listed.count(finding => finding.is_a_move())
+      == moved_deadlines(moved) - counted_deadlines(moved, tolerance)
     if listed.is_empty() { continue }
     changed += 1
     time_zone = new_desk.calendar_of(moved.policy).time_zone()
