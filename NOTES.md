@@ -81,5 +81,6 @@ with none.
   it repeats is worked twice. A holiday is a whole local date, and shifts may overlap.
 - The report gives times in the zone of the ticket's new calendar, and the output file in UTC.
 - One faulty ticket stops the whole move, as does a deadline outside the years 0 to 9999.
+- If an option is given twice, only its last value is read.
 - A JSON object can't repeat a name, even inside `details`.
 - `--out` replaces an existing file, unless that's one of the inputs, such as the plan.

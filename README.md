@@ -14,7 +14,7 @@ prints [example/report.txt](example/report.txt).
 
 | Exit code | Meaning |
 |-|-|
-| 0 | Every ticket moved exactly. |
+| 0 | Every ticket moved exactly, apart from rounding and moves within the [tolerance](#tolerance). |
 | 1 | Every ticket moved, and the report has notes to read, or an id in the plan that matches no ticket. |
 | 2 | An option or an input is wrong. Nothing was written. |
 | 3 | The tickets or the report couldn't be written. |
@@ -72,6 +72,25 @@ These are refused, with exit code 2:
 - An empty list, a name that's repeated in one, an unknown field, or a plan that can't be read.
 - An `--out` that is the plan.
 - Tickets that have no usable policy on their lists. Each one is named.
+
+## Tolerance
+`--tolerance MINUTES` counts small deadline moves instead of listing them. It takes a whole number
+from 0 to 1440, and anything else is refused with exit code 2. The default is 0, which lists every
+move. The written file is the same with any tolerance.
+
+A deadline that moves earlier by that many minutes or fewer gets no `moves from` row. That's elapsed
+time, from the rounded old deadline to the new one. If the new desk closes at 17:00, then under
+`--tolerance 30` deadlines of 17:20 and 17:30:59 are counted, while 17:31 is listed, and so is 08:10
+the next morning if the desk is still shut. The summary has the count, unless there are none:
+
+    Moved earlier within the tolerance: 2 deadlines.
+
+Each clock is judged by itself, so a ticket can count twice. A counted move is no note: a ticket
+with no other note counts as moved exactly, and the exit code is 0 if nothing else is left to
+report. The ticket's other rows stay, such as one for a negative credit.
+
+**A move that makes its clock overdue is always listed,** however small, and isn't counted. With a
+cutover at 17:10, the move from 17:20 to 17:00 keeps its row, which ends NOW OVERDUE.
 
 ## What it writes
 Each ticket has its new `priority` and `status`, whether it's `overdue`, its `response` and
@@ -132,15 +151,17 @@ Proved of the choice of policy and status:
 Proved of the whole command:
 - The output has every ticket of the input, in order, with its original. It's saved once, at
   `--out`, and no other file is changed. With exit code 2, nothing is saved.
-- The report has a row for each rounded deadline that moves, clock that rounding makes overdue,
-  negative credit, pause that ends, clock that's untracked or added, status that isn't the
-  counterpart, and policy that isn't the first on the ticket's list or, with no list, the closest.
-  It has one for each piece of advice, which only comes with another note, and for each id in the
-  plan that matches no ticket. A clock that the move makes overdue, by rounding or otherwise, has a
-  row that ends NOW OVERDUE.
-- Once the tickets are saved and the report is printed, the exit code is 0 if there's none of those,
-  and otherwise 1. With none, every rounded clock has kept its deadline, or its pause and its
-  minutes.
+- Each rounded deadline that moves either has a row or is counted, and never both. It's counted just
+  if it moves by no more than the tolerance, and that move doesn't make it overdue.
+- The report has a row for each clock that rounding makes overdue, negative credit, pause that ends,
+  clock that's untracked or added, status that isn't the counterpart, and policy that isn't the
+  first on the ticket's list or, with no list, the closest. It has one for each piece of advice,
+  which only comes with another note, and for each id in the plan that matches no ticket. A clock
+  that the move makes overdue, by rounding or otherwise, has a row that ends NOW OVERDUE, under any
+  tolerance.
+- Once the tickets are saved and the report is printed, the exit code is 0 if there's none of those
+  rows, and otherwise 1. With none, every rounded clock has kept its pause and its minutes, or its
+  deadline to within the tolerance.
 - Plans aside, tickets that can be decoded are only refused for a repeated id, a priority or status
   that the old desk lacks, an empty history, a time that's out of order, or a deadline outside the
   years 0 to 9999.
@@ -152,7 +173,9 @@ Only tested:
   on a whole minute, and that a valid desk is accepted.
 - Turning the output's record into JSON.
 - The report's wording, times, order, layout and totals, such as the counts of rounded clocks and of
-  tickets that the plan placed, and that it has no row that isn't owed.
+  tickets that the plan placed, and that it has no row that isn't owed. The count of moves within
+  the tolerance is proved, but printing it is only tested.
+- That the written file is the same with any tolerance.
 - Otherwise, which of several policies with equally near resolution targets is chosen, which of
   several equally good ones is advised, and which status stands in for a counterpart.
 - That a plan's refusal names what's at fault, and that a ticket with no list moves just as it would
@@ -165,6 +188,7 @@ The proofs take on trust the time zone data that's built in, and the claims of S
 That data is as old as the toolchain that built the program.
 
 The tests compare moves with clocks that tick, a second at a time on the old desk. They also check
-5,000 tickets and every line about them in the report against a separate model in Python, at each of
-two cutovers, with and without seconds, and once under a plan. The program moves those in about half
-a second. A plan's choices and advice are also compared with trial moves to every usable policy.
+5,000 tickets and every line about them in the report against a separate model in Python, across
+two cutovers, with and without seconds, a plan and a tolerance. The program moves those in about
+half a second. A plan's choices and advice are also compared with trial moves to every usable
+policy.
