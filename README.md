@@ -117,69 +117,74 @@ minute left. That one arrives overdue, and its row ends NOW OVERDUE.
 - A ticket's present priority applies from its opening, even if it had another one then.
 
 ## What's proved, and what's tested
-The proofs start from the desks, tickets and plan as they were decoded from JSON. They end at the
-record that's encoded for the output file, and at the rows of the report's tables. In them, a working
-minute is one that begins when the wall clock of the calendar's zone is in a shift, on a day that's
-no holiday. Its 60 seconds are the working seconds.
+The proofs start from the desks, tickets and plan once they've been read from JSON. They end at the
+tickets before they're turned back into JSON, and at which rows the report has. A working minute is
+one that begins during a shift, by the wall clock of the calendar's zone, on a day that's no holiday.
 
 Proved, for every ticket that's written, under any plan or none:
 - Its old clocks are just what its history, its old policy and that policy's calendar give, to the
-  second. A running clock is due at the first second by which its target is used, and a response
-  after that is late.
+  second. A running clock is due once its target is used up, and a response after that is late.
 - Rounding gives a clock no time, and takes less than a minute from it, however often it was paused.
 - No running deadline moves later. Once it's rounded, one inside the new hours stays, and any other
-  moves to the end of the nearest earlier working minute.
+  moves back to the closing time before it. Closing time counts as inside, and opening time doesn't.
 - The credit, counted on from the cutover in the new policy's calendar, gives just the deadline
-  that's written. A clock is paused just when its new status pauses it, and a running one never is.
-- A ticket that was overdue, even by a second, stays overdue, with a credit that uses up all of the
-  new target.
+  that's written.
+- A clock is paused just when its new status pauses it. One that was running keeps running.
 - A paused clock keeps exactly its remaining whole working minutes.
-- The one exception to those is an untracked clock, which has no credit. That only happens if no new
-  policy has such a clock, and it still makes its ticket overdue.
+- A ticket that was overdue, even by a second, stays overdue. The overdue clock's credit uses up all
+  of its new target.
+- The one exception is an untracked response, which has no credit, and which the new desk won't
+  time. That only happens if no new policy times responses. If it was overdue, its ticket is still
+  written as overdue.
 
 Proved of the choice of policy and status:
 - A response that's owed stays timed, if any new policy can time it.
-- A ticket with a list gets a usable policy on it. A move to any other usable one there would make
-  at least as many of its clocks overdue, and more if that one is listed earlier.
+- A ticket with a list gets the usable policy on it that makes the fewest of its clocks overdue, and
+  ties go to the first listed.
 - With a plan, a ticket has advice just if a usable policy would make fewer of its clocks overdue,
   and the advice names one that makes fewest. With no plan, there's no advice.
-- For a ticket with no list, no policy has a nearer resolution target, apart from those that would
-  lose a response that's owed. If a new policy has the old one's targets and calendar, that ticket's
-  new policy has them too.
-- A status goes to its counterpart, unless there's none or that would pause a running clock.
+- A ticket with no list gets a policy whose resolution target is at least as near to its old one as
+  any usable policy's. It keeps its targets and calendar if a new policy has identical ones.
+- A ticket gets the new status that stands for its old one, unless there's none or that would pause
+  a running clock.
 
-Proved of the whole command:
+Proved of the output and the report:
 - The output has every ticket of the input, in order, with its original. It's saved once, at
   `--out`, and no other file is changed. With exit code 2, nothing is saved.
-- Each rounded deadline that moves either has a row or is counted, and never both. It's counted just
-  if it moves by no more than the tolerance, and that move doesn't make it overdue.
-- The report has a row for each clock that rounding makes overdue, negative credit, pause that ends,
-  clock that's untracked or added, status that isn't the counterpart, and policy that isn't the
-  first on the ticket's list or, with no list, the closest. It has one for each piece of advice,
-  which only comes with another note, and for each id in the plan that matches no ticket. A clock
-  that the move makes overdue, by rounding or otherwise, has a row that ends NOW OVERDUE, under any
-  tolerance.
-- Once the tickets are saved and the report is printed, the exit code is 0 if there's none of those
-  rows, and otherwise 1. With none, every rounded clock has kept its pause and its minutes, or its
+- Each rounded deadline that moves is either listed or counted, and never both. It's counted just if
+  it moves by no more than the tolerance, and that move doesn't make it overdue.
+- A clock that the move makes overdue, by rounding or otherwise, has a row that ends NOW OVERDUE,
+  under any tolerance.
+- The report also has a row for each:
+  - negative credit, pause that the move ends, and clock that's untracked or added
+  - ticket that didn't get the status that stands for its old one
+  - ticket that didn't get the first policy on its list or, with no list, the closest
+  - piece of advice, and id in the plan that matches no ticket.
+- Once the tickets are saved and the report is printed, the exit code is 1 if any of the rows above
+  is needed, and otherwise 0. With 0, every rounded clock has kept its pause and its minutes, or its
   deadline to within the tolerance.
-- Plans aside, tickets that can be decoded are only refused for a repeated id, a priority or status
-  that the old desk lacks, an empty history, a time that's out of order, or a deadline outside the
-  years 0 to 9999.
-- A plan that can be decoded is refused just if it has a priority that its desk lacks, repeats a
-  name in a list, or leaves a ticket with no usable policy on its list.
+
+Proved of the checks on the tickets and the plan, once their JSON has been read:
+- The tickets fail their check just for a repeated id, a priority or status that the old desk lacks,
+  an empty history, or a time that's out of order or after the cutover. Then nothing is saved.
+- After that, a ticket's move only fails for a deadline outside the years 0 to 9999.
+- A plan fails its check just if it has a priority that its desk lacks, repeats a name in a list, or
+  leaves a ticket with no usable policy on its list.
 
 Only tested:
+- That the command as a whole accepts valid input, and stops for a plan that fails its check. Also
+  that a refusal exits with 2 and not 3, and names what's at fault.
 - Reading the options and the JSON, including shifts such as `09:00-17:00` and an `--at` that isn't
-  on a whole minute, and that a valid desk is accepted.
-- Turning the output's record into JSON.
-- The report's wording, times, order, layout and totals, such as the counts of rounded clocks and of
-  tickets that the plan placed, and that it has no row that isn't owed. The count of moves within
-  the tolerance is proved, but printing it is only tested.
-- That the written file is the same with any tolerance.
-- Otherwise, which of several policies with equally near resolution targets is chosen, which of
-  several equally good ones is advised, and which status stands in for a counterpart.
-- That a plan's refusal names what's at fault, and that a ticket with no list moves just as it would
-  with no plan.
+  on a whole minute.
+- Turning the moved tickets into JSON.
+- What the report's rows say, apart from the ticket's id and NOW OVERDUE, and that it prints no
+  extra row. Also its order, layout and totals. The count of moves within the tolerance is proved,
+  but printing it is only tested.
+- That the written file is the same with any tolerance, and that a ticket with no list moves just as
+  it would with no plan.
+- Ties that the rules above leave open: which of several policies with equally near resolution
+  targets is chosen, and which of several equally good ones is advised.
+- Which status a ticket gets if it can't have the one that stands for its old one.
 - That `--out` can't be an input or the plan, and that a crash leaves no half-written output.
 - That the program finishes without a panic. It checks a few of its own facts as it runs, such as
   that a ticket's statuses follow each other with no gap, and would panic if one were false.
