@@ -850,3 +850,139 @@ test "a clock that rounding makes overdue keeps that row, and its move is counte
     }
   })
 }
+
+// Writes a desk whose one status is "open".
+fn desk_json(calendars: [(Text, Text)], policies: [Text]) -> Text {
+  members = calendars.map(((name, calendar)) => "\"{name}\": {calendar}")
+  "\{\"calendars\": \{{members.join(", ")}}, \"policies\": [{policies.join(", ")}], "
+    + `"statuses": [{"name": "open"}]}`
+}
+
+fn policy_json(priority: Str, calendar: Str, resolution: Int = 480, response: Int? = none) -> Text {
+  json.object()
+    .put("priority", priority)
+    .put("calendar", calendar)
+    .put("resolution_minutes", resolution)
+    .put("response_minutes", response)
+    .finish()
+}
+
+const festive_json = office_json.replace(`"2027-01-01"`, `"2026-12-25", "2027-01-01"`)
+
+// Each customer has a policy and a calendar, and they differ at most in Acme's calendar.
+fn customers_desk(acme: Str = festive_json) -> Text {
+  desk_json(
+    [("acme", acme), ("zenith", festive_json)],
+    [policy_json("Acme", "acme"), policy_json("Zenith", "zenith")],
+  )
+}
+
+const customers_tickets: List<Text> = [
+  ticket_json("A", "Acme", ["2027-01-08 16:00 open"]),
+  ticket_json("Z", "Zenith", ["2027-01-08 16:00 open"]),
+]
+
+const two_exactly =
+  "Moved 2 tickets: 2 exactly, 0 with notes.\nOverdue: 0 before the move, 0 after.\n"
+
+test "a customer keeps their policy, however its calendar is written" with scenarios {
+  halves = festive_json.replace(`"09:00-17:00"`, `"09:00-13:00", "13:00-17:00"`)
+  holidays = `"2026-12-25", "2027-01-01"`
+  acme = each(
+    festive_json.replace(holidays, `"2027-01-01", "2026-12-25"`),
+    festive_json.replace(holidays, holidays + `, "2026-12-25"`),
+    festive_json.replace(holidays, ""),
+    festive_json.replace("Europe/London", "GB"),
+    halves,
+    halves.replace("Europe/London", "GB").replace(`"holidays": [` + holidays + "],", ""),
+  )
+
+  with_tickets(customers_tickets, () => {
+    expect move_at("18:00", from: customers_desk(), to: customers_desk(acme)) == CommandResult {
+      stdout: two_exactly
+        + "\nPolicies\n  Acme    ->  Acme    1 ticket\n  Zenith  ->  Zenith  1 ticket\n",
+    }
+
+    expect placements() == ["Acme 60", "Zenith 60"]
+  })
+}
+
+test "the same hours count for more than the same priority" with scenarios {
+  with_tickets(customers_tickets, () => {
+    shorter = customers_desk(festive_json.replace("17:00", "16:00"))
+    expect move_at("18:00", from: customers_desk(), to: shorter) == CommandResult {
+      stdout: two_exactly
+        + "\nPolicies\n  Acme    ->  Zenith  1 ticket\n  Zenith  ->  Zenith  1 ticket\n",
+    }
+
+    expect placements() == ["Zenith 60", "Zenith 60"]
+  })
+}
+
+test "of policies with the same working minutes and other names, the first is taken"
+    with scenarios {
+  halves = office_json.replace(`"09:00-17:00"`, `"09:00-13:00", "13:00-17:00"`)
+  from = desk_json([("office", office_json)], [policy_json("P1", "office")])
+  to = desk_json(
+    [("halves", halves), ("office", office_json)],
+    [policy_json("Gold", "halves"), policy_json("Silver", "office")],
+  )
+
+  with_tickets([on_friday(["16:00 open"])], () => {
+    expect move_at("18:00", from, to) == CommandResult {
+      stdout: "Moved 1 ticket: 1 exactly, 0 with notes.\nOverdue: 0 before the move, 0 after.\n"
+        + "\nPolicies\n  P1  ->  Gold  1 ticket\n",
+    }
+
+    expect placements() == ["Gold 60"]
+  })
+}
+
+test "advice goes by working minutes too, and by each ticket's own clocks" with scenarios {
+  tickets = [
+    on_friday(["17:30 open"]),
+    on_friday(["17:30 open"], responded: "17:40", id: "B"),
+    on_friday(["09:00 open"], responded: "09:10", id: "C"),
+  ]
+
+  calendars: List<(Text, Text)> = [
+    ("office", office_json),
+    ("evening", office_json.replace("09:00-17:00", "20:00-22:00")),
+    ("utc", always_json.replace("Europe/London", "UTC")),
+    ("always", always_json),
+  ]
+
+  with_tickets(tickets, () => {
+    write_file("old", desk_json([("always", always_json)], [policy_json("P1", "always", 480, 60)]))
+    write_file("new", desk_json(calendars, [
+      policy_json("Office", "office", 480, 60),
+      policy_json("Cover", "utc", 240, 30),
+      policy_json("Spare", "always", 240, 30),
+      policy_json("Evening", "evening", 600, 60),
+    ]))
+    write_file("plan", "\{}")
+    expect run_command("{command} --plan plan") == CommandResult {
+      exit_code: 1,
+      stdout: `
+        Moved 3 tickets: 1 exactly, 2 with notes.
+        Overdue: 1 before the move, 3 after.
+        Placed by the plan: 0 tickets, 0 by a later choice.
+
+        Policies
+          P1  ->  Office  3 tickets
+
+        Promises
+          A  response moves from Fri 2027-01-08 18:30 GMT, outside the new hours, to Fri 2027-01-08 17:00 GMT, and is NOW OVERDUE
+          A  resolution moves from Sat 2027-01-09 01:30 GMT, outside the new hours, to Fri 2027-01-08 17:00 GMT, and is NOW OVERDUE
+          B  resolution moves from Sat 2027-01-09 01:30 GMT, outside the new hours, to Fri 2027-01-08 17:00 GMT, and is NOW OVERDUE
+
+        Plan
+          A  "Cover" would make fewer clocks overdue
+          B  "Evening" would make fewer clocks overdue
+
+        `,
+    }
+
+    expect placements() == ["Office 480", "Office 480", "Office 480"]
+  })
+}
