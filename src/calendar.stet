@@ -10,7 +10,7 @@ import zone
 import ./minutes {
   Minute, MinuteEnd, Second, end_of_time, first_minute, last_minute, minutes_per_day, moment_of,
 }
-import ./timetable { Timetable, counts_working_minutes }
+import ./timetable { Timetable, counts_shared_minutes, counts_working_minutes }
 
 pub data Calendar { zone: ZoneName, hours: Hours, holidays: List<time.Date> = [] }
 
@@ -283,10 +283,42 @@ pub fn Calendar.works_between(self, start: Minute, end: Minute) -> Bool {
   timetable.worked_by(end) > timetable.worked_by(start)
 }
 
-// How many minutes only one of the two calendars works, in the 365 days from `start`. That's long
-// enough to take in holidays and clock changes.
+// Calendars are compared over 365 days, which is long enough to take in holidays and clock changes.
+const minutes_compared = 365 * minutes_per_day
+
+// The two calendars have the same working minutes in the 365 days from `start`.
+pub spec fn Calendar.works_like(self, other: Calendar, start: Int) -> Bool {
+  every minute in start..start + minutes_compared {
+    @is_working(minute) == other.is_working(minute)
+  }
+}
+
+// How many minutes only one of the two calendars works, in the 365 days from `start`.
+pub spec fn Calendar.count_apart(self, other: Calendar, start: Int) -> Int {
+  opaque
+
+  claim result >= 0
+  claim (result == 0) == @works_like(other, start)
+
+  count_differences(self, other, start, min(start + minutes_compared, end_of_time))
+}
+
+spec fn count_differences(first: Calendar, second: Calendar, start: Int, end: Int) -> Int {
+  claim result >= 0
+  claim (result == 0)
+    == every minute in start..end { first.is_working(minute) == second.is_working(minute) }
+  decreases end - start
+
+  if end <= start { return 0 }
+  count_differences(first, second, start, end - 1)
+    + Int(first.is_working(end - 1) != second.is_working(end - 1))
+}
+
 pub fn Calendar.minutes_apart(self, other: Calendar, start: Minute) -> Int {
-  end = min(start + 365 * minutes_per_day, last_minute)
+  claim result == @count_apart(other, start)
+
+  end = min(start + minutes_compared, last_minute)
   (ours, theirs) = (@lay_out(start, end), other.lay_out(start, end))
+  proof differences_agree(self, other, ours, theirs, start, end, end_of_time)
   ours.total() + theirs.total() - 2 * ours.shared_with(theirs)
 }

@@ -89,16 +89,19 @@ fn refuse_repeats(names: [Text], complaint: Str) {
   }
 }
 
-// This desk's `policy` promises just what `other` does, when that's timed by `calendar`.
+// In the 365 days after the cutover, this desk's `policy` promises just what `other` does, when
+// that's timed by `calendar`.
 pub spec fn Desk.promises_the_same(
   self,
   policy: Policy,
   other: Policy,
   calendar: Calendar,
+  cutover: Int,
 ) -> Bool {
   policy.response_minutes == other.response_minutes
     and policy.resolution_minutes == other.resolution_minutes
-    and @calendars.get(policy.calendar) == some(calendar)
+    and @calendars.get(policy.calendar) is some(own)
+    and own.works_like(calendar, cutover)
 }
 
 pub fn Desk.has_priority(self, name: Str) -> Bool {

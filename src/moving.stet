@@ -5,7 +5,7 @@ import ./new_clock { NewClock, Terms, carry }
 import ./old_clock { ExactClock, OldClock, read_clocks, used_by }
 import ./placement {
   Clocks, better_policy, choose_listed, choose_policy, choose_status, closest_policy, counterpart,
-  is_best_listed, is_made_overdue, is_right_advice, is_usable, made_overdue,
+  is_best_listed, is_closest, is_made_overdue, is_right_advice, is_usable, made_overdue,
 }
 import ./plan { Plan }
 import ./ticket { Ticket }
@@ -68,15 +68,9 @@ pub spec fn MovedTicket.is_move_of(self, ticket: Ticket, old_desk: Desk, new_des
     and new_desk.statuses.has(@status)
     and old_desk.calendars.get(ticket.policy.calendar) is some(old_calendar)
     and new_desk.calendars.get(@policy.calendar) is some(new_calendar)
-    and (if @first_choice is :closest(first)
-        and closest_policy(
-          ticket.policy,
-          old_calendar,
-          new_desk,
-          ticket.cutover(),
-        ) returns closest {
-          first == closest
-        })
+    and (if @first_choice is :closest(first) {
+      is_closest(first, new_desk.policies, ticket.policy, old_calendar, new_desk, ticket.cutover())
+    })
     and every kind: ClockKind {
       clock = @clock(kind)
       new_terms = Terms { target: @policy.target(kind), is_paused: @status.pauses.has(kind) }
@@ -289,12 +283,13 @@ pub fn move_ticket(
     }
   }
 
-  // With no list, a ticket never loses its targets or its hours if a new policy has both.
+  // With no list, a ticket never loses its targets or its working minutes in the 365 days after the
+  // cutover, if a new policy has both.
   claim if succeeds and has_no_list {
     spec hours = old_desk.calendars[ticket.policy.calendar]
     every other in new_desk.policies {
-      if new_desk.promises_the_same(other, ticket.policy, hours) {
-        new_desk.promises_the_same(result.policy, ticket.policy, hours)
+      if new_desk.promises_the_same(other, ticket.policy, hours, ticket.cutover()) {
+        new_desk.promises_the_same(result.policy, ticket.policy, hours, ticket.cutover())
       }
     }
   }

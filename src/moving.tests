@@ -1,10 +1,11 @@
 // Compares whole moves with a model that ticks the old desk's clocks a second at a time, and the
 // new desk's a minute at a time.
 import json
+import time
 import ./calendar { Calendar, Hours, Shift }
 import ./desk { Policies }
 import ./findings { Finding, findings }
-import ./minutes { timestamp_of }
+import ./minutes { moment_of, timestamp_of }
 import ./placement { count_made_overdue }
 import ./plan { InvalidPlan, read_plan }
 import ./samples { at, ticket_json }
@@ -346,4 +347,69 @@ test "a ticket with no list moves as it would with no plan, and only gains advic
 
   advice = model_advice(plain, trial_moves(life, from, new_desk), from, new_desk)
   expect move_ticket(ticket, from.desk(), new_desk, Plan {}) == MovedTicket { ..plain, advice }
+}
+
+// Ways to write a calendar that leave its working minutes near the cutover as they are.
+type Rewrite = split_shifts | repeat_shifts | rename_zone | add_past_holiday | add_far_holiday
+
+fn Rewrite.of_shifts(self, shifts: [Shift]) -> List<Shift> {
+  shifts.flat_map(shift => {
+    noon = (shift.opens + shift.closes) / 2
+    (early, late) = (Shift { ..shift, closes: noon }, Shift { ..shift, opens: noon })
+    pieces: List<Shift> = if self == :split_shifts { [late, early] } else { [early, shift] }
+    pieces
+  })
+}
+
+fn Rewrite.of(self, calendar: Calendar) -> Calendar {
+  match self {
+    :split_shifts | :repeat_shifts => {
+      Hours { mon, fri, .. } = calendar.hours
+      hours = Hours { ..calendar.hours, mon: @of_shifts(mon), fri: @of_shifts(fri) }
+      Calendar { ..calendar, hours }
+    }
+    :rename_zone => Calendar { ..calendar, zone: "Etc/GMT" }
+    :add_past_holiday => Calendar {
+      ..calendar,
+      holidays: [time.date(moment_of(at("2026-12-25 12:00")))],
+    }
+    :add_far_holiday => Calendar {
+      ..calendar,
+      holidays: [time.date(moment_of(at("2028-03-01 12:00")))],
+    }
+  }
+}
+
+// A new policy with a calendar of its own. Its targets often tie with the others'.
+data Rival { rota: Rota, is_slower: Bool, times_responses: Bool, rewrite: Rewrite? }
+type Rivals = List<Rival> where 2 <= it.size <= 5
+
+// The rival at `namesake`, if there is one, has the old policy's priority.
+fn desk_of_rivals(rivals: Rivals, namesake: Int, from: Setup) -> Desk {
+  var desk = from.desk(), policies = List<Policy>()
+  for index, rival in rivals {
+    calendar = rival.rota.calendar()
+    desk.calendars["{index}"] = rival.rewrite?.of(calendar) else calendar
+    policies.push(Policy {
+      priority: if index == namesake { "P" } else { "{index}" },
+      calendar: "{index}",
+      response_minutes: if rival.times_responses { 60 } else { none },
+      resolution_minutes: if rival.is_slower { 600 } else { 480 },
+    })
+  }
+
+  Desk { ..desk, policies }
+}
+
+test "rewriting new calendars changes no ticket's priority and no advice" (
+  life: Life,
+  from: Setup,
+  rivals: Rivals,
+  namesake: Hour,
+) {
+  ticket = life.ticket(from.desk())
+  plain = rivals.map(rival => Rival { ..rival, rewrite: none })
+  before = move_ticket(ticket, from.desk(), desk_of_rivals(plain, namesake % 6, from), Plan {})
+  after = move_ticket(ticket, from.desk(), desk_of_rivals(rivals, namesake % 6, from), Plan {})
+  expect (after.policy, after.advice) == (before.policy, before.advice)
 }

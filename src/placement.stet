@@ -17,6 +17,34 @@ fn distance(from: Policy, to: Policy) -> (Int, Bool, Int, Int) {
   (resolution_gap, has_other_clocks, response_gap, to.resolution_minutes)
 }
 
+// How far a new policy is from an old one: by its targets, then its working minutes, then its name.
+spec fn remoteness(
+  policy: Policy,
+  old_policy: Policy,
+  old_calendar: Calendar,
+  desk: Desk,
+  cutover: Int,
+) -> ((Int, Bool, Int, Int), Int, Bool) {
+  apart = desk.calendars.get(policy.calendar)?.count_apart(old_calendar, cutover) else 0
+  (distance(old_policy, policy), apart, policy.priority != old_policy.priority)
+}
+
+// The closest of these policies is the first of those that are least remote.
+pub spec fn is_closest(
+  policy: Policy,
+  policies: [Policy],
+  old_policy: Policy,
+  old_calendar: Calendar,
+  desk: Desk,
+  cutover: Int,
+) -> Bool {
+  place = policies.find(policy) else return false
+  every other_place, other in policies {
+    (remoteness(policy, old_policy, old_calendar, desk, cutover), place)
+      <= (remoteness(other, old_policy, old_calendar, desk, cutover), other_place)
+  }
+}
+
 pub fn closest_policy(
   old_policy: Policy,
   old_calendar: Calendar,
@@ -34,11 +62,12 @@ fn closest_of(
   desk: Desk,
   cutover: Minute,
 ) -> Policy {
+  claim is_closest(result, policies, old_policy, old_calendar, desk, cutover)
   claim policies.has(result)
   claim every policy in policies { distance(old_policy, result) <= distance(old_policy, policy) }
   claim every policy in policies {
-    if desk.promises_the_same(policy, old_policy, old_calendar) {
-      desk.promises_the_same(result, old_policy, old_calendar)
+    if desk.promises_the_same(policy, old_policy, old_calendar, cutover) {
+      desk.promises_the_same(result, old_policy, old_calendar, cutover)
     }
   }
 

@@ -92,14 +92,32 @@ pub fn Timetable.end_of_second(self, count: Int) -> Second? {
   Second.of(end * 60 - (minutes * 60 - count))
 }
 
+// How many minutes before `time` are working minutes in both timetables. `counts_shared_minutes`
+// shows that it's that.
+pub spec fn Timetable.shared_before(self, other: Timetable, time: Int) -> Int {
+  @spans.sum(span => {
+    other.count_before(min(time, span.end)) - other.count_before(min(time, span.start))
+  })
+}
+
 // How many minutes are working minutes in both timetables.
 pub fn Timetable.shared_with(self, other: Timetable) -> Int {
+  claim result == @shared_before(other, end_of_time)
+
   @spans.sum(span => other.worked_by(span.end) - other.worked_by(span.start))
 }
 
 pub proof fn counts_working_minutes(timetable: Timetable, minute: Int) {
   claim timetable.count_before(minute + 1)
     == timetable.count_before(minute) + if timetable.is_working(minute) { 1 } else { 0 }
+}
+
+pub proof fn counts_shared_minutes(ours: Timetable, theirs: Timetable, minute: Int) {
+  claim ours.shared_before(theirs, minute + 1)
+    == ours.shared_before(theirs, minute)
+      + Int(ours.is_working(minute) and theirs.is_working(minute))
+
+  counts_working_minutes(theirs, minute)
 }
 
 pub proof fn count_never_falls(timetable: Timetable, earlier: Int, later: Int) {

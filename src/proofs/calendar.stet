@@ -106,3 +106,30 @@ proof fn counts_agree(
     counts_working_minutes(timetable, time - 1)
   }
 }
+
+// Two timetables that have two calendars' working minutes from `from` to `until` differ as they do.
+proof fn differences_agree(
+  first: Calendar,
+  second: Calendar,
+  ours: Timetable,
+  theirs: Timetable,
+  from: Minute,
+  until: Int,
+  time: Int,
+) {
+  require every minute: Int {
+    ours.is_working(minute) == (from <= minute < until and first.is_working(minute))
+      and theirs.is_working(minute) == (from <= minute < until and second.is_working(minute))
+  }
+
+  claim ours.count_before(time) + theirs.count_before(time) - 2 * ours.shared_before(theirs, time)
+    == count_differences(first, second, from, min(time, until))
+  decreases time - first_minute
+
+  if time > first_minute {
+    differences_agree(first, second, ours, theirs, from, until, time - 1)
+    counts_working_minutes(ours, time - 1)
+    counts_working_minutes(theirs, time - 1)
+    counts_shared_minutes(ours, theirs, time - 1)
+  }
+}
