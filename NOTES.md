@@ -25,6 +25,8 @@ with none.
 11. Every rounded deadline that moves is either listed or counted, and never both.
 12. The written file is the same with any tolerance as with none.
 13. `--tolerance 0` gives the same answers as no `--tolerance`, and counts nothing.
+14. Rewriting a new calendar, with the same working minutes, changes no ticket's priority and no
+    advice.
 
 ## Other rules
 - Fractions of a second are only dropped for counting. So an `--at` of 12:00:00.5 isn't on a whole
@@ -55,8 +57,8 @@ with none.
   goes to a four-hour policy even if their calendars differ.
 - The closest policy has the nearest resolution target. Ties go to one that has a response clock just
   if the old one has, then the nearest response target, then the shorter resolution target. Then
-  they go to the same calendar, or else to the one whose working minutes differ least from the old
-  one's in the 365 days after the cutover, then to the same priority, and then to the first listed.
+  they go to the calendar whose working minutes differ least from the old one's in the 365 days after
+  the cutover, then to the same priority, and then to the first listed. Advice breaks ties likewise.
 - A ticket is owed a response if its old policy times one and it has had none, even if that clock is
   paused or overdue. Only policies with a response clock are then usable, if there are any.
 - A ticket with no list takes the closest usable policy. One with a list takes the usable entry that

@@ -35,6 +35,15 @@ when it was opened and ends by the cutover. `responded` is the time of its first
 and `details` may hold anything else. Times need an offset, as in `2027-01-08T14:00:00Z`.
 The old clocks count working time to the second. Fractions of a second are dropped from each time.
 
+## The closest policy
+The closest new policy is the one with the nearest targets. Where several tie, it's the one whose
+working minutes differ least from the old calendar's in the 365 days after the cutover, then the one
+with the same priority, and then the first listed. How a calendar is written makes no difference.
+
+Targets and hours count for more than the name. If Acme's new hours are shorter and Zenith's policy
+has the old ones, Acme's tickets go to `Zenith`, and that's no note. **Only a plan is sure to keep a
+customer on their own policy,** as `{"priorities": {"Acme": ["Acme"]}}` does.
+
 ## Plans
 `--plan FILE` says where tickets may go. This is [example/plan.json](example/plan.json):
 
@@ -144,7 +153,10 @@ Proved of the choice of policy and status:
 - With a plan, a ticket has advice just if a usable policy would make fewer of its clocks overdue,
   and the advice names one that makes fewest. With no plan, there's no advice.
 - A ticket with no list gets a policy whose resolution target is at least as near to its old one as
-  any usable policy's. It keeps its targets and calendar if a new policy has identical ones.
+  any usable policy's. It keeps its targets, and its working minutes in the 365 days after the
+  cutover, if a new policy has them.
+- It gets the [closest](#the-closest-policy) of all the new policies, with ties broken as described
+  there, unless that one can't time a response that's owed.
 - A ticket gets the new status that stands for its old one, unless there's none or that would pause
   a running clock.
 
@@ -182,8 +194,9 @@ Only tested:
   but printing it is only tested.
 - That the written file is the same with any tolerance, and that a ticket with no list moves just as
   it would with no plan.
-- Ties that the rules above leave open: which of several policies with equally near resolution
-  targets is chosen, and which of several equally good ones is advised.
+- Ties that the rules above leave open: how response targets count when resolution targets are
+  equally near, which policy stands in for a closest one that can't time a response, and which of
+  several equally good ones is advised. So that rewriting a calendar changes no answer is only tested.
 - Which status a ticket gets if it can't have the one that stands for its old one.
 - That `--out` can't be an input or the plan, and that a crash leaves no half-written output.
 - That the program finishes without a panic. It checks a few of its own facts as it runs, such as

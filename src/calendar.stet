@@ -317,7 +317,7 @@ spec fn count_differences(first: Calendar, second: Calendar, start: Int, end: In
 pub fn Calendar.minutes_apart(self, other: Calendar, start: Minute) -> Int {
   claim result == @count_apart(other, start)
 
-  end = min(start + minutes_compared, last_minute)
+  end = min(start + minutes_compared, end_of_time)
   (ours, theirs) = (@lay_out(start, end), other.lay_out(start, end))
   proof differences_agree(self, other, ours, theirs, start, end, end_of_time)
   ours.total() + theirs.total() - 2 * ours.shared_with(theirs)

@@ -68,6 +68,7 @@ test "two calendars are as far apart as the minutes that just one of them works 
   expect early.minutes_apart(late, monday) == 52 * 90
   expect late.minutes_apart(early, monday) == 52 * 90
   expect early.minutes_apart(late, last_minute) == 0
+  expect early.minutes_apart(always_open(), last_minute) == 1
 
   // In 31 of those weeks, London is an hour ahead.
   expect early.minutes_apart(Calendar { ..early, zone: "UTC" }, monday) == 31 * 120

@@ -76,11 +76,7 @@ fn closest_of(
   if tied.size == 1 { return nearest }  // Comparing hours is slow.
   tied.min_by(policy => {
     calendar = desk.calendar_of(policy)
-    (
-      calendar != old_calendar,
-      calendar.minutes_apart(old_calendar, cutover),
-      policy.priority != old_policy.priority,
-    )
+    (calendar.minutes_apart(old_calendar, cutover), policy.priority != old_policy.priority)
   }) else panic("the nearest ties with itself")
 }
 

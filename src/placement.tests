@@ -61,7 +61,8 @@ test "a response that's owed keeps a clock, if any policy has one" {
 }
 
 test "of policies with the same targets, the one with the nearest hours is chosen" {
-  // Each is further from the office's hours than the one before.
+  // The first two differ only in the past. Each of the rest is further from the office's hours than
+  // the one before.
   calendars = [
     office_json,
     office_json.replace("2027-01-01", "2026-01-01"),
@@ -80,8 +81,9 @@ test "of policies with the same targets, the one with the nearest hours is chose
     desk.policies.push(Policy { ..policy("{index}", 60, 600), calendar: "{index}" })
   }
 
+  // They're listed in reverse, so the second wins its tie with the first.
   expect choose_policy(policy("old", 60, 480), office(), desk, cutover, is_owed_response).priority
-    == "{nearest}"
+    == "{max(nearest, 1)}"
 }
 
 fn status_for(name: Str, must_run: [ClockKind]) -> Text {
