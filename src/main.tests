@@ -986,3 +986,28 @@ test "advice goes by working minutes too, and by each ticket's own clocks" with 
     expect placements() == ["Office 480", "Office 480", "Office 480"]
   })
 }
+
+test "a second plan is refused, and doesn't replace the first" with scenarios {
+  with_tickets(customers_tickets, () => {
+    write_file("old", customers_desk())
+    write_file("new", customers_desk())
+    write_file("first", `{"priorities": {"Acme": ["Zenith"]}}`)
+    write_file("second", `{"tickets": {"Z": ["Acme"]}}`)
+    expect run_command("{command} --plan first --plan second")
+      == refusal("--plan was given twice (see --help)")
+    expect scenarios.read_file("moved") is none
+  })
+}
+
+test "any option that's given twice is refused, even with the same value" with scenarios {
+  with_tickets([], () => {
+    write_file("plan", "\{}")
+    full_command = "{command} --plan plan --tolerance 5"
+    words = full_command.words().list()[1..]
+    pair = words.chunks(2).list()[each(0..6)]
+    again = pair.join(each(" ", "="))
+    expect run_command(each("{full_command} {again}", "{again} {full_command}"))
+      == refusal("{pair[0]} was given twice (see --help)")
+    expect scenarios.read_file("moved") is none
+  })
+}
