@@ -27,6 +27,7 @@ with none.
 13. `--tolerance 0` gives the same answers as no `--tolerance`, and counts nothing.
 14. Rewriting a new calendar, with the same working minutes, changes no ticket's priority and no
     advice.
+15. No option is silently ignored. One that's given twice is refused, even with the same value.
 
 ## Other rules
 - Fractions of a second are only dropped for counting. So an `--at` of 12:00:00.5 isn't on a whole
@@ -83,6 +84,5 @@ with none.
   it repeats is worked twice. A holiday is a whole local date, and shifts may overlap.
 - The report gives times in the zone of the ticket's new calendar, and the output file in UTC.
 - One faulty ticket stops the whole move, as does a deadline outside the years 0 to 9999.
-- If an option is given twice, only its last value is read.
 - A JSON object can't repeat a name, even inside `details`.
 - `--out` replaces an existing file, unless that's one of the inputs, such as the plan.

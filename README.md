@@ -16,7 +16,7 @@ prints [example/report.txt](example/report.txt).
 |-|-|
 | 0 | Every ticket moved exactly, apart from rounding and moves within the [tolerance](#tolerance). |
 | 1 | Every ticket moved, and the report has notes to read, or an id in the plan that matches no ticket. |
-| 2 | An option or an input is wrong. Nothing was written. |
+| 2 | An input is wrong, or an option is wrong or given twice. Nothing was written. |
 | 3 | The tickets or the report couldn't be written. |
 
 ## What it reads

@@ -166,7 +166,7 @@ fn main() -> u8 {
   claim if run returned _ { last run returned code and result == code }
   claim if run failed _ { result is 2 | 3 }
 
-  options = cli.read<Options>("keep-clocks") catch e { return cli.report(e) }
+  options = cli.read<Options>("keep-clocks", reject_repeats: true) catch e { return cli.report(e) }
   run(options) catch failure {
     match failure {
       :bad_input(messages) => complain(2, messages)
