@@ -2,6 +2,7 @@
 """Moves 5,000 tickets between desks that have many policies. Each move has to be right, and quick."""
 import json
 import os
+import random
 import subprocess
 import time
 from datetime import date, timedelta
@@ -58,8 +59,58 @@ def check_same_desk(label, both):
     assert move(label, both, both, tickets) == [ticket["priority"] for ticket in tickets]
 
 
+def working_hours(hours):
+    """Returns a bit for each hour that a calendar in UTC works, in the 365 days from the cutover."""
+    bits = 0
+    for day in range(366):
+        today = FRIDAY + timedelta(day)
+        if str(today) not in hours["holidays"]:
+            for shift in hours["hours"].get(DAYS[today.weekday()], []):
+                bits |= ((1 << int(shift[6:8])) - (1 << int(shift[:2]))) << day * 24
+    return (bits >> 18) % (1 << 365 * 24)
+
+
+def draw_desk(calendar_count, target_count):
+    """Draws 200 policies, which share that many calendars and resolution targets."""
+    calendars = {f"c{n}": calendar(random.choice([5, 6, 7]), random.randint(0, 11),
+                                   random.randint(12, 24), random.sample(range(-50, 400), 8), "UTC")
+                 for n in range(calendar_count)}
+    return desk(calendars, [policy(f"C{n}", random.choice(list(calendars)), 60,
+                                   480 + random.randrange(target_count))
+                            for n in random.sample(range(200), 200)])
+
+
+def rankings(old, new):
+    """Returns the new policies for each old priority, closest first."""
+    old_hours, new_hours = ({name: working_hours(hours) for name, hours in each["calendars"].items()}
+                            for each in (old, new))
+
+    def remoteness(was, offer):
+        return (abs(offer["resolution_minutes"] - was["resolution_minutes"]),
+                offer["resolution_minutes"],
+                bin(old_hours[was["calendar"]] ^ new_hours[offer["calendar"]]).count("1"),
+                offer["priority"] != was["priority"])
+
+    return {was["priority"]: sorted(new["policies"], key=lambda offer: remoteness(was, offer))
+            for was in old["policies"]}
+
+
+def check_drawn_desks(calendar_count, target_count):
+    label = f"{calendar_count} calendars and {target_count} targets"
+    old, new = draw_desk(calendar_count, target_count), draw_desk(calendar_count, target_count)
+    ranked = rankings(old, new)
+    tickets = spread_over(old, "17:30")
+    closest = [ranked[ticket["priority"]][0]["priority"] for ticket in tickets]
+    assert move(label, old, new, tickets) == closest
+
+
 check_same_desk("200 tied policies",
                 desk({"office": calendar()}, [policy(f"C{n}", "office") for n in range(200)]))
 check_same_desk("40 tied policies with their own holidays",
                 desk({f"c{n}": calendar(holidays=[10 + 7 * n, 11 + 7 * n]) for n in range(40)},
                      [policy(f"C{n}", f"c{n}") for n in range(40)]))
+
+random.seed(1)
+for calendar_count in [3, 200]:
+    for target_count in [1, 10, 200]:
+        check_drawn_desks(calendar_count, target_count)
