@@ -314,11 +314,30 @@ spec fn count_differences(first: Calendar, second: Calendar, start: Int, end: In
     + Int(first.is_working(end - 1) != second.is_working(end - 1))
 }
 
-pub fn Calendar.minutes_apart(self, other: Calendar, start: Minute) -> Int {
-  claim result == @count_apart(other, start)
+// A calendar's working minutes in the 365 days from `start`.
+pub type Year { timetable: Timetable, start: Minute, calendar: ProofOnly<Calendar> }
+  claim every minute: Int {
+    @timetable.is_working(minute)
+      == (@start <= minute < @start + minutes_compared and @calendar.is_working(minute))
+  }
 
-  end = min(start + minutes_compared, end_of_time)
-  (ours, theirs) = (@lay_out(start, end), other.lay_out(start, end))
-  proof differences_agree(self, other, ours, theirs, start, end, end_of_time)
+pub spec fn Year.is_of(self, calendar: Calendar, start: Int) -> Bool {
+  @calendar == calendar and @start == start
+}
+
+pub fn Calendar.year_from(self, start: Minute) -> Year {
+  claim result.is_of(self, start)
+
+  timetable = @lay_out(start, min(start + minutes_compared, end_of_time))
+  Year { timetable, start, calendar: proof_only(self) }
+}
+
+pub fn Year.minutes_apart(self, other: Year) -> Int {
+  proved require @start == other.start
+  claim result == @calendar.count_apart(other.calendar, @start)
+
+  (ours, theirs) = (@timetable, other.timetable)
+  spec end = min(@start + minutes_compared, end_of_time)
+  proof differences_agree(@calendar, other.calendar, ours, theirs, @start, end, end_of_time)
   ours.total() + theirs.total() - 2 * ours.shared_with(theirs)
 }

@@ -61,6 +61,10 @@ test "a timetable stops at the years 0 and 9999" {
   expect late.total() == late.worked_by(last_minute) + 1
 }
 
+fn Calendar.minutes_apart(self, other: Calendar, start: Minute) -> Int {
+  @year_from(start).minutes_apart(other.year_from(start))
+}
+
 test "two calendars are as far apart as the minutes that just one of them works in a year" {
   monday = at("2027-01-04 00:00")
   (early, late) = (in_london(`{"tue": ["08:00-12:00"]}`), in_london(`{"tue": ["09:00-12:30"]}`))

@@ -1,13 +1,12 @@
 import ./desk { read_desk }
 import ./minutes { timestamp_of }
-import ./moving { move_ticket }
-import ./samples { at, cutover, new_desk_json, old_desk_json, ticket_json }
+import ./samples { at, cutover, move_alone, new_desk_json, old_desk_json, ticket_json }
 import ./ticket { read_tickets }
 
 fn found(ticket: Str, from: Str = old_desk_json, to: Str = new_desk_json) -> List<Finding> {
   (old_desk, new_desk) = (read_desk(from), read_desk(to))
   tickets = read_tickets("[{ticket}]", old_desk, timestamp_of(cutover))
-  findings(move_ticket(tickets[0], old_desk, new_desk), new_desk)
+  findings(move_alone(tickets[0], old_desk, new_desk), new_desk)
 }
 
 // A ticket that's answered as it's opened.

@@ -7,11 +7,12 @@ import json
 import system
 import ./desk { Desk, read_desk }
 import ./findings { Tolerance }
-import ./minutes { Cutover, minute_of }
+import ./minutes { Cutover, Minute, minute_of }
 import ./moving { MovedTicket, move_ticket }
 import ./output { write_tickets }
 import ./plan { Plan, read_plan }
 import ./report { has_nothing_to_report, report }
+import ./survey { Survey }
 import ./ticket { Ticket, read_tickets }
 
 // Moves open tickets to a new service desk, keeping their deadlines.
@@ -67,7 +68,15 @@ fn refuse_to_overwrite_input(options: Options) {
   }
 }
 
-fn move_all(tickets: [Ticket], old_desk: Desk, new_desk: Desk, plan: Plan?) -> List<MovedTicket> {
+fn move_all(
+  tickets: [Ticket],
+  old_desk: Desk,
+  new_desk: Desk,
+  plan: Plan?,
+  cutover: Minute,
+) -> List<MovedTicket> {
+  proved require every ticket in tickets { ticket.cutover() == cutover }
+
   claim if succeeds {
     result.map(moved => moved.ticket.id) == tickets.map(ticket => ticket.id)
   }
@@ -80,7 +89,8 @@ fn move_all(tickets: [Ticket], old_desk: Desk, new_desk: Desk, plan: Plan?) -> L
     every moved in result { moved.follows(plan, new_desk) }
   }
 
-  tickets.map(ticket => move_ticket(ticket, old_desk, new_desk, plan) catch _ {
+  var survey = Survey(old_desk, new_desk, cutover)
+  tickets.map(ticket => move_ticket(ticket, edit survey, plan) catch _ {
     reason = "ticket {json.quote(ticket.id)}: a deadline is outside the years 0 to 9999"
     fail Failure.bad_input([reason])
   })
@@ -95,7 +105,7 @@ fn run(options: Options) -> u8 {
       and last write_tickets(written, at) returned text
       and contents == text.bytes
       and at == minute_of(options.cutover)
-      and last move_all(given, from, to, followed) returned moved
+      and last move_all(given, from, to, followed, _) returned moved
       and identical(written, moved)
       and last read_tickets(bytes, checked_by, cutover) returned read
       and identical(given, read)
@@ -122,7 +132,7 @@ fn run(options: Options) -> u8 {
   // The report is about those moves, it's printed in full, and the exit code says if it has notes.
   claim if succeeds {
     io.save returned _
-      and last move_all(_, _, to, followed) returned moved
+      and last move_all(_, _, to, followed, _) returned moved
       and io.printed() == report(moved, to, followed, options.tolerance).text.bytes
       and result
         == if has_nothing_to_report(moved, to, followed, options.tolerance) { 0 } else { 1 }
@@ -137,7 +147,7 @@ fn run(options: Options) -> u8 {
   }
 
   plan = options.plan.map(file => load_plan(file, old_desk, new_desk, tickets))
-  moves = move_all(tickets, old_desk, new_desk, plan)
+  moves = move_all(tickets, old_desk, new_desk, plan, minute_of(options.cutover))
   io.save(options.out.path(), write_tickets(moves, minute_of(options.cutover))) catch e {
     fail Failure.cannot_write("{e}")
   }

@@ -8,6 +8,7 @@ import ./placement {
   is_best_listed, is_closest, is_made_overdue, is_right_advice, is_usable, made_overdue,
 }
 import ./plan { Plan }
+import ./survey { Survey }
 import ./ticket { Ticket }
 
 // `exact` is the clock on the old desk, and `before` is that clock once it's rounded.
@@ -182,12 +183,11 @@ pub proof fn no_promise_is_put_off(
   }
 }
 
-pub fn move_ticket(
-  ticket: Ticket,
-  old_desk: Desk,
-  new_desk: Desk,
-  plan: Plan? = none,
-) -> MovedTicket {
+pub fn move_ticket(ticket: Ticket, edit survey: Survey, plan: Plan?) -> MovedTicket {
+  proved require ticket.cutover() == survey.cutover
+
+  spec old_desk = (old survey).old_desk
+  spec new_desk = (old survey).new_desk
   spec has_no_list = plan?.list_for(ticket) is none
   claim if succeeds { result.is_move_of(ticket, old_desk, new_desk) }
   claim if succeeds { result.follows(plan, new_desk) }
@@ -302,35 +302,35 @@ pub fn move_ticket(
   }
 
   cutover = ticket.cutover()
-  old_calendar = old_desk.calendar_of(ticket.policy)
-  (exact_response, exact_resolution) = read_clocks(ticket, old_calendar)
+  (exact_response, exact_resolution) =
+    read_clocks(ticket, survey.old_desk.calendar_of(ticket.policy))
   (response, resolution) = (exact_response.rounded(), exact_resolution.rounded())
 
   clocks = (exact_response, exact_resolution)
   is_owed_response = ticket.is_owed_response()
   (policy, first_choice) = match plan?.list_for(ticket) {
     some(list) => (
-      choose_listed(list, clocks, new_desk, cutover, is_owed_response),
+      choose_listed(list, clocks, survey.new_desk, cutover, is_owed_response),
       FirstChoice.listed(list[0]),
     )
     none => (
-      choose_policy(ticket.policy, old_calendar, new_desk, cutover, is_owed_response),
-      FirstChoice.closest(closest_policy(ticket.policy, old_calendar, new_desk, cutover)),
+      choose_policy(ticket.policy, edit survey, is_owed_response),
+      FirstChoice.closest(closest_policy(ticket.policy, edit survey)),
     )
   }
 
   advice = if plan is none {
     none
   } else {
-    better_policy(policy, clocks, ticket.policy, old_calendar, new_desk, cutover, is_owed_response)
+    better_policy(policy, clocks, ticket.policy, edit survey, is_owed_response)
   }
 
   var must_run = List<ClockKind>()
   if response is :running(_) and policy.response_minutes is not none { must_run.push(:response) }
   if resolution is :running(_) { must_run.push(:resolution) }
-  status = choose_status(ticket.status(), new_desk.statuses, must_run)
+  status = choose_status(ticket.status(), survey.new_desk.statuses, must_run)
 
-  calendar = new_desk.calendar_of(policy)
+  calendar = survey.new_desk.calendar_of(policy)
   new_response = carry(response, terms(:response, policy, status), calendar, cutover)
   new_resolution = carry(resolution, terms(:resolution, policy, status), calendar, cutover)
   MovedTicket {

@@ -8,7 +8,7 @@ import ./findings { Finding, findings }
 import ./minutes { moment_of, timestamp_of }
 import ./placement { count_made_overdue }
 import ./plan { InvalidPlan, read_plan }
-import ./samples { at, ticket_json }
+import ./samples { at, move_alone, ticket_json }
 import ./ticket { read_tickets }
 
 table Rota | opens: Int | closes: Int | works_weekends: Bool {
@@ -158,7 +158,7 @@ test "by the old desk's seconds, a clock never gains time, and loses under a min
   from: Setup,
   to: Setup,
 ) {
-  moved = move_ticket(life.ticket(from.desk()), from.desk(), to.desk())
+  moved = move_alone(life.ticket(from.desk()), from.desk(), to.desk())
   for kind in ClockKind.all {
     MovedClock { before, after, .. } = moved.clock(kind)
     match model_old_clock(life, from, kind) {
@@ -178,7 +178,7 @@ test "by the old desk's seconds, a clock never gains time, and loses under a min
 }
 
 test "a move keeps the rules, by clocks that tick" (life: Life, from: Setup, to: Setup) {
-  moved = move_ticket(life.ticket(from.desk()), from.desk(), to.desk())
+  moved = move_alone(life.ticket(from.desk()), from.desk(), to.desk())
   phase = Phase.from_name(moved.status.name) else panic("each status is a phase")
   cutover = life.cutover()
   for kind in ClockKind.all {
@@ -227,7 +227,7 @@ test "a desk that gains a policy, wherever it's listed, takes its tickets as the
   policies: Policies = if is_listed_first { [rival, kept] } else { [kept, rival] }
   var new_desk = Desk { ..old_desk, policies }
   new_desk.calendars["rival"] = rota.calendar()
-  moved = move_ticket(life.ticket(old_desk), old_desk, new_desk)
+  moved = move_alone(life.ticket(old_desk), old_desk, new_desk)
   expect moved.policy == kept
 
   // All that can be lost is a clock's last seconds. They may be all that it had left, or all that
@@ -263,7 +263,7 @@ test "the clocks that a move makes overdue can be counted without making it" (
   from: Setup,
   to: Setup,
 ) {
-  moved = move_ticket(life.ticket(from.desk()), from.desk(), to.desk())
+  moved = move_alone(life.ticket(from.desk()), from.desk(), to.desk())
   clocks = (moved.response.exact, moved.resolution.exact)
   expect count_made_overdue(clocks, moved.policy, to.desk(), life.cutover())
     == moved.newly_overdue()
@@ -292,7 +292,7 @@ fn trial_moves(life: Life, from: Setup, new_desk: Desk) -> List<MovedTicket> {
   new_desk.policies
     .filter(policy => not must_time or policy.response_minutes is not none)
     .map(policy => {
-      move_ticket(life.ticket(from.desk()), from.desk(), Desk { ..new_desk, policies: [policy] })
+      move_alone(life.ticket(from.desk()), from.desk(), Desk { ..new_desk, policies: [policy] })
     })
 }
 
@@ -321,7 +321,7 @@ test "a ticket with a list gets the first of the trial moves that make fewest cl
 
   plan = read_plan(source, from.desk(), new_desk, [ticket])
   advice = model_advice(expected, trials, from, new_desk)
-  expect move_ticket(ticket, from.desk(), new_desk, plan)
+  expect move_alone(ticket, from.desk(), new_desk, plan)
     == MovedTicket { ..expected, first_choice: :listed(list[0]), advice }
 }
 
@@ -330,7 +330,7 @@ fn model_advice(moved: MovedTicket, trials: [MovedTicket], from: Setup, new_desk
   for count in 0..moved.newly_overdue() {
     policies = trials.filter(trial => trial.newly_overdue() == count).map(trial => trial.policy)
     if policies.is_empty() { continue }
-    return move_ticket(moved.ticket, from.desk(), Desk { ..new_desk, policies }).policy
+    return move_alone(moved.ticket, from.desk(), Desk { ..new_desk, policies }).policy
   }
 
   none
@@ -342,11 +342,11 @@ test "a ticket with no list moves as it would with no plan, and only gains advic
   offers: Offers,
 ) {
   (ticket, new_desk) = (life.ticket(from.desk()), desk_of(offers))
-  plain = move_ticket(ticket, from.desk(), new_desk)
+  plain = move_alone(ticket, from.desk(), new_desk)
   expect plain.advice is none
 
   advice = model_advice(plain, trial_moves(life, from, new_desk), from, new_desk)
-  expect move_ticket(ticket, from.desk(), new_desk, Plan {}) == MovedTicket { ..plain, advice }
+  expect move_alone(ticket, from.desk(), new_desk, Plan {}) == MovedTicket { ..plain, advice }
 }
 
 // Ways to write a calendar that leave its working minutes near the cutover as they are.
@@ -409,7 +409,7 @@ test "rewriting new calendars changes no ticket's priority and no advice" (
 ) {
   ticket = life.ticket(from.desk())
   plain = rivals.map(rival => Rival { ..rival, rewrite: none })
-  before = move_ticket(ticket, from.desk(), desk_of_rivals(plain, namesake % 6, from), Plan {})
-  after = move_ticket(ticket, from.desk(), desk_of_rivals(rivals, namesake % 6, from), Plan {})
+  before = move_alone(ticket, from.desk(), desk_of_rivals(plain, namesake % 6, from), Plan {})
+  after = move_alone(ticket, from.desk(), desk_of_rivals(rivals, namesake % 6, from), Plan {})
   expect (after.policy, after.advice) == (before.policy, before.advice)
 }

@@ -3,6 +3,7 @@ import ./calendar { Calendar }
 import ./desk { ClockKind, Desk, Policies, Policy, Status, Statuses }
 import ./minutes { Minute }
 import ./old_clock { ExactClock }
+import ./survey { Survey }
 
 // How far a new policy's targets are from an old one's. The parts are compared in order, and the
 // last settles a tie in favor of the stricter policy.
@@ -45,39 +46,42 @@ pub spec fn is_closest(
   }
 }
 
-pub fn closest_policy(
-  old_policy: Policy,
-  old_calendar: Calendar,
-  desk: Desk,
-  cutover: Minute,
-) -> Policy {
-  closest_of(desk.policies, old_policy, old_calendar, desk, cutover)
+pub fn closest_policy(old_policy: Policy, edit survey: Survey) -> Policy {
+  desk = survey.new_desk
+  closest_of(desk.policies, old_policy, edit survey)
 }
 
 // Among the policies with the nearest targets, the closest is the one with the nearest hours.
-fn closest_of(
-  policies: Policies,
-  old_policy: Policy,
-  old_calendar: Calendar,
-  desk: Desk,
-  cutover: Minute,
-) -> Policy {
-  claim is_closest(result, policies, old_policy, old_calendar, desk, cutover)
+fn closest_of(policies: Policies, old_policy: Policy, edit survey: Survey) -> Policy {
+  spec desk = (old survey).new_desk
+  spec cutover = (old survey).cutover
   claim policies.has(result)
   claim every policy in policies { distance(old_policy, result) <= distance(old_policy, policy) }
-  claim every policy in policies {
-    if desk.promises_the_same(policy, old_policy, old_calendar, cutover) {
-      desk.promises_the_same(result, old_policy, old_calendar, cutover)
-    }
+  claim if survey.old_desk.calendars.get(old_policy.calendar) is some(old_calendar) {
+    is_closest(result, policies, old_policy, old_calendar, desk, cutover)
+      and every policy in policies {
+        if desk.promises_the_same(policy, old_policy, old_calendar, cutover) {
+          desk.promises_the_same(result, old_policy, old_calendar, cutover)
+        }
+      }
   }
 
   nearest = policies.min_by(policy => distance(old_policy, policy)) else panic("there's a policy")
   tied = policies.filter(policy => distance(old_policy, policy) == distance(old_policy, nearest))
   if tied.size == 1 { return nearest }  // Comparing hours is slow.
-  tied.min_by(policy => {
-    calendar = desk.calendar_of(policy)
-    (calendar.minutes_apart(old_calendar, cutover), policy.priority != old_policy.priority)
-  }) else panic("the nearest ties with itself")
+  gaps = tied.map(policy => survey.minutes_apart(old_policy, policy))
+  places = List.filled_by(tied.size, place => place)
+  best = places.min_by(place => (gaps[place], tied[place].priority != old_policy.priority))
+    else panic("the nearest ties with itself")
+  spec old_calendar = survey.old_desk.calendars[old_policy.calendar]
+  prove every place, policy in tied {
+    remoteness(policy, old_policy, old_calendar, desk, cutover)
+      == (distance(old_policy, nearest), gaps[place], policy.priority != old_policy.priority)
+  }
+
+  prove every place in 0..tied.size { places[place] == place }
+  prove is_closest(tied[best], tied, old_policy, old_calendar, desk, cutover)
+  tied[best]
 }
 
 // A ticket that's still owed a response can only use a policy that has a response clock, if any
@@ -98,13 +102,8 @@ pub fn usable_policies(desk: Desk, is_owed_response: Bool) -> Policies {
 }
 
 // A ticket with no list takes the closest policy that it can use.
-pub fn choose_policy(
-  old_policy: Policy,
-  old_calendar: Calendar,
-  desk: Desk,
-  cutover: Minute,
-  is_owed_response: Bool,
-) -> Policy {
+pub fn choose_policy(old_policy: Policy, edit survey: Survey, is_owed_response: Bool) -> Policy {
+  spec desk = (old survey).new_desk
   claim desk.policies.has(result)
   claim if is_owed_response and result.response_minutes is none {
     every policy in desk.policies { policy.response_minutes is none }
@@ -116,14 +115,10 @@ pub fn choose_policy(
         <= (old_policy.resolution_minutes - policy.resolution_minutes).abs()
   }
 
-  closest = closest_policy(old_policy, old_calendar, desk, cutover)
+  closest = closest_policy(old_policy, edit survey)
   if not is_owed_response or closest.response_minutes is not none { return closest }
-  usable = usable_policies(desk, is_owed_response)
-  if usable.has(closest) {
-    closest
-  } else {
-    closest_of(usable, old_policy, old_calendar, desk, cutover)
-  }
+  usable = usable_policies(survey.new_desk, is_owed_response)
+  if usable.has(closest) { closest } else { closest_of(usable, old_policy, edit survey) }
 }
 
 // The clock isn't overdue yet, but it has under a minute left, or it's running and the new policy
@@ -250,13 +245,12 @@ pub fn better_policy(
   taken: Policy,
   clocks: Clocks,
   old_policy: Policy,
-  old_calendar: Calendar,
-  desk: Desk,
-  cutover: Minute,
+  edit survey: Survey,
   is_owed_response: Bool,
 ) -> Policy? {
-  claim is_right_advice(result, taken, clocks, desk, cutover, is_owed_response)
+  claim is_right_advice(result, taken, clocks, survey.new_desk, survey.cutover, is_owed_response)
 
+  (desk, cutover) = (survey.new_desk, survey.cutover)
   lost = count_made_overdue(clocks, taken, desk, cutover)
   if lost == 0 { return none }
   usable = usable_policies(desk, is_owed_response)
@@ -265,7 +259,7 @@ pub fn better_policy(
   fewest = count_made_overdue(clocks, safest, desk, cutover)
   if fewest >= lost { return none }
   tied = usable.filter(policy => count_made_overdue(clocks, policy, desk, cutover) == fewest)
-  closest_of(tied, old_policy, old_calendar, desk, cutover)
+  closest_of(tied, old_policy, edit survey)
 }
 
 // Returns the new status that says it replaces the old one, or else the one with the same name.

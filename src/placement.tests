@@ -18,9 +18,16 @@ fn office_desk(policies: Policies) -> Desk {
   }
 }
 
+// Chooses for a policy in office hours.
+fn choose_on(desk: Desk, old_policy: Policy, is_owed_response: Bool) -> Policy {
+  old_desk = office_desk([old_policy])
+  var survey = Survey(old_desk, desk, cutover)
+  choose_policy(old_policy, edit survey, is_owed_response)
+}
+
 // Chooses among policies that all have the old one's calendar.
 fn choose_by_targets(old_policy: Policy, policies: Policies, is_owed_response: Bool) -> Policy {
-  choose_policy(old_policy, office(), office_desk(policies), cutover, is_owed_response)
+  choose_on(office_desk(policies), old_policy, is_owed_response)
 }
 
 fn chosen(response: Int?, resolution: Int, is_owed_response: Bool = false) -> Text {
@@ -49,8 +56,7 @@ test "a tie goes to the stricter policy, and then to the first" {
 
 test "a nearer response target counts before a stricter resolution target" {
   policies: Policies = [policy("strict", 10, 200), policy("near", 60, 600)]
-  expect closest_policy(policy("old", 60, 400), office(), office_desk(policies), cutover).priority
-    == "near"
+  expect choose_by_targets(policy("old", 60, 400), policies, false).priority == "near"
 }
 
 test "a response that's owed keeps a clock, if any policy has one" {
@@ -82,8 +88,7 @@ test "of policies with the same targets, the one with the nearest hours is chose
   }
 
   // They're listed in reverse, so the second wins its tie with the first.
-  expect choose_policy(policy("old", 60, 480), office(), desk, cutover, is_owed_response).priority
-    == "{max(nearest, 1)}"
+  expect choose_on(desk, policy("old", 60, 480), is_owed_response).priority == "{max(nearest, 1)}"
 }
 
 fn status_for(name: Str, must_run: [ClockKind]) -> Text {

@@ -1,13 +1,12 @@
 import ./desk { read_desk }
 import ./minutes { timestamp_of }
-import ./moving { move_ticket }
-import ./samples { always_json, cutover, new_desk_json, old_desk_json, ticket_json }
+import ./samples { always_json, cutover, move_alone, new_desk_json, old_desk_json, ticket_json }
 import ./ticket { read_tickets }
 
 fn report_on(tickets: [Text], from: Str = old_desk_json, to: Str = new_desk_json) -> Text {
   (old_desk, new_desk) = (read_desk(from), read_desk(to))
   read = read_tickets("[{tickets.join(",")}]", old_desk, timestamp_of(cutover))
-  report(read.map(ticket => move_ticket(ticket, old_desk, new_desk)), new_desk).text
+  report(read.map(ticket => move_alone(ticket, old_desk, new_desk)), new_desk).text
 }
 
 // A ticket that was opened and answered on the day of the cutover.

@@ -4,6 +4,10 @@ import time
 import ./calendar { Calendar }
 import ./desk { Desk, read_desk }
 import ./minutes { Minute, minute_of }
+import ./moving { MovedTicket, move_ticket }
+import ./plan { Plan }
+import ./survey { Survey }
+import ./ticket { Ticket }
 
 // The tests' times are in UTC, and may leave out their seconds, as "2027-01-08 16:00" does.
 fn in_full(text: Str) -> Text {
@@ -71,3 +75,9 @@ pub const new_desk_json = "\{" + calendars_json + `
     {"name": "pending", "pauses": ["response", "resolution"], "replaces": ["waiting", "vendor"]}
   ]}
   `
+
+// Moves a ticket as if it were the only one.
+pub fn move_alone(ticket: Ticket, from: Desk, to: Desk, plan: Plan? = none) -> MovedTicket {
+  var survey = Survey(from, to, ticket.cutover())
+  move_ticket(ticket, edit survey, plan)
+}
