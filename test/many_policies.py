@@ -3,6 +3,7 @@
 import json
 import os
 import random
+import re
 import subprocess
 import time
 from datetime import date, timedelta
@@ -38,25 +39,37 @@ def spread_over(old, opened):
             for number in range(TICKETS)]
 
 
-def move(label, old, new, tickets):
-    """Returns each ticket's new priority."""
-    for name, value in [("old", old), ("new", new), ("tickets", tickets)]:
+def move(label, old, new, tickets, plan=None):
+    """Returns each ticket's new priority, and the priority that it's advised, if any."""
+    for name, value in [("old", old), ("new", new), ("tickets", tickets), ("plan", plan)]:
         with open(name, "w") as file:
             json.dump(value, file)
 
     start = time.monotonic()
     run = subprocess.run([os.environ["PROGRAM"], "tickets", "--from", "old", "--to", "new",
-                          "--at", f"{FRIDAY}T18:00:00Z", "--out", "moved"],
+                          "--at", f"{FRIDAY}T18:00:00Z", "--out", "moved",
+                          *([] if plan is None else ["--plan", "plan"])],
                          capture_output=True, text=True, timeout=SECONDS_ALLOWED)
     print(f"{label}: {time.monotonic() - start:.1f} s")
     assert run.returncode in (0, 1), run.stderr
+    advice = dict(re.findall(r'(\w+) +"(\w+)" would make fewer clocks overdue', run.stdout))
     with open("moved") as file:
-        return [moved["priority"] for moved in json.load(file)["tickets"]]
+        return [(moved["priority"], advice.get(moved["id"])) for moved in json.load(file)["tickets"]]
 
 
 def check_same_desk(label, both):
     tickets = spread_over(both, "16:00")
-    assert move(label, both, both, tickets) == [ticket["priority"] for ticket in tickets]
+    assert move(label, both, both, tickets) == [(ticket["priority"], None) for ticket in tickets]
+
+
+def check_cover_is_advised():
+    calendars = {"office": calendar(), "always": calendar(7, 0, 24)}
+    old = desk(calendars, [policy(f"C{n}", "always", 60, 480 + n) for n in range(200)])
+    new = desk(calendars, [*(policy(f"C{n}", "office", 60, 480 + n) for n in range(200)),
+                           policy("Cover", "always", 30, 240)])
+    tickets = spread_over(old, "17:30")
+    assert (move("advice among 201 policies", old, new, tickets, plan={})
+            == [(ticket["priority"], "Cover") for ticket in tickets])
 
 
 def working_hours(hours):
@@ -100,7 +113,7 @@ def check_drawn_desks(calendar_count, target_count):
     old, new = draw_desk(calendar_count, target_count), draw_desk(calendar_count, target_count)
     ranked = rankings(old, new)
     tickets = spread_over(old, "17:30")
-    closest = [ranked[ticket["priority"]][0]["priority"] for ticket in tickets]
+    closest = [(ranked[ticket["priority"]][0]["priority"], None) for ticket in tickets]
     assert move(label, old, new, tickets) == closest
 
 
@@ -109,6 +122,7 @@ check_same_desk("200 tied policies",
 check_same_desk("40 tied policies with their own holidays",
                 desk({f"c{n}": calendar(holidays=[10 + 7 * n, 11 + 7 * n]) for n in range(40)},
                      [policy(f"C{n}", f"c{n}") for n in range(40)]))
+check_cover_is_advised()
 
 random.seed(1)
 for calendar_count in [3, 200]:
