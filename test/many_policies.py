@@ -4,16 +4,16 @@ import json
 import os
 import random
 import re
+import resource
 import subprocess
-import time
 from datetime import date, timedelta
 
 DAYS = ["mon", "tue", "wed", "thu", "fri", "sat", "sun"]
 FRIDAY = date(2027, 1, 8)  # The cutover is at 18:00 UTC that day.
 TICKETS = 5000
 
-# A move takes about a second. The rest is room for a slow or busy machine.
-SECONDS_ALLOWED = 10
+# This is processor time, so that a busy machine fails no test. A move needs under a second.
+SECONDS_ALLOWED = 5
 
 
 def calendar(days=5, opens=9, closes=17, holidays=(), zone="Europe/London"):
@@ -31,12 +31,17 @@ def desk(calendars, policies):
     return {"calendars": calendars, "policies": policies, "statuses": [{"name": "open"}]}
 
 
-def spread_over(old, opened):
-    """Makes unanswered tickets, spread evenly over the desk's policies."""
+def spread_over(old, *openings):
+    """Makes unanswered tickets, spread evenly over the desk's policies. Each was opened on the day
+    of the cutover, at one of these times."""
     names = [each["priority"] for each in old["policies"]]
     return [{"id": f"T{number}", "priority": names[number % len(names)],
-             "history": [{"at": f"{FRIDAY}T{opened}:00Z", "status": "open"}]}
+             "history": [{"at": f"{FRIDAY}T{random.choice(openings)}:00Z", "status": "open"}]}
             for number in range(TICKETS)]
+
+
+def limit_time():
+    resource.setrlimit(resource.RLIMIT_CPU, (SECONDS_ALLOWED, SECONDS_ALLOWED))
 
 
 def move(label, old, new, tickets, plan=None):
@@ -45,13 +50,13 @@ def move(label, old, new, tickets, plan=None):
         with open(name, "w") as file:
             json.dump(value, file)
 
-    start = time.monotonic()
+    start = os.times().children_user
     run = subprocess.run([os.environ["PROGRAM"], "tickets", "--from", "old", "--to", "new",
                           "--at", f"{FRIDAY}T18:00:00Z", "--out", "moved",
                           *([] if plan is None else ["--plan", "plan"])],
-                         capture_output=True, text=True, timeout=SECONDS_ALLOWED)
-    print(f"{label}: {time.monotonic() - start:.1f} s")
-    assert run.returncode in (0, 1), run.stderr
+                         capture_output=True, text=True, preexec_fn=limit_time)
+    print(f"{label}: {os.times().children_user - start:.1f} s")
+    assert run.returncode in (0, 1), run.stderr or "it ran out of time"
     advice = dict(re.findall(r'(\w+) +"(\w+)" would make fewer clocks overdue', run.stdout))
     with open("moved") as file:
         return [(moved["priority"], advice.get(moved["id"])) for moved in json.load(file)["tickets"]]
@@ -72,21 +77,23 @@ def check_cover_is_advised():
             == [(ticket["priority"], "Cover") for ticket in tickets])
 
 
-def working_hours(hours):
-    """Returns a bit for each hour that a calendar in UTC works, in the 365 days from the cutover."""
+def working_hours(hours, start=18):
+    """Returns a bit for each hour that a calendar in UTC works, in the 365 days from that hour on
+    the day of the cutover."""
     bits = 0
     for day in range(366):
         today = FRIDAY + timedelta(day)
         if str(today) not in hours["holidays"]:
             for shift in hours["hours"].get(DAYS[today.weekday()], []):
                 bits |= ((1 << int(shift[6:8])) - (1 << int(shift[:2]))) << day * 24
-    return (bits >> 18) % (1 << 365 * 24)
+    return (bits >> start) % (1 << 365 * 24)
 
 
-def draw_desk(calendar_count, target_count):
+def draw_desk(calendar_count, target_count, closing_hours):
     """Draws 200 policies, which share that many calendars and resolution targets."""
     calendars = {f"c{n}": calendar(random.choice([5, 6, 7]), random.randint(0, 11),
-                                   random.randint(12, 24), random.sample(range(-50, 400), 8), "UTC")
+                                   random.choice(closing_hours),
+                                   random.sample(range(-50, 400), 8), "UTC")
                  for n in range(calendar_count)}
     return desk(calendars, [policy(f"C{n}", random.choice(list(calendars)), 60,
                                    480 + random.randrange(target_count))
@@ -108,13 +115,55 @@ def rankings(old, new):
             for was in old["policies"]}
 
 
+def end_of_minute(hours, count):
+    """Returns when working minute number `count` ends, in minutes from the first of these hours."""
+    for _ in range((count - 1) // 60):
+        hours &= hours - 1
+    return ((hours & -hours).bit_length() - 1) * 60 + (count - 1) % 60 + 1
+
+
+def draw_plan(old, new, tickets):
+    """Gives half of the priorities a list of every new one, and some tickets a short list."""
+    names = [offer["priority"] for offer in new["policies"]]
+    return {"priorities": {was["priority"]: random.sample(names, len(names))
+                           for was in old["policies"][::2]},
+            "tickets": {ticket["id"]: random.sample(names, 3)
+                        for ticket in random.sample(tickets, len(tickets) // 5)}}
+
+
+def planned(old, new, tickets, plan, ranked):
+    """Yields each ticket's priority and advice. The tickets were opened between 17:00 and 18:00."""
+    old_hours = {name: working_hours(hours, start=17) for name, hours in old["calendars"].items()}
+    first_ends = {name: end_of_minute(working_hours(hours), 1)
+                  for name, hours in new["calendars"].items()}
+    for ticket in tickets:
+        was = next(each for each in old["policies"] if each["priority"] == ticket["priority"])
+        hours = old_hours[was["calendar"]]
+        before_opening = int(ticket["history"][0]["at"][14:16]) * (hours & 1)
+        deadlines = [end_of_minute(hours, before_opening + was[target]) - 60
+                     for target in ["response_minutes", "resolution_minutes"]]
+        lost_by = {name: sum(0 < due < end for due in deadlines) for name, end in first_ends.items()}
+        lost = {offer["priority"]: lost_by[offer["calendar"]] for offer in ranked[was["priority"]]}
+        choices = plan["tickets"].get(ticket["id"]) or plan["priorities"].get(was["priority"])
+        taken, best = min(choices or list(lost)[:1], key=lost.get), min(lost, key=lost.get)
+        yield taken, best if lost[best] < lost[taken] else None
+
+
 def check_drawn_desks(calendar_count, target_count):
+    """Returns how many tickets had advice."""
     label = f"{calendar_count} calendars and {target_count} targets"
-    old, new = draw_desk(calendar_count, target_count), draw_desk(calendar_count, target_count)
+    # The new desk has mostly closed by the cutover, and the old one mostly hasn't.
+    old = draw_desk(calendar_count, target_count, closing_hours=range(18, 25))
+    new = draw_desk(calendar_count, target_count, closing_hours=range(12, 20))
     ranked = rankings(old, new)
-    tickets = spread_over(old, "17:30")
+    tickets = spread_over(old, *(f"17:{minute:02}" for minute in range(60)))
     closest = [(ranked[ticket["priority"]][0]["priority"], None) for ticket in tickets]
     assert move(label, old, new, tickets) == closest
+
+    plan = draw_plan(old, new, tickets)
+    placed = move(f"{label}, with a plan", old, new, tickets, plan)
+    assert placed == list(planned(old, new, tickets, plan, ranked))
+    return sum(advice is not None for _, advice in placed)
 
 
 check_same_desk("200 tied policies",
@@ -125,6 +174,6 @@ check_same_desk("40 tied policies with their own holidays",
 check_cover_is_advised()
 
 random.seed(1)
-for calendar_count in [3, 200]:
-    for target_count in [1, 10, 200]:
-        check_drawn_desks(calendar_count, target_count)
+advised = sum(check_drawn_desks(calendar_count, target_count)
+              for calendar_count in [3, 200] for target_count in [1, 10, 200])
+assert advised > TICKETS // 5, advised
