@@ -209,4 +209,5 @@ The tests compare moves with clocks that tick, a second at a time on the old des
 5,000 tickets and every line about them in the report against a separate model in Python, across
 two cutovers, with and without seconds, a plan and a tolerance. The program moves those in about
 half a second. A plan's choices and advice are also compared with trial moves to every usable
-policy.
+policy. Another model checks the choices and advice for 5,000 tickets on desks of 200 policies, with
+and without ties and long lists. Each of those moves takes under a second.

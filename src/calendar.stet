@@ -274,13 +274,22 @@ pub fn Calendar.timetable(self, start: Minute, end: Minute, before: Int, after: 
   }
 }
 
-// Whether any minute from `start` up to but not including `end` is a working minute. It looks no
-// further than it takes to find one, however far off `end` is.
-pub fn Calendar.works_between(self, start: Minute, end: Minute) -> Bool {
-  claim result == (@minutes_between(start, end) > 0)
+// The first working minute from `start` on, unless there's none before the year 9999 ends.
+pub fn Calendar.next_working(self, start: Minute) -> Minute? {
+  claim @is_next_working(result, start)
 
   timetable = @timetable(start, start, before: 0, after: 1)
-  timetable.worked_by(end) > timetable.worked_by(start)
+  end = try timetable.end_of_minute(timetable.worked_by(start) + 1)
+  prove @minutes_between(start, end) == 1
+  proof counts_each_minute(self, end - 1)
+  prove @minutes_between(start, end - 1) == 0
+  end - 1
+}
+
+pub spec fn Calendar.is_next_working(self, next: Minute?, start: Int) -> Bool {
+  every end: Minute {
+    (@minutes_between(start, end) > 0) == (next is some(first) and first < end)
+  }
 }
 
 // Calendars are compared over 365 days, which is long enough to take in holidays and clock changes.

@@ -116,8 +116,11 @@ test "a timetable agrees with looking at the wall clock every minute" (
 test "the office doesn't work between Friday's closing and Monday's opening" {
   closing = at("2027-01-08 17:00")
   opening = at("2027-01-11 09:00")
-  expect not office().works_between(closing, opening)
-  expect office().works_between(closing - 1, closing)
-  expect office().works_between(closing, each(opening + 1, last_minute))
-  expect not office().works_between(opening, opening)
+  expect office().next_working(closing - 1) == closing - 1
+  expect office().next_working(each(closing, opening - 1, opening)) == opening
+}
+
+test "a calendar may never work again" {
+  expect office().next_working(at("9999-12-31 17:00")) is none
+  expect always_open().next_working(last_minute) == last_minute
 }

@@ -309,10 +309,8 @@ pub fn move_ticket(ticket: Ticket, edit survey: Survey, plan: Plan?) -> MovedTic
   clocks = (exact_response, exact_resolution)
   is_owed_response = ticket.is_owed_response()
   (policy, first_choice) = match plan?.list_for(ticket) {
-    some(list) => (
-      choose_listed(list, clocks, survey.new_desk, cutover, is_owed_response),
-      FirstChoice.listed(list[0]),
-    )
+    some(list) =>
+      (choose_listed(list, clocks, survey, is_owed_response), FirstChoice.listed(list[0]))
     none => (
       choose_policy(ticket.policy, edit survey, is_owed_response),
       FirstChoice.closest(closest_policy(ticket.policy, edit survey)),

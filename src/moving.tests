@@ -265,7 +265,8 @@ test "the clocks that a move makes overdue can be counted without making it" (
 ) {
   moved = move_alone(life.ticket(from.desk()), from.desk(), to.desk())
   clocks = (moved.response.exact, moved.resolution.exact)
-  expect count_made_overdue(clocks, moved.policy, to.desk(), life.cutover())
+  (old_desk, new_desk) = (from.desk(), to.desk())
+  expect count_made_overdue(clocks, moved.policy, Survey(old_desk, new_desk, life.cutover()))
     == moved.newly_overdue()
 }
 

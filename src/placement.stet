@@ -1,7 +1,6 @@
 // Chooses a ticket's policy and status on the new desk.
 import ./calendar { Calendar }
 import ./desk { ClockKind, Desk, Policies, Policy, Status, Statuses }
-import ./minutes { Minute }
 import ./old_clock { ExactClock }
 import ./survey { Survey }
 
@@ -151,28 +150,22 @@ pub spec fn made_overdue(clocks: Clocks, policy: Policy, desk: Desk, cutover: In
 
 // How many of these clocks a move to `policy` would make overdue. It doesn't try the move, since a
 // policy that the ticket never takes could make that slow, or put a deadline out of range.
-pub fn count_made_overdue(clocks: Clocks, policy: Policy, desk: Desk, cutover: Minute) -> Int {
-  claim result == made_overdue(clocks, policy, desk, cutover)
+pub fn count_made_overdue(clocks: Clocks, policy: Policy, survey: Survey) -> Int {
+  claim result == made_overdue(clocks, policy, survey.new_desk, survey.cutover)
 
-  Int(would_make_overdue(clocks.0, :response, policy, desk, cutover))
-    + Int(would_make_overdue(clocks.1, :resolution, policy, desk, cutover))
+  Int(would_make_overdue(clocks.0, :response, policy, survey))
+    + Int(would_make_overdue(clocks.1, :resolution, policy, survey))
 }
 
-fn would_make_overdue(
-  clock: ExactClock,
-  kind: ClockKind,
-  policy: Policy,
-  desk: Desk,
-  cutover: Minute,
-) -> Bool {
-  claim result == is_made_overdue(clock, kind, policy, desk, cutover)
+fn would_make_overdue(clock: ExactClock, kind: ClockKind, policy: Policy, survey: Survey) -> Bool {
+  claim result == is_made_overdue(clock, kind, policy, survey.new_desk, survey.cutover)
 
-  if clock.is_overdue(cutover) { return false }
+  if clock.is_overdue(survey.cutover) { return false }
   rounded = clock.rounded()
-  rounded.is_overdue(cutover)
+  rounded.is_overdue(survey.cutover)
     or (rounded is :running(deadline)
       and policy.target(kind) is not none
-      and not desk.calendar_of(policy).works_between(cutover, deadline))
+      and not survey.works_before(policy, deadline))
 }
 
 // The new priorities that a ticket may take, best first.
@@ -204,16 +197,16 @@ pub spec fn is_best_listed(
 pub fn choose_listed(
   list: Choices,
   clocks: Clocks,
-  desk: Desk,
-  cutover: Minute,
+  survey: Survey,
   is_owed_response: Bool,
 ) -> Policy {
-  claim is_best_listed(result, list, clocks, desk, cutover, is_owed_response)
+  claim is_best_listed(result, list, clocks, survey.new_desk, survey.cutover, is_owed_response)
 
-  listed = usable_policies(desk, is_owed_response).filter(policy => list.has(policy.priority))
+  usable = usable_policies(survey.new_desk, is_owed_response)
+  listed = usable.filter(policy => list.has(policy.priority))
   listed.min_by(policy => {
     place = list.find(policy.priority) else panic("it's on the list")
-    (count_made_overdue(clocks, policy, desk, cutover), place)
+    (count_made_overdue(clocks, policy, survey), place)
   }) else panic("read_plan checks that a ticket's list has a usable policy")
 }
 
@@ -250,15 +243,14 @@ pub fn better_policy(
 ) -> Policy? {
   claim is_right_advice(result, taken, clocks, survey.new_desk, survey.cutover, is_owed_response)
 
-  (desk, cutover) = (survey.new_desk, survey.cutover)
-  lost = count_made_overdue(clocks, taken, desk, cutover)
+  lost = count_made_overdue(clocks, taken, survey)
   if lost == 0 { return none }
-  usable = usable_policies(desk, is_owed_response)
-  safest = usable.min_by(policy => count_made_overdue(clocks, policy, desk, cutover))
+  usable = usable_policies(survey.new_desk, is_owed_response)
+  safest = usable.min_by(policy => count_made_overdue(clocks, policy, survey))
     else panic("there's a policy")
-  fewest = count_made_overdue(clocks, safest, desk, cutover)
+  fewest = count_made_overdue(clocks, safest, survey)
   if fewest >= lost { return none }
-  tied = usable.filter(policy => count_made_overdue(clocks, policy, desk, cutover) == fewest)
+  tied = usable.filter(policy => count_made_overdue(clocks, policy, survey) == fewest)
   closest_of(tied, old_policy, edit survey)
 }
 

@@ -1,18 +1,23 @@
 // What choosing a policy needs to know about the desks' calendars. It's slow to work out and the
-// same for every ticket, so each answer is worked out when it's first needed, and then kept.
+// same for every ticket, so each answer is worked out just once.
 import ./calendar { Year }
 import ./desk { Desk, Policy }
 import ./minutes { Minute }
 
-// Each Map is by calendars' names.
+// Each Map is by calendars' names. Years and gaps are added as they're needed, since most desks
+// need few of them or none.
 pub type Survey {
   pub readonly old_desk: read Desk,
   pub readonly new_desk: read Desk,
   pub readonly cutover: Minute,
+  openings: Map<Text, Minute?>,  // Each new calendar's first working minute after the cutover.
   old_years: Map<Text, Year> = Map(),
   new_years: Map<Text, Year> = Map(),
   gaps: Map<(Text, Text), Int> = Map(),
 }
+  claim every name, opening in @openings {
+    @new_desk.calendars.get(name) is some(calendar) and calendar.is_next_working(opening, @cutover)
+  }
   claim are_years_of(@old_years, @old_desk, @cutover)
   claim are_years_of(@new_years, @new_desk, @cutover)
   claim every (from, to), gap in @gaps { is_gap(gap, @old_desk, from, @new_desk, to, @cutover) }
@@ -37,7 +42,19 @@ spec fn is_gap(
 }
 
 pub fn Survey.new(old_desk: Desk, new_desk: Desk, cutover: Minute) -> Survey {
-  Survey { old_desk, new_desk, cutover }
+  var openings = Map<Text, Minute?>()
+  for name, calendar in new_desk.calendars { openings[name] = calendar.next_working(cutover) }
+  Survey { old_desk, new_desk, cutover, openings }
+}
+
+// Whether a new policy has a working minute from the cutover up to but not including `end`.
+pub fn Survey.works_before(self, policy: Policy, end: Minute) -> Bool {
+  claim @new_desk.calendars.get(policy.calendar) is some(calendar)
+    and result == (calendar.minutes_between(@cutover, end) > 0)
+
+  opening =
+    @openings.get(policy.calendar) else panic("read_desk checks that a policy's calendar exists")
+  opening is some(first) and first < end
 }
 
 // How many minutes only one of the two policies works, in the 365 days after the cutover.
