@@ -1011,3 +1011,41 @@ test "any option that's given twice is refused, even with the same value" with s
     expect scenarios.read_file("moved") is none
   })
 }
+
+fn with_details(id: Str, details: Str) -> Text {
+  on_friday(["16:00 open"], id: id).replace(`"history"`, "\"details\": {details}, \"history\"")
+}
+
+test "a name that's repeated inside details is given, with its ticket's id" with scenarios {
+  tickets = [
+    with_details("INC-41", `{"tag": "vpn"}`),
+    with_details("INC-42", `{"fields": {"tag": "vpn", "tag": "wifi"}}`),
+  ]
+
+  with_tickets(tickets, () => {
+    expect run_command(command) == refusal(`ticket "INC-42": its details repeat the name "tag"`)
+    expect scenarios.read_file("moved") is none
+  })
+}
+
+test "a calendar with a bad zone is named" with scenarios {
+  lisbon = office_json.replace("Europe/London", "Europe/Lisbn")
+  with_tickets([], () => {
+    to = desk_json([("acme", office_json), ("lisbon", lisbon)], [policy_json("Acme", "acme")])
+    expect move_at("18:00", to: to) == refusal(
+      `the new desk: "calendars.lisbon.zone, line 3": `
+        + "must be a time zone, such as Europe/London or UTC"
+    )
+  })
+}
+
+fn bad_byte(label: Str, line: Int, column: Int) -> CommandResult {
+  refusal("{label}: must be JSON in UTF-8, but has an invalid byte at line {line}, column {column}")
+}
+
+test "a Latin-1 letter in a ticket is given by its line and column" with scenarios {
+  with_tickets([], () => {
+    write_file("tickets", concat(["[\n  \{\"id\": \"caf", [0xe9], "\"}\n]"]))
+    expect run_command(command) == bad_byte("the tickets", 2, 14)
+  })
+}
