@@ -1,4 +1,4 @@
-import ./samples { old_desk, old_desk_json }
+import ./samples { office_json, old_desk, old_desk_json }
 
 test "a desk is read" {
   desk = old_desk()
@@ -24,4 +24,24 @@ test "a desk that's unclear is refused" {
   expect refusal("pauses", "pause").contains("pause isn't allowed here")
   expect refusal(`"}`, `", "pauses": ["response"]}`)
     == `"statuses": must have a status that pauses no clock`
+}
+
+table Slip     | before: Str                | after: Str              | field: Str {
+  zone         | "Europe/London"            | "Europe/Lndon"          | "zone"
+  shift        | "09:00-17:00"              | "17:00-09:00"           | "hours.mon[0]"
+  holiday      | "2027-01-01"               | "2027-02-30"            | "holidays[0]"
+  day          | `"mon"`                    | `"monday"`              | "hours.monday"
+  missing_zone | `"zone": "Europe/London",` | ""                      | "zone"
+  second_zone  | `"zone"`                   | `"zone": "UTC", "zone"` | "zone"
+}
+
+type Letter = Int where 0 <= it < 7
+type Letters = List<Letter> where 1 <= it.size <= 20
+
+test "whatever is wrong in a calendar, the refusal names it" (slip: Slip, letters: Letters) {
+  name = letters.map(letter => ["a", "Z", " ", ".", "*", "é", ","][letter]).join("")
+  calendar = office_json.replace(slip.before, slip.after)
+  next = each(`"office": `, `"always": `)
+  reason = refusal(next, "\"{name}\": {calendar}, {next}")
+  expect reason.starts_with("\"calendars.{name}.{slip.field}")
 }

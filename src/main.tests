@@ -1049,3 +1049,32 @@ test "a Latin-1 letter in a ticket is given by its line and column" with scenari
     expect run_command(command) == bad_byte("the tickets", 2, 14)
   })
 }
+
+test "whichever input has bytes that aren't UTF-8, and wherever, the first one's place is given" (
+  place: Size,
+  is_from_windows: Bool,
+) with scenarios {
+  (name, label) = each(
+    ("tickets", "the tickets"),
+    ("old", "the old desk"),
+    ("new", "the new desk"),
+    ("plan", "the plan"),
+  )
+
+  with_tickets([with_details("é😀", "\n\t[\"Ａ\",\n\"é\"]")], () => {
+    write_file("plan", "\{\"tickets\":\n  \{\"é😀\": [\"Normal\"]}}")
+    text = scenarios.read_file(name) else panic("each input was written")
+    chars = (if is_from_windows { text.replace("\n", "\r\n") } else { text }).char_list()
+    at = place % (chars.size + 1)
+    var bytes = concat([if is_from_windows { "\u{feff}" } else { "" }]), line = 1, column = 1
+    for char in chars[..at] {
+      bytes.extend("{char}")
+      (line, column) = if char == '\n' { (line + 1, 1) } else { (line, column + 1) }
+    }
+
+    bytes.push([u8(0xe9), 0xa0, 0xff][place % 3])
+    for char in chars[at..] { bytes.extend("{char}") }
+    write_file(name, concat([bytes, [0xe9]]))
+    expect run_command("{command} --plan plan") == bad_byte(label, line, column)
+  })
+}

@@ -62,3 +62,40 @@ test "a ticket with a blank id is refused" {
     ["A", each("", " ", `\t`, `\u00a0`)].map(id => ticket_json(id, "P1", ["2027-01-07 10:00 open"]))
   expect refusals(tickets) == [`the tickets: "[1].id": can't be blank`]
 }
+
+type Layer = in_list | in_object
+
+// Each layer has other values too, and names that are only repeated in other objects.
+fn buried(value: Str, layers: [Layer]) -> Text {
+  openings = layers.map(layer => if layer == :in_list { `[{"a": 1}, ` } else { `{"a": {}, "b": ` })
+  closings = layers.map(layer => if layer == :in_list { `, {"a": 2}]` } else { `, "c": []}` })
+  openings.join("") + value + closings.reversed().join("")
+}
+
+// Its details come before its id.
+fn with_details(id: Str, details: Str) -> Text {
+  "\{\"details\": {details}, " + ticket_json(id, "P1", ["2027-01-07 10:00 open"])[1..]
+}
+
+test "every ticket whose details repeat a name is given, with that name" (
+  details: List<(Text?, List<Layer>)>,
+) {
+  var tickets = List<Text>(), expected = List<Text>()
+  for index, (repeated, layers) in details {
+    var value = `{"a": 1, "A": 2}`
+    if repeated is some(name) {
+      value = "\{{json.quote(name)}: 1, {json.quote("not {name}")}: 2, {json.quote(name)}: 1}"
+      expected.push("ticket \"T{index}\": its details repeat the name {json.quote(name)}")
+    }
+
+    tickets.push(with_details("T{index}", buried(value, layers)))
+  }
+
+  expect refusals(tickets) == expected
+}
+
+test "a repeated name is found at any depth, however it's spelled" {
+  layers = List.filled(each(0, 100, 9_990), each(Layer.all))
+  expect refusals([with_details("A", buried(`{"tag": 1, "t\u0061g": 2, "tag": 3}`, layers))])
+    == [`ticket "A": its details repeat the name "tag"`]
+}
