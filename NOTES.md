@@ -1,10 +1,7 @@
 # Notes
 
 ## Open questions
-- Should `--tolerance` also hide a move that makes its clock overdue? The request for it says that
-  any move within the tolerance gets no row, but that row is the only one that says NOW OVERDUE,
-  which rule 7 demands. So such a move is still listed, and isn't counted. For example, with a
-  cutover at 17:10, a deadline that moves from 17:20 to 17:00 keeps its row under `--tolerance 30`.
+None.
 
 ## Rules that must always hold
 The old desk's clocks are measured to the second. These hold under any plan and any tolerance, and
@@ -41,7 +38,8 @@ with none.
   left out if there are none.
 - `--tolerance` takes 0 to 1440 minutes. A deadline that moves earlier by that much elapsed time or
   less, from where it was rounded to, is counted and is no note, unless it moves from after the
-  cutover to the cutover or before.
+  cutover to the cutover or before. A move that makes its clock overdue is always listed, and isn't
+  counted.
 - So a small move is counted if its clock was overdue already, or if rounding had made it overdue.
   That clock keeps its row about having under a minute left.
 - A clock is due when its last working minute ends, so closing time can be a deadline and opening
@@ -84,5 +82,9 @@ with none.
   it repeats is worked twice. A holiday is a whole local date, and shifts may overlap.
 - The report gives times in the zone of the ticket's new calendar, and the output file in UTC.
 - One faulty ticket stops the whole move, as does a deadline outside the years 0 to 9999.
-- A JSON object can't repeat a name, even inside `details`.
+- A JSON object can't repeat a name, even inside `details`. There, each repeated name is given with
+  its ticket's id, before the tickets are checked against the old desk.
+- A fault in a calendar is given with the calendar's name, up to its first 100 bytes.
+- A file that isn't UTF-8 is refused with the line and column of its first invalid byte, whatever else
+  is wrong in it. Both count from 1. Columns count characters, and a byte-order mark has none.
 - `--out` replaces an existing file, unless that's one of the inputs, such as the plan.

@@ -20,7 +20,8 @@ prints [example/report.txt](example/report.txt).
 | 3 | The tickets or the report couldn't be written. |
 
 ## What it reads
-All of the files are JSON, and [example/](example) has one of each. An unknown field is an error.
+All of the files are JSON in UTF-8, and [example/](example) has one of each. An unknown field is an
+error, and so is a name that an object repeats, even inside `details`.
 
 A **desk** has:
 - `calendars`, by name. Each has a `zone`, `hours` for `mon` to `sun`, and optional `holidays`. Write

@@ -59,7 +59,7 @@ pub fn read_desk(source: [u8]) -> Desk {
       and every policy in result.policies { result.calendars.has(policy.calendar) }
   }
 
-  desk = json.decode_strict<Desk>(source) catch e { fail InvalidDesk { reason: "{e}" } }
+  desk = json.decode_strict<Desk>(source) catch e { fail InvalidDesk { reason: explain(e) } }
   for policy in desk.policies {
     if not desk.calendars.has(policy.calendar) {
       fail InvalidDesk { reason: "there's no calendar {json.quote(policy.calendar)}" }
@@ -70,6 +70,14 @@ pub fn read_desk(source: [u8]) -> Desk {
   refuse_repeats(desk.statuses.map(status => status.name), "names more than one status")
   refuse_repeats(desk.statuses.flat_map(status => status.replaces), "is replaced more than once")
   desk
+}
+
+// The error's own text has a * in place of a calendar's name, and may add a line to that path.
+fn explain(error: json.Error) -> Text {
+  (shown_path, line) = error.logged_path().cut(',')
+  if not shown_path.starts_with("calendars.*") { return "{error}" }
+  place = if line is some(rest) { "{error.path},{rest}" } else { error.path }
+  "{json.quote(place)}: {error.reason}"
 }
 
 fn refuse_repeats(names: [Text], complaint: Str) {

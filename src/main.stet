@@ -4,6 +4,7 @@
 import cli
 import io
 import json
+import scan
 import system
 import ./desk { Desk, read_desk }
 import ./findings { Tolerance }
@@ -38,17 +39,25 @@ Options is cli.Cli {
 
 type Failure = bad_input(List<Text>) | cannot_write(Text)
 
-fn read_file(file: cli.File) -> List<u8> {
-  io.read(file.path()) catch e { fail Failure.bad_input(["{e}"]) }
+// Every input is JSON, whose reader wouldn't say where a byte isn't UTF-8.
+fn read_file(file: cli.File, label: Str) -> List<u8> {
+  source = io.read(file.path()) catch e { fail Failure.bad_input(["{e}"]) }
+  at = source.find_invalid_utf8() else return source
+  before = source[..at].utf8() else panic("what's before the first invalid byte is valid")
+  visible = before.trim_prefix("\u{feff}")  // An editor gives a byte-order mark no column.
+  scan.Position { line, column } = scan.position(visible, visible.size)
+  fail Failure.bad_input([
+    "{label}: must be JSON in UTF-8, but has an invalid byte at line {line}, column {column}",
+  ])
 }
 
 fn load_desk(file: cli.File, label: Str) -> Desk {
-  source = read_file(file)
+  source = read_file(file, label)
   read_desk(source) catch e { fail Failure.bad_input(["{label}: {e.reason}"]) }
 }
 
 fn load_plan(file: cli.File, old_desk: Desk, new_desk: Desk, tickets: [Ticket]) -> Plan {
-  source = read_file(file)
+  source = read_file(file, "the plan")
   read_plan(source, old_desk, new_desk, tickets) catch e {
     fail Failure.bad_input(e.reasons.map(reason => "the plan: {reason}"))
   }
@@ -111,7 +120,7 @@ fn run(options: Options) -> u8 {
       and identical(given, read)
       and identical(checked_by, from)
       and cutover == options.cutover
-      and (any read_file(file) returned held { file == options.tickets and held == bytes })
+      and (any read_file(file, _) returned held { file == options.tickets and held == bytes })
       and (any load_desk(file, _) returned loaded {
         file == options.old_desk and identical(loaded, from)
       })
@@ -141,7 +150,7 @@ fn run(options: Options) -> u8 {
   refuse_to_overwrite_input(options)
   old_desk = load_desk(options.old_desk, "the old desk")
   new_desk = load_desk(options.new_desk, "the new desk")
-  source = read_file(options.tickets)
+  source = read_file(options.tickets, "the tickets")
   tickets = read_tickets(source, old_desk, options.cutover) catch e {
     fail Failure.bad_input(e.reasons)
   }

@@ -106,7 +106,7 @@ pub fn read_tickets(source: [u8], desk: Desk, cutover: Cutover) -> List<Ticket> 
     json.decode_strict<List<Exported>>(source),
     json.decode_strict<List<json.RawJson>>(source),
   ) catch e {
-    fail InvalidTickets { reasons: ["the tickets: {e}"] }
+    fail InvalidTickets { reasons: explain(e, source) }
   }
 
   var tickets = List<Ticket>(), reasons = List<Text>(), ids = Set<Text>()
@@ -133,6 +133,46 @@ pub fn read_tickets(source: [u8], desk: Desk, cutover: Cutover) -> List<Ticket> 
 
   if not reasons.is_empty() { fail InvalidTickets { reasons } }
   tickets
+}
+
+// The error for a name that's repeated inside `details` says neither which nor where. So this reads
+// the tickets again, with a reader that doesn't look inside them.
+fn explain(error: json.Error, source: [u8]) -> List<Text> {
+  if error.cause != :duplicate_name or not error.path.is_empty() { return ["the tickets: {error}"] }
+  exports = json.decode<List<Exported>>(source) catch e { return ["the tickets: {e}"] }
+  var reasons = List<Text>()
+  for exported in exports {
+    for name in repeated_names(exported.details else continue) {
+      reasons.push(
+        "ticket {json.quote(exported.id)}: its details repeat the name {json.quote(name)}"
+      )
+    }
+  }
+
+  reasons
+}
+
+// Returns each name that any one object in this value has more than once.
+fn repeated_names(value: json.RawJson) -> Set<Text> {
+  options = json.Options {
+    allow_duplicates: true,
+    max_depth: Int.max_value(),
+    keep_deeper_raw: true,
+  }
+
+  document = json.parse_with(value.text(), options) catch _ { panic("a RawJson is valid JSON") }
+  var repeated = Set<Text>(), pending: List<json.Node> = [document.root()]
+  while pending.pop() is some(node) {
+    for item in node.as_list() else json.no_items { pending.push(item) }
+    var seen = Set<Text>()
+    for member in node.as_object() else json.no_members {
+      if seen.has(member.name) { repeated.add(member.name) }
+      seen.add(member.name)
+      pending.push(member.value)
+    }
+  }
+
+  repeated
 }
 
 fn Exported.checked(self, original: json.RawJson, desk: Desk, cutover: Cutover) -> Ticket {
