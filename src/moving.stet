@@ -310,7 +310,7 @@ pub fn move_ticket(ticket: Ticket, edit survey: Survey, plan: Plan?) -> MovedTic
   is_owed_response = ticket.is_owed_response()
   (policy, first_choice) = match plan?.list_for(ticket) {
     some(list) =>
-      (choose_listed(list, clocks, survey, is_owed_response), FirstChoice.listed(list[0]))
+      (choose_listed(list, clocks, edit survey, is_owed_response), FirstChoice.listed(list[0]))
     none => (
       choose_policy(ticket.policy, edit survey, is_owed_response),
       FirstChoice.closest(closest_policy(ticket.policy, edit survey)),

@@ -266,8 +266,8 @@ test "the clocks that a move makes overdue can be counted without making it" (
   moved = move_alone(life.ticket(from.desk()), from.desk(), to.desk())
   clocks = (moved.response.exact, moved.resolution.exact)
   (old_desk, new_desk) = (from.desk(), to.desk())
-  expect count_made_overdue(clocks, moved.policy, Survey(old_desk, new_desk, life.cutover()))
-    == moved.newly_overdue()
+  var survey = Survey(old_desk, new_desk, life.cutover())
+  expect count_made_overdue(clocks, moved.policy, edit survey) == moved.newly_overdue()
 }
 
 // A new policy, and its rank on the ticket's list if it's there.

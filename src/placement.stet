@@ -45,6 +45,13 @@ pub spec fn is_closest(
   }
 }
 
+fn places_in(policies: [Policy]) -> List<Int> {
+  claim result.size == policies.size
+  claim every place, _ in policies { result[place] == place }
+
+  List.filled_by(policies.size, place => place)
+}
+
 pub fn closest_policy(old_policy: Policy, edit survey: Survey) -> Policy {
   desk = survey.new_desk
   closest_of(desk.policies, old_policy, edit survey)
@@ -69,8 +76,7 @@ fn closest_of(policies: Policies, old_policy: Policy, edit survey: Survey) -> Po
   tied = policies.filter(policy => distance(old_policy, policy) == distance(old_policy, nearest))
   if tied.size == 1 { return nearest }  // Comparing hours is slow.
   gaps = tied.map(policy => survey.minutes_apart(old_policy, policy))
-  places = List.filled_by(tied.size, place => place)
-  best = places.min_by(place => (gaps[place], tied[place].priority != old_policy.priority))
+  best = places_in(tied).min_by(place => (gaps[place], tied[place].priority != old_policy.priority))
     else panic("the nearest ties with itself")
   spec old_calendar = survey.old_desk.calendars[old_policy.calendar]
   prove every place, policy in tied {
@@ -78,7 +84,6 @@ fn closest_of(policies: Policies, old_policy: Policy, edit survey: Survey) -> Po
       == (distance(old_policy, nearest), gaps[place], policy.priority != old_policy.priority)
   }
 
-  prove every place in 0..tied.size { places[place] == place }
   prove is_closest(tied[best], tied, old_policy, old_calendar, desk, cutover)
   tied[best]
 }
@@ -150,14 +155,28 @@ pub spec fn made_overdue(clocks: Clocks, policy: Policy, desk: Desk, cutover: In
 
 // How many of these clocks a move to `policy` would make overdue. It doesn't try the move, since a
 // policy that the ticket never takes could make that slow, or put a deadline out of range.
-pub fn count_made_overdue(clocks: Clocks, policy: Policy, survey: Survey) -> Int {
+pub fn count_made_overdue(clocks: Clocks, policy: Policy, edit survey: Survey) -> Int {
   claim result == made_overdue(clocks, policy, survey.new_desk, survey.cutover)
 
-  Int(would_make_overdue(clocks.0, :response, policy, survey))
-    + Int(would_make_overdue(clocks.1, :resolution, policy, survey))
+  Int(would_make_overdue(clocks.0, :response, policy, edit survey))
+    + Int(would_make_overdue(clocks.1, :resolution, policy, edit survey))
 }
 
-fn would_make_overdue(clock: ExactClock, kind: ClockKind, policy: Policy, survey: Survey) -> Bool {
+fn count_for_each(policies: [Policy], clocks: Clocks, edit survey: Survey) -> List<Int> {
+  claim result.size == policies.size
+  claim every place, policy in policies {
+    result[place] == made_overdue(clocks, policy, survey.new_desk, survey.cutover)
+  }
+
+  policies.map(policy => count_made_overdue(clocks, policy, edit survey))
+}
+
+fn would_make_overdue(
+  clock: ExactClock,
+  kind: ClockKind,
+  policy: Policy,
+  edit survey: Survey,
+) -> Bool {
   claim result == is_made_overdue(clock, kind, policy, survey.new_desk, survey.cutover)
 
   if clock.is_overdue(survey.cutover) { return false }
@@ -197,17 +216,19 @@ pub spec fn is_best_listed(
 pub fn choose_listed(
   list: Choices,
   clocks: Clocks,
-  survey: Survey,
+  edit survey: Survey,
   is_owed_response: Bool,
 ) -> Policy {
   claim is_best_listed(result, list, clocks, survey.new_desk, survey.cutover, is_owed_response)
 
   usable = usable_policies(survey.new_desk, is_owed_response)
   listed = usable.filter(policy => list.has(policy.priority))
-  listed.min_by(policy => {
-    place = list.find(policy.priority) else panic("it's on the list")
-    (count_made_overdue(clocks, policy, survey), place)
+  lost = count_for_each(listed, clocks, edit survey)
+  best = places_in(listed).min_by(at => {
+    (lost[at], list.find(listed[at].priority) else panic("it's on the list"))
   }) else panic("read_plan checks that a ticket's list has a usable policy")
+
+  listed[best]
 }
 
 // There's advice just if a usable policy would make fewer clocks overdue than `taken` does. It
@@ -243,14 +264,13 @@ pub fn better_policy(
 ) -> Policy? {
   claim is_right_advice(result, taken, clocks, survey.new_desk, survey.cutover, is_owed_response)
 
-  lost = count_made_overdue(clocks, taken, survey)
+  lost = count_made_overdue(clocks, taken, edit survey)
   if lost == 0 { return none }
   usable = usable_policies(survey.new_desk, is_owed_response)
-  safest = usable.min_by(policy => count_made_overdue(clocks, policy, survey))
-    else panic("there's a policy")
-  fewest = count_made_overdue(clocks, safest, survey)
+  counts = count_for_each(usable, clocks, edit survey)
+  fewest = counts.min() else panic("there's a policy")
   if fewest >= lost { return none }
-  tied = usable.filter(policy => count_made_overdue(clocks, policy, survey) == fewest)
+  tied = places_in(usable).filter(at => counts[at] == fewest).map(at => usable[at])
   closest_of(tied, old_policy, edit survey)
 }
 

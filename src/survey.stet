@@ -1,16 +1,15 @@
 // What choosing a policy needs to know about the desks' calendars. It's slow to work out and the
-// same for every ticket, so each answer is worked out just once.
+// same for every ticket, so each answer is worked out when it's first needed, and then kept.
 import ./calendar { Year }
 import ./desk { Desk, Policy }
 import ./minutes { Minute }
 
-// Each Map is by calendars' names. Years and gaps are added as they're needed, since most desks
-// need few of them or none.
+// Each Map is by calendars' names. An opening is the first working minute from the cutover on.
 pub type Survey {
   pub readonly old_desk: read Desk,
   pub readonly new_desk: read Desk,
   pub readonly cutover: Minute,
-  openings: Map<Text, Minute?>,  // Each new calendar's first working minute after the cutover.
+  openings: Map<Text, Minute?> = Map(),
   old_years: Map<Text, Year> = Map(),
   new_years: Map<Text, Year> = Map(),
   gaps: Map<(Text, Text), Int> = Map(),
@@ -42,18 +41,18 @@ spec fn is_gap(
 }
 
 pub fn Survey.new(old_desk: Desk, new_desk: Desk, cutover: Minute) -> Survey {
-  var openings = Map<Text, Minute?>()
-  for name, calendar in new_desk.calendars { openings[name] = calendar.next_working(cutover) }
-  Survey { old_desk, new_desk, cutover, openings }
+  Survey { old_desk, new_desk, cutover }
 }
 
 // Whether a new policy has a working minute from the cutover up to but not including `end`.
-pub fn Survey.works_before(self, policy: Policy, end: Minute) -> Bool {
+pub fn Survey.works_before(edit self, policy: Policy, end: Minute) -> Bool {
   claim @new_desk.calendars.get(policy.calendar) is some(calendar)
     and result == (calendar.minutes_between(@cutover, end) > 0)
 
-  opening =
-    @openings.get(policy.calendar) else panic("read_desk checks that a policy's calendar exists")
+  opening = @openings.get_or_insert_by(policy.calendar, () => {
+    @new_desk.calendar_of(policy).next_working(@cutover)
+  })
+
   opening is some(first) and first < end
 }
 
