@@ -129,7 +129,6 @@ proof fn differences_agree(
   if time > first_minute {
     differences_agree(first, second, ours, theirs, from, until, time - 1)
     counts_working_minutes(ours, time - 1)
-    counts_working_minutes(theirs, time - 1)
     counts_shared_minutes(ours, theirs, time - 1)
   }
 }
