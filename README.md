@@ -156,8 +156,8 @@ Proved of the choice of policy and status:
 - A ticket with no list gets a policy whose resolution target is at least as near to its old one as
   any usable policy's. It keeps its targets, and its working minutes in the 365 days after the
   cutover, if a new policy has them.
-- It gets the [closest](#the-closest-policy) of all the new policies, with ties broken as described
-  there, unless that one can't time a response that's owed.
+- Where the nearest targets tie, such a ticket gets the [closest](#the-closest-policy) policy by
+  working minutes, then by name and then by order, unless that one can't time a response that's owed.
 - A ticket gets the new status that stands for its old one, unless there's none or that would pause
   a running clock.
 
@@ -187,8 +187,8 @@ Proved of the checks on the tickets and the plan, once their JSON has been read:
 Only tested:
 - That the command as a whole accepts valid input, and stops for a plan that fails its check. Also
   that a refusal exits with 2 and not 3, and names what's at fault.
-- Reading the options and the JSON, including shifts such as `09:00-17:00` and an `--at` that isn't
-  on a whole minute.
+- Reading the options and the JSON, including shifts such as `09:00-17:00`, an `--at` that isn't on
+  a whole minute and an option that's given twice.
 - Turning the moved tickets into JSON.
 - What the report's rows say, apart from the ticket's id and NOW OVERDUE, and that it prints no
   extra row. Also its order, layout and totals. The count of moves within the tolerance is proved,
@@ -197,7 +197,8 @@ Only tested:
   it would with no plan.
 - Ties that the rules above leave open: how response targets count when resolution targets are
   equally near, which policy stands in for a closest one that can't time a response, and which of
-  several equally good ones is advised. So that rewriting a calendar changes no answer is only tested.
+  several equally good ones is advised.
+- That rewriting a new calendar, with the same working minutes, changes no priority and no advice.
 - Which status a ticket gets if it can't have the one that stands for its old one.
 - That `--out` can't be an input or the plan, and that a crash leaves no half-written output.
 - That the program finishes without a panic. It checks a few of its own facts as it runs, such as
