@@ -125,6 +125,17 @@ minute left. That one arrives overdue, and its row ends NOW OVERDUE.
   hours, 999,999 minutes costs little, 99,999,999 takes half a second for each ticket, and
   999,999,999 is past the year 9999.
 - A ticket's present priority applies from its opening, even if it had another one then.
+- A ticket whose status has no counterpart takes the first new status that pauses nothing, even if
+  that's "Closed". So the order of the statuses matters.
+- A deadline that's seconds after opening time moves back to the last closing time, even between
+  identical desks.
+- Closeness goes by targets before names, and ignores elapsed time. So Critical can become Low with
+  no note, and an unanswered Low can become Critical, if only Critical times responses. A plan's
+  lists limit where a ticket can go.
+- An overdue clock that loses its pause keeps its overrun, and not the date that it missed.
+- A response that was given, but that the old desk didn't time, is written as `met`.
+- Name a zone by its place, as in `America/New_York`, since `EST` has no summer time. The zone data
+  that's built in may differ from a desk's.
 
 ## What's proved, and what's tested
 The proofs start from the desks, tickets and plan once they've been read from JSON. They end at the
