@@ -1,44 +1,37 @@
-import ./desk { read_desk }
-import ./minutes { timestamp_of }
-import ./samples { at, cutover, move_alone, new_desk_json, old_desk_json, ticket_json }
-import ./ticket { read_tickets }
-
-fn found(ticket: Str, from: Str = old_desk_json, to: Str = new_desk_json) -> List<Finding> {
-  (old_desk, new_desk) = (read_desk(from), read_desk(to))
-  tickets = read_tickets("[{ticket}]", old_desk, timestamp_of(cutover))
-  findings(move_alone(tickets[0], old_desk, new_desk), new_desk)
+import ./samples {
+  answered_on, at, friday, move_alone, new_desk, old_desk, read_at_cutover, ticket_json,
+  without_response_targets,
 }
 
-// A ticket that's answered as it's opened.
-fn answered(priority: Str, opened: Str, status: Str) -> Text {
-  ticket_json("A", priority, ["{opened} {status}"], responded: opened)
+fn found(ticket: Text, from: Desk = old_desk(), to: Desk = new_desk()) -> List<Finding> {
+  findings(move_alone(read_at_cutover([ticket], from)[0], from, to), to)
 }
 
 test "a move between like desks has nothing to report" {
   status = each("open", "waiting", "parked", "vendor")
   history = ["2027-01-08 16:30 open", "2027-01-08 16:45 {status}"[..]]
-  expect found(ticket_json("A", each("P1", "P2"), history), to: old_desk_json) == []
+  expect found(ticket_json("A", each("P1", "P2"), history), to: old_desk()) == []
 }
 
 test "promises: a deadline that moves, and one that's beyond the policy" {
-  expect found(answered("P1", "2027-01-08 16:00", "open"))
+  expect found(answered_on(friday, "A", "P1", "16:00 open"))
     == [:clock(:resolution, :due_earlier(at("2027-01-08 20:00"), at("2027-01-08 17:00")))]
-  expect found(answered("P2", "2027-01-08 10:00", "open"))
+  expect found(answered_on(friday, "A", "P2", "10:00 open"))
     == [:clock(:resolution, :negative_credit(600 - 64 * 60))]
 }
 
 test "pauses: one that's kept, one that's lost, and one that would be new" {
-  expect found(answered("P1", "2027-01-08 10:00", "waiting")) == []
-  expect found(answered("P1", "2027-01-08 10:00", "parked"))
+  expect found(answered_on(friday, "A", "P1", "10:00 waiting")) == []
+  expect found(answered_on(friday, "A", "P1", "10:00 parked"))
     == [:no_such_status, :clock(:resolution, :pause_lost(240, at("2027-01-11 13:00")))]
-  expect found(answered("P1", "2027-01-08 10:00", "vendor")) == [:status_would_pause("pending")]
+  expect found(answered_on(friday, "A", "P1", "10:00 vendor")) == [:status_would_pause("pending")]
 }
 
 test "clocks: a response that only some policies time" {
   ticket = ticket_json("A", "P1", ["2027-01-08 10:00 waiting"])
-  only_normal = new_desk_json.replace(`"response_minutes": 30,`, "")
-  neither = only_normal.replace(`"response_minutes": 90,`, "")
-  untimed = old_desk_json.replace(`"response_minutes": 30,`, "")
+  only_normal = without_response_targets(new_desk(), ["Urgent"])
+  neither = without_response_targets(new_desk(), ["Urgent", "Normal"])
+  untimed = without_response_targets(old_desk(), ["P1"])
   expect found(ticket, to: only_normal) == [:closest_has_no_response("Urgent")]
   expect found(ticket, to: neither) == [:clock(:response, :untracked)]
   expect found(ticket, from: untimed) == [:clock(:response, :added_paused)]
@@ -46,6 +39,6 @@ test "clocks: a response that only some policies time" {
     == [:clock(:response, :added_running)]
 
   // Once there's been a response, it doesn't matter which policies time it.
-  expect found(answered("P1", "2027-01-08 10:00", "waiting"), to: only_normal) == []
-  expect found(answered("P1", "2027-01-08 10:00", "waiting"), from: untimed) == []
+  expect found(answered_on(friday, "A", "P1", "10:00 waiting"), to: only_normal) == []
+  expect found(answered_on(friday, "A", "P1", "10:00 waiting"), from: untimed) == []
 }

@@ -2,7 +2,10 @@
 import server/scenarios {
   CommandResult, check_all_or_nothing, start_command, run_command, write_file,
 }
-import ./samples { always_json, new_desk_json, office_json, old_desk_json, ticket_json }
+import ./samples {
+  always_json, answered_on, friday, new_desk_json, office_json, old_desk_json, thursday,
+  ticket_json, ticket_on, with_details,
+}
 
 const command = "tickets --from old --to new --at 2027-01-08T18:00:00Z --out moved"
 
@@ -27,8 +30,10 @@ fn refusal(message: Str) -> CommandResult {
 
 test "a ticket is written with its new clocks, and all that it came with" with scenarios {
   history = ["2027-01-08 16:00 open", "2027-01-08 16:45 waiting"]
-  ticket = ticket_json("A", "P2", history, responded: "2027-01-08 16:10")
-    .replace(`"history"`, `"details": {"cost": 1.50, "tags": [null, "é,{"]}, "history"`)
+  ticket = with_details(
+    ticket_json("A", "P2", history, responded: "2027-01-08 16:10"),
+    `{"cost": 1.50, "tags": [null, "é,{"]}`,
+  )
   with_tickets([ticket], () => {
     expect run_command(command).exit_code == 0
     expect written(0)
@@ -191,13 +196,6 @@ const hour_desk = `{"calendars": {"office": ` + office_json + `
   "statuses": [{"name": "open"}, {"name": "waiting", "pauses": ["response", "resolution"]}]}
   `
 
-// Writes a ticket whose history is all on the day of the cutover.
-fn on_friday(history: [Str], responded: Str? = none, id: Str = "A") -> Text {
-  entries = history.map(entry => "2027-01-08 {entry}")
-  response = responded.map(time => "2027-01-08 {time}")
-  ticket_json(id, "P1", entries.map(entry => entry[..]), response)
-}
-
 fn move_at(time: Str, from: Str = hour_desk, to: Str = hour_desk) -> CommandResult {
   write_file("old", from)
   write_file("new", to)
@@ -230,7 +228,7 @@ fn noted(overdue_after: Int, section: Str, rows: [Str]) -> CommandResult {
 
 test "the seconds of each stretch add up, and can make a ticket overdue" with scenarios {
   history = ["09:00 open", "09:29:59 waiting", "10:00 open", "10:20:59 waiting", "11:50 open"]
-  with_tickets([on_friday(history)], () => {
+  with_tickets([ticket_on(friday, "A", "P1", history)], () => {
     expect move_at("12:00") == CommandResult {
       stdout: "Moved 1 ticket: 1 exactly, 0 with notes.\nOverdue: 1 before the move, 1 after.\n"
         + "Rounded down to a whole minute: 1 clock.\n\nPolicies\n  P1  ->  P1  1 ticket\n",
@@ -241,7 +239,7 @@ test "the seconds of each stretch add up, and can make a ticket overdue" with sc
 }
 
 test "a paused clock with 30 seconds left arrives overdue" with scenarios {
-  with_tickets([on_friday(["09:00 open", "09:59:30 waiting"])], () => {
+  with_tickets([ticket_on(friday, "A", "P1", ["09:00 open", "09:59:30 waiting"])], () => {
     expect move_at("12:00")
       == noted(1, "Promises", ["resolution has under a minute left, and is NOW OVERDUE"])
     expect written(0).contains(`"overdue":true,` + resolution(60))
@@ -249,7 +247,7 @@ test "a paused clock with 30 seconds left arrives overdue" with scenarios {
 }
 
 test "a running clock with 20 seconds left arrives overdue" with scenarios {
-  with_tickets([on_friday(["11:00:20 open"])], () => {
+  with_tickets([ticket_on(friday, "A", "P1", ["11:00:20 open"])], () => {
     expect move_at("12:00")
       == noted(1, "Promises", ["resolution has under a minute left, and is NOW OVERDUE"])
     expect written(0).contains(`"overdue":true,` + resolution(60, due: "12:00"))
@@ -257,7 +255,7 @@ test "a running clock with 20 seconds left arrives overdue" with scenarios {
 }
 
 test "a deadline 30 seconds after opening time moves back to closing time" with scenarios {
-  with_tickets([on_friday(["16:00:30 open"])], () => {
+  with_tickets([ticket_on(friday, "A", "P1", ["16:00:30 open"])], () => {
     row = "resolution moves from Mon 2027-01-11 09:00 GMT, outside the new hours, to Fri 2027-01-08 17:00 GMT"
     expect move_at("16:30") == noted(0, "Promises", [row])
     expect written(0).contains(`"overdue":false,` + resolution(30, due: "17:00"))
@@ -266,8 +264,8 @@ test "a deadline 30 seconds after opening time moves back to closing time" with 
 
 test "fractions, and seconds outside working hours, leave nothing to round" with scenarios {
   tickets = [
-    on_friday(["09:00:40.900 open", "09:20:40.100 waiting"]),
-    on_friday(["08:59:30 open", "09:10 waiting"], id: "B"),
+    ticket_on(friday, "A", "P1", ["09:00:40.900 open", "09:20:40.100 waiting"]),
+    ticket_on(friday, "B", "P1", ["08:59:30 open", "09:10 waiting"]),
   ]
 
   with_tickets(tickets, () => {
@@ -283,8 +281,8 @@ test "fractions, and seconds outside working hours, leave nothing to round" with
 test "a response at its deadline is met, and one a second later is missed" with scenarios {
   timed = hour_desk.replace(`"resolution_minutes"`, `"response_minutes": 30, "resolution_minutes"`)
   tickets = [
-    on_friday(["11:10:30 open"], responded: "11:40:30"),
-    on_friday(["11:10:30 open"], responded: "11:40:31", id: "B"),
+    ticket_on(friday, "A", "P1", ["11:10:30 open"], responded: "11:40:30"),
+    ticket_on(friday, "B", "P1", ["11:10:30 open"], responded: "11:40:31"),
   ]
 
   with_tickets(tickets, () => {
@@ -299,7 +297,7 @@ test "a response at its deadline is met, and one a second later is missed" with 
 }
 
 test "a clock that loses its pause runs on with its whole minutes" with scenarios {
-  with_tickets([on_friday(["09:00 open", "09:20:01 waiting"])], () => {
+  with_tickets([ticket_on(friday, "A", "P1", ["09:00 open", "09:20:01 waiting"])], () => {
     no_pauses = hour_desk.replace(`, {"name": "waiting", "pauses": ["response", "resolution"]}`, "")
     expect move_at("12:00", to: no_pauses) == noted(0, "Pauses", [
       `status is "open", since nothing replaces "waiting"`,
@@ -348,17 +346,10 @@ fn move_by(plan: Str, to: Str = five_policy_desk) -> CommandResult {
   run_command(planned_command)
 }
 
-// Writes a ticket whose history is all on the day of that cutover.
-fn on_thursday(id: Str, priority: Str, history: [Str], responded: Str? = none) -> Text {
-  entries = history.map(entry => "2027-01-07 {entry}")
-  response = responded.map(time => "2027-01-07 {time}")
-  ticket_json(id, priority, entries.map(entry => entry[..]), response)
-}
-
 // In office hours, A's deadline can be kept, and B's moves back past the cutover.
-const ticket_a = on_thursday("A", "P2", ["12:00 open"], responded: "12:10")
-const ticket_b = on_thursday("B", "P2", ["07:00 open"], responded: "07:10")
-const ticket_g = on_thursday("G", "P3", ["09:00 open"], responded: "09:30")
+const ticket_a = ticket_on(thursday, "A", "P2", ["12:00 open"], responded: "12:10")
+const ticket_b = ticket_on(thursday, "B", "P2", ["07:00 open"], responded: "07:10")
+const ticket_g = ticket_on(thursday, "G", "P3", ["09:00 open"], responded: "09:30")
 
 // Returns each written ticket's priority and resolution credit.
 fn placements() -> List<Text> {
@@ -369,7 +360,7 @@ fn placements() -> List<Text> {
 }
 
 test "a ticket takes its first entry, unless a later one saves a promise" with scenarios {
-  ticket_c = on_thursday("C", "P2", ["17:30 open"], responded: "17:40")
+  ticket_c = ticket_on(thursday, "C", "P2", ["17:30 open"], responded: "17:40")
   with_tickets([ticket_a, ticket_b, ticket_c], () => {
     expect move_by(`{"priorities": {"P2": ["High", "Urgent", "Cover"]}}`) == CommandResult {
       exit_code: 1,
@@ -418,7 +409,7 @@ test "getting the first entry is no note, and a ticket with no list takes the cl
 
 test "an overdue response hides no other clock, and rounding decides nothing" with scenarios {
   tickets = [
-    on_thursday("D", "P2", ["07:00 open"]),
+    ticket_on(thursday, "D", "P2", ["07:00 open"]),
     ticket_json("E", "P2", ["2027-01-06 18:00:30 open"], responded: "2027-01-06 18:10"),
   ]
 
@@ -452,9 +443,9 @@ test "an overdue response hides no other clock, and rounding decides nothing" wi
 
 test "a response that's owed, running or paused, skips an entry that can't time it" with scenarios {
   tickets = [
-    on_thursday("F", "P3", ["16:00 open"]),
+    ticket_on(thursday, "F", "P3", ["16:00 open"]),
     ticket_g,
-    on_thursday("H", "P3", ["15:00 open", "15:30 waiting"]),
+    ticket_on(thursday, "H", "P3", ["15:00 open", "15:30 waiting"]),
   ]
 
   with_tickets(tickets, () => {
@@ -481,13 +472,16 @@ test "a response that's owed, running or paused, skips an entry that can't time 
 }
 
 test "only a ticket with no list has a row about its priority under Clocks" with scenarios {
-  with_tickets(["listed", "unlisted"].map(id => on_thursday(id, "P3", ["16:00 open"])), () => {
-    // Low is now the closest to P3.
-    new_desk = five_policy_desk.replace("1440", "1500").replace("4800", "1440")
-    expect move_by(`{"tickets": {"listed": ["Normal"]}}`, to: new_desk).stdout.ends_with(
-      "\nClocks\n  unlisted  priority is \"Normal\", since \"Low\" has no response clock\n"
-    )
-  })
+  with_tickets(
+    ["listed", "unlisted"].map(id => ticket_on(thursday, id, "P3", ["16:00 open"])),
+    () => {
+      // Low is now the closest to P3.
+      new_desk = five_policy_desk.replace("1440", "1500").replace("4800", "1440")
+      expect move_by(`{"tickets": {"listed": ["Normal"]}}`, to: new_desk).stdout.ends_with(
+        "\nClocks\n  unlisted  priority is \"Normal\", since \"Low\" has no response clock\n"
+      )
+    },
+  )
 }
 
 test "a ticket is told of a policy that would save a promise, list or no list" with scenarios {
@@ -535,7 +529,7 @@ test "an empty plan adds its line and its advice, and changes nothing else" with
 
 test "a later choice can have advice too, which names a policy that loses fewest" with scenarios {
   // It's due at 18:30, and at 08:00 the next day. High loses both, and Early only the first.
-  with_tickets([on_thursday("A", "P2", ["17:30 open"])], () => {
+  with_tickets([ticket_on(thursday, "A", "P2", ["17:30 open"])], () => {
     write_file("old", two_policy_desk.replace("1440", "870"))
     early = office_json.replace("09:00", "07:00")
     write_file(
@@ -598,8 +592,8 @@ test "ids that match no ticket come last, in code point order" with scenarios {
 test "a plan is refused for each ticket that can use nothing on its list" with scenarios {
   tickets = [
     ticket_g,
-    on_thursday("INC-41", "P3", ["16:00 open"]),
-    on_thursday("INC-42", "P3", ["15:00 open", "15:30 waiting"]),
+    ticket_on(thursday, "INC-41", "P3", ["16:00 open"]),
+    ticket_on(thursday, "INC-42", "P3", ["15:00 open", "15:30 waiting"]),
   ]
 
   with_tickets(tickets, () => {
@@ -669,13 +663,12 @@ fn shorten_day(options: Str, at: Str = "12:00") -> CommandResult {
   run_command("tickets --from old --to new --at 2027-01-07T{at}:00Z --out moved {options}")
 }
 
-// On the old desk, it's due eight working hours after this time on Thursday.
-fn answered_at(id: Str, time: Str) -> Text {
-  on_thursday(id, "P2", ["{time} open"], responded: time)
-}
-
 test "a move of up to the tolerance is counted, and one of a minute more is listed" with scenarios {
-  tickets = [answered_at("A", "09:20"), answered_at("B-30", "09:30"), answered_at("C", "09:31")]
+  tickets = [
+    answered_on(thursday, "A", "P2", "09:20 open"),
+    answered_on(thursday, "B-30", "P2", "09:30 open"),
+    answered_on(thursday, "C", "P2", "09:31 open"),
+  ]
   with_tickets(tickets, () => {
     expect shorten_day("--tolerance 30") == CommandResult {
       exit_code: 1,
@@ -698,7 +691,7 @@ test "a move of up to the tolerance is counted, and one of a minute more is list
 }
 
 test "a counted move is no note" with scenarios {
-  with_tickets([answered_at("A", "09:20")], () => {
+  with_tickets([answered_on(thursday, "A", "P2", "09:20 open")], () => {
     expect shorten_day("--tolerance 1440") == CommandResult {
       stdout: `
         Moved 1 ticket: 1 exactly, 0 with notes.
@@ -716,7 +709,7 @@ test "a counted move is no note" with scenarios {
 }
 
 test "a move is measured in elapsed time, and not in working time" with scenarios {
-  with_tickets([answered_at("D", "10:10")], () => {
+  with_tickets([answered_on(thursday, "D", "P2", "10:10 open")], () => {
     expect shorten_day("--tolerance 120") == CommandResult {
       exit_code: 1,
       stdout: `
@@ -738,7 +731,7 @@ test "a move is measured in elapsed time, and not in working time" with scenario
 
 test "a move is measured from the rounded deadline, and its clock's other rows stay"
     with scenarios {
-  with_tickets([answered_at("E", "09:30:59")], () => {
+  with_tickets([answered_on(thursday, "E", "P2", "09:30:59 open")], () => {
     write_file("plan", `{"tickets": {"E": ["Urgent"]}}`)
     expect shorten_day("--tolerance 30 --plan plan") == CommandResult {
       exit_code: 1,
@@ -785,24 +778,30 @@ test "each of a ticket's clocks is counted, even one that was overdue already" w
 }
 
 test "a tolerance of 0 counts nothing, just like none" with scenarios {
-  with_tickets([answered_at("G", "09:01"), answered_at("H", "09:00")], () => {
-    expect shorten_day(each("--tolerance 0", "")) == CommandResult {
-      exit_code: 1,
-      stdout: `
-        Moved 2 tickets: 1 exactly, 1 with notes.
-        Overdue: 0 before the move, 0 after.
+  with_tickets(
+    [
+      answered_on(thursday, "G", "P2", "09:01 open"),
+      answered_on(thursday, "H", "P2", "09:00 open"),
+    ],
+    () => {
+      expect shorten_day(each("--tolerance 0", "")) == CommandResult {
+        exit_code: 1,
+        stdout: `
+          Moved 2 tickets: 1 exactly, 1 with notes.
+          Overdue: 0 before the move, 0 after.
 
-        Policies
-          P2  ->  High  2 tickets
+          Policies
+            P2  ->  High  2 tickets
 
-        Promises
-          G  resolution moves from Thu 2027-01-07 17:01 UTC, outside the new hours, to Thu 2027-01-07 17:00 UTC
+          Promises
+            G  resolution moves from Thu 2027-01-07 17:01 UTC, outside the new hours, to Thu 2027-01-07 17:00 UTC
 
-        `,
-    }
+          `,
+      }
 
-    expect placements() == ["High 180", "High 180"]
-  })
+      expect placements() == ["High 180", "High 180"]
+    },
+  )
 }
 
 test "a tolerance that isn't a whole number from 0 to 1440 is refused" with scenarios {
@@ -814,7 +813,7 @@ test "a tolerance that isn't a whole number from 0 to 1440 is refused" with scen
     ("", "needs a value after it: MINUTES"),
   )
 
-  with_tickets([answered_at("A", "09:20")], () => {
+  with_tickets([answered_on(thursday, "A", "P2", "09:20 open")], () => {
     expect shorten_day("--tolerance {value}") == refusal("--tolerance {why} (see --help)")
     expect scenarios.read_file("moved") is none
   })
@@ -822,7 +821,7 @@ test "a tolerance that isn't a whole number from 0 to 1440 is refused" with scen
 
 test "no tolerance hides a move that makes its clock overdue" with scenarios {
   // It moves from 17:20 to 17:00.
-  with_tickets([answered_at("A", "09:20")], () => {
+  with_tickets([answered_on(thursday, "A", "P2", "09:20 open")], () => {
     at = each("17:00", "17:10", "17:19")
     outcome = shorten_day("--tolerance {each(20, 1440)}", at)
     expect outcome.exit_code == 1 and outcome.stdout.ends_with(", and is NOW OVERDUE\n")
@@ -831,7 +830,7 @@ test "no tolerance hides a move that makes its clock overdue" with scenarios {
 }
 
 test "a clock that rounding makes overdue keeps that row, and its move is counted" with scenarios {
-  with_tickets([answered_at("A", "09:20:30")], () => {
+  with_tickets([answered_on(thursday, "A", "P2", "09:20:30 open")], () => {
     expect shorten_day("--tolerance 20", at: "17:20") == CommandResult {
       exit_code: 1,
       stdout: `
@@ -928,7 +927,7 @@ test "of policies with the same working minutes and other names, the first is ta
     [policy_json("Gold", "halves"), policy_json("Silver", "office")],
   )
 
-  with_tickets([on_friday(["16:00 open"])], () => {
+  with_tickets([ticket_on(friday, "A", "P1", ["16:00 open"])], () => {
     expect move_at("18:00", from, to) == CommandResult {
       stdout: "Moved 1 ticket: 1 exactly, 0 with notes.\nOverdue: 0 before the move, 0 after.\n"
         + "\nPolicies\n  P1  ->  Gold  1 ticket\n",
@@ -940,9 +939,9 @@ test "of policies with the same working minutes and other names, the first is ta
 
 test "advice goes by working minutes too, and by each ticket's own clocks" with scenarios {
   tickets = [
-    on_friday(["17:30 open"]),
-    on_friday(["17:30 open"], responded: "17:40", id: "B"),
-    on_friday(["09:00 open"], responded: "09:10", id: "C"),
+    ticket_on(friday, "A", "P1", ["17:30 open"]),
+    ticket_on(friday, "B", "P1", ["17:30 open"], responded: "17:40"),
+    ticket_on(friday, "C", "P1", ["09:00 open"], responded: "09:10"),
   ]
 
   calendars: List<(Text, Text)> = [
@@ -1012,14 +1011,11 @@ test "any option that's given twice is refused, even with the same value" with s
   })
 }
 
-fn with_details(id: Str, details: Str) -> Text {
-  on_friday(["16:00 open"], id: id).replace(`"history"`, "\"details\": {details}, \"history\"")
-}
-
 test "a name that's repeated inside details is given, with its ticket's id" with scenarios {
   tickets = [
-    with_details("INC-41", `{"tag": "vpn"}`),
-    with_details("INC-42", `{"fields": {"tag": "vpn", "tag": "wifi"}}`),
+    with_details(ticket_on(friday, "INC-41", "P1", ["16:00 open"]), `{"tag": "vpn"}`),
+    `{"id": "INC-42", "priority": "P1", "details": {"fields": {"tag": "vpn", "tag": "wifi"}}, `
+      + `"history": [{"at": "2027-01-08T16:00:00Z", "status": "open"}]}`,
   ]
 
   with_tickets(tickets, () => {
@@ -1061,7 +1057,8 @@ test "whichever input has bytes that aren't UTF-8, and wherever, the first one's
     ("plan", "the plan"),
   )
 
-  with_tickets([with_details("é😀", "\n\t[\"Ａ\",\n\"é\"]")], () => {
+  ticket = ticket_on(friday, "é😀", "P1", ["16:00 open"])
+  with_tickets([with_details(ticket, "\n\t[\"Ａ\",\n\"é\"]")], () => {
     write_file("plan", "\{\"tickets\":\n  \{\"é😀\": [\"Normal\"]}}")
     text = scenarios.read_file(name) else panic("each input was written")
     chars = (if is_from_windows { text.replace("\n", "\r\n") } else { text }).char_list()

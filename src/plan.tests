@@ -1,7 +1,4 @@
-import ./desk { read_desk }
-import ./minutes { timestamp_of }
-import ./samples { cutover, new_desk_json, old_desk, ticket_json }
-import ./ticket { read_tickets }
+import ./samples { new_desk, old_desk, read_at_cutover, ticket_json, without_response_targets }
 
 fn tickets() -> List<Ticket> {
   opened = "2027-01-08 10:00"
@@ -12,21 +9,19 @@ fn tickets() -> List<Ticket> {
     ticket_json("other", "P2", ["{opened} open"]),
   ]
 
-  read_tickets("[{source.join(",")}]", old_desk(), timestamp_of(cutover))
+  read_at_cutover(source, old_desk())
 }
 
 // Says why a plan is refused, if it is.
-fn refusals(source: Str, to: Str = new_desk_json) -> List<Text> {
-  _ = read_plan(source, old_desk(), read_desk(to), tickets()) catch InvalidPlan(e) {
-    return e.reasons
-  }
+fn refusals(source: Str, to: Desk = new_desk()) -> List<Text> {
+  _ = read_plan(source, old_desk(), to, tickets()) catch InvalidPlan(e) { return e.reasons }
 
   []
 }
 
 test "a ticket's own list replaces its priority's, and it may have neither" {
   source = `{"priorities": {"P1": ["Normal", "Urgent"]}, "tickets": {"paused": ["Urgent"]}}`
-  plan = read_plan(source, old_desk(), read_desk(new_desk_json), tickets())
+  plan = read_plan(source, old_desk(), new_desk(), tickets())
   expect tickets().map(ticket => plan.list_for(ticket)?.join(" ") else "none")
     == ["Normal Urgent", "Normal Urgent", "Urgent", "none"]
 }
@@ -58,12 +53,12 @@ test "a plan of the wrong shape is refused" {
 }
 
 test "every ticket with no usable policy on its list is named" {
-  only_normal = new_desk_json.replace(`"response_minutes": 30,`, "")
+  only_normal = without_response_targets(new_desk(), ["Urgent"])
   source = `{"priorities": {"P1": ["Urgent"], "P2": ["Urgent", "Normal"]}}`
   expect refusals(source, to: only_normal) == ["running", "paused"].map(id => {
     "ticket \"{id}\" is owed a response, and no policy on its list has a response clock"
   })
 
   // If no policy times responses, they're all usable.
-  expect refusals(source, to: only_normal.replace(`"response_minutes": 90,`, "")) == []
+  expect refusals(source, to: without_response_targets(new_desk(), ["Urgent", "Normal"])) == []
 }

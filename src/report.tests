@@ -1,26 +1,19 @@
-import ./desk { read_desk }
-import ./minutes { timestamp_of }
-import ./samples { always_json, cutover, move_alone, new_desk_json, old_desk_json, ticket_json }
-import ./ticket { read_tickets }
-
-fn report_on(tickets: [Text], from: Str = old_desk_json, to: Str = new_desk_json) -> Text {
-  (old_desk, new_desk) = (read_desk(from), read_desk(to))
-  read = read_tickets("[{tickets.join(",")}]", old_desk, timestamp_of(cutover))
-  report(read.map(ticket => move_alone(ticket, old_desk, new_desk)), new_desk).text
+import ./samples {
+  answered_on, friday, move_alone, new_desk, old_desk, read_at_cutover, ticket_json,
+  without_response_targets,
 }
 
-// A ticket that was opened and answered on the day of the cutover.
-fn answered(id: Str, priority: Str, time: Str, status: Str) -> Text {
-  ticket_json(id, priority, ["2027-01-08 {time} {status}"], responded: "2027-01-08 {time}")
+fn report_on(tickets: [Text], from: Desk = old_desk(), to: Desk = new_desk()) -> Text {
+  report(read_at_cutover(tickets, from).map(ticket => move_alone(ticket, from, to)), to).text
 }
 
 test "promises and pauses" {
   expect report_on([
-    answered("A", "P2", "10:00", "open"),
-    answered("B", "P1", "16:00", "open"),
-    answered("C", "P1", "10:00", "waiting"),
-    answered("D", "P1", "10:00", "parked"),
-    answered("E", "P1", "04:00", "vendor"),
+    answered_on(friday, "A", "P2", "10:00 open"),
+    answered_on(friday, "B", "P1", "16:00 open"),
+    answered_on(friday, "C", "P1", "10:00 waiting"),
+    answered_on(friday, "D", "P1", "10:00 parked"),
+    answered_on(friday, "E", "P1", "04:00 vendor"),
   ]) == `
     Moved 5 tickets: 1 exactly, 4 with notes.
     Overdue: 1 before the move, 2 after.
@@ -48,12 +41,13 @@ test "clocks" {
     ticket_json("B", "P1", ["2027-01-08 10:00 open"]),
   ]
 
-  only_normal = new_desk_json.replace(`"response_minutes": 30,`, "")
+  only_normal = without_response_targets(new_desk(), ["Urgent"])
+  neither = without_response_targets(new_desk(), ["Urgent", "Normal"])
   expect report_on(tickets, to: only_normal)
     .contains(`  A  priority is "Normal", since "Urgent" has no response clock`)
-  expect report_on(tickets, from: old_desk_json.replace(`"response_minutes": 30,`, ""))
+  expect report_on(tickets, from: without_response_targets(old_desk(), ["P1"]))
     .contains("  B  response is timed from the cutover, since the old policy didn't time it")
-  expect report_on(tickets, to: only_normal.replace(`"response_minutes": 90,`, "")).ends_with(`
+  expect report_on(tickets, to: neither).ends_with(`
     Clocks
       A  response isn't timed by any new policy: it has overrun by 0h05m
       B  response isn't timed by any new policy: it's due Fri 2027-01-08 10:30 GMT
@@ -62,21 +56,21 @@ test "clocks" {
 }
 
 test "times are in the zone of the ticket's own new calendar" {
-  new_desk = new_desk_json.replace(always_json, always_json.replace("Europe/London", "Asia/Tokyo"))
-  expect report_on([answered("A", "P2", "10:00", "parked")], to: new_desk)
+  var in_tokyo = new_desk()
+  in_tokyo.calendars["always"].zone = "Asia/Tokyo"
+  expect report_on([answered_on(friday, "A", "P2", "10:00 parked")], to: in_tokyo)
     .contains("it has 8h00m left, and is due Sat 2027-01-09 11:00 JST")
 }
 
 test "a clock that's due at the cutover was overdue already, and a minute later it wasn't" {
-  expect report_on([answered("A", "P1", "14:00", "open")])
+  expect report_on([answered_on(friday, "A", "P1", "14:00 open")])
     .ends_with("to Fri 2027-01-08 17:00 GMT\n")
-  expect report_on([answered("A", "P1", "14:01", "open")])
+  expect report_on([answered_on(friday, "A", "P1", "14:01 open")])
     .ends_with("to Fri 2027-01-08 17:00 GMT, and is NOW OVERDUE\n")
 }
 
 test "an untracked response only makes its ticket overdue once its time is gone" {
-  untimed =
-    new_desk_json.replace(`"response_minutes": 30,`, "").replace(`"response_minutes": 90,`, "")
+  untimed = without_response_targets(new_desk(), ["Urgent", "Normal"])
   (paused_at, overdue, left) = each(("10:29", 0, "0h01m"), ("10:30", 1, "0h00m"))
   ticket = ticket_json("A", "P1", ["2027-01-08 10:00 open", "2027-01-08 {paused_at} waiting"[..]])
   text = report_on([ticket], to: untimed)
@@ -85,18 +79,18 @@ test "an untracked response only makes its ticket overdue once its time is gone"
 }
 
 test "an id can't send control codes to the terminal" {
-  expect not report_on([answered(`\u001b[2J`, "P1", "16:00", "open")]).has(27)
+  expect not report_on([answered_on(friday, `\u001b[2J`, "P1", "16:00 open")]).has(27)
 }
 
 test "an added response clock that's paused isn't said to be timed from the cutover" {
   ticket = ticket_json("A", "P1", ["2027-01-08 10:00 waiting"])
-  expect report_on([ticket], from: old_desk_json.replace(`"response_minutes": 30,`, ""))
+  expect report_on([ticket], from: without_response_targets(old_desk(), ["P1"]))
     .ends_with("  A  response is timed once its pause ends, since the old policy didn't time it\n")
 }
 
 test "a clock with under a minute left is NOW OVERDUE, besides any other row" {
   moves = "  A  resolution moves from Fri 2027-01-08 18:00 GMT, outside the new hours, to Fri 2027-01-08 17:00 GMT\n"
-  text = report_on([answered("A", "P1", each("14:00:01", "14:00:59"), "open")])
+  text = report_on([answered_on(friday, "A", "P1", each("14:00:01 open", "14:00:59 open"))])
   expect text.contains("Overdue: 0 before the move, 1 after.")
   expect text.ends_with(
     "Promises\n{moves}  A  resolution has under a minute left, and is NOW OVERDUE\n"
@@ -104,8 +98,7 @@ test "a clock with under a minute left is NOW OVERDUE, besides any other row" {
 }
 
 test "an untracked response is rounded too, and may be left with no time" {
-  untimed =
-    new_desk_json.replace(`"response_minutes": 30,`, "").replace(`"response_minutes": 90,`, "")
+  untimed = without_response_targets(new_desk(), ["Urgent", "Normal"])
   ticket = ticket_json("A", "P1", ["2027-01-08 10:00 open", "2027-01-08 10:29:01 waiting"])
   text = report_on([ticket], to: untimed)
   expect text.contains("Overdue: 0 before the move, 1 after.")
@@ -120,7 +113,7 @@ test "an untracked response is rounded too, and may be left with no time" {
 }
 
 test "a deadline that's seconds after the next opening time has just the row that moves it" {
-  expect report_on([answered("A", "P2", "09:00:30", "open")], to: old_desk_json).ends_with(`
+  expect report_on([answered_on(friday, "A", "P2", "09:00:30 open")], to: old_desk()).ends_with(`
     Promises
       A  resolution moves from Mon 2027-01-11 09:00 GMT, outside the new hours, to Fri 2027-01-08 17:00 GMT, and is NOW OVERDUE
 

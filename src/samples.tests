@@ -2,12 +2,12 @@
 import json
 import time
 import ./calendar { Calendar }
-import ./desk { Desk, read_desk }
-import ./minutes { Minute, minute_of }
+import ./desk { Desk, Policy, read_desk }
+import ./minutes { Minute, minute_of, timestamp_of }
 import ./moving { MovedTicket, move_ticket }
 import ./plan { Plan }
 import ./survey { Survey }
-import ./ticket { Ticket }
+import ./ticket { Ticket, read_tickets }
 
 // The tests' times are in UTC, and may leave out their seconds, as "2027-01-08 16:00" does.
 fn in_full(text: Str) -> Text {
@@ -17,6 +17,12 @@ fn in_full(text: Str) -> Text {
 pub fn at(text: Str) -> Minute {
   minute_of(time.Timestamp.parse(in_full(text)) catch _ { panic("a test's time is valid") })
 }
+
+pub const thursday = "2027-01-07"
+pub const friday = "2027-01-08"
+
+// A Friday evening, after the office has closed.
+pub const cutover = at("2027-01-08 18:00")
 
 pub const office_json = """
   \{"zone": "Europe/London", "holidays": ["2027-01-01"], "hours": \{
@@ -50,6 +56,30 @@ pub const old_desk_json = "\{" + calendars_json + `
 
 pub fn old_desk() -> Desk { read_desk(old_desk_json) }
 
+// Urgent and Normal are P1 and P2 with each other's calendars, and "vendor" now pauses the clocks.
+pub const new_desk_json = "\{" + calendars_json + `
+  , "policies": [
+    {"priority": "Urgent", "calendar": "office", "response_minutes": 30, "resolution_minutes": 240},
+    {"priority": "Normal", "calendar": "always", "response_minutes": 90, "resolution_minutes": 600}
+  ], "statuses": [
+    {"name": "open"},
+    {"name": "pending", "pauses": ["response", "resolution"], "replaces": ["waiting", "vendor"]}
+  ]}
+  `
+
+pub fn new_desk() -> Desk { read_desk(new_desk_json) }
+
+// The same desk, but the policies for these priorities don't time responses.
+pub fn without_response_targets(take desk: Desk, priorities: [Str]) -> Desk {
+  for priority in priorities {
+    edit policy = desk.policies.first_where(each => each.priority == priority)
+      else panic("the desk has that priority")
+    policy.response_minutes = none
+  }
+
+  desk
+}
+
 // Writes a ticket. Each entry of its history is a time in UTC and a status, such as
 // "2027-01-08 16:00 open".
 pub fn ticket_json(id: Str, priority: Str, history: [Str], responded: Str? = none) -> Text {
@@ -62,19 +92,26 @@ pub fn ticket_json(id: Str, priority: Str, history: [Str], responded: Str? = non
   "\{\"id\": \"{id}\", \"priority\": \"{priority}\", \"history\": [{changes.join(", ")}]{response}}"
 }
 
-// A Friday evening, after the office has closed.
-pub const cutover = at("2027-01-08 18:00")
+// Writes a ticket whose times are all on one day, so that an entry is just "16:00 open".
+pub fn ticket_on(day: Str, id: Str, priority: Str, history: [Str], responded: Str? = none) -> Text {
+  entries = history.map(entry => "{day} {entry}")
+  response = responded.map(time => "{day} {time}")
+  ticket_json(id, priority, entries.map(entry => entry[..]), response)
+}
 
-// Urgent and Normal are P1 and P2 with each other's calendars, and "vendor" now pauses the clocks.
-pub const new_desk_json = "\{" + calendars_json + `
-  , "policies": [
-    {"priority": "Urgent", "calendar": "office", "response_minutes": 30, "resolution_minutes": 240},
-    {"priority": "Normal", "calendar": "always", "response_minutes": 90, "resolution_minutes": 600}
-  ], "statuses": [
-    {"name": "open"},
-    {"name": "pending", "pauses": ["response", "resolution"], "replaces": ["waiting", "vendor"]}
-  ]}
-  `
+// Writes a ticket that was answered as it was opened, and has just that entry in its history.
+pub fn answered_on(day: Str, id: Str, priority: Str, entry: Str) -> Text {
+  ticket_on(day, id, priority, [entry], responded: entry.cut(' ').0)
+}
+
+// The details come first, so a reader meets them before it knows the ticket's id.
+pub fn with_details(ticket: Str, details: Str) -> Text { "\{\"details\": {details}, {ticket[1..]}" }
+
+pub fn tickets_json(tickets: [Text]) -> Text { "[{tickets.join(",")}]" }
+
+pub fn read_at_cutover(tickets: [Text], desk: Desk) -> List<Ticket> {
+  read_tickets(tickets_json(tickets), desk, timestamp_of(cutover))
+}
 
 // Moves a ticket as if it were the only one.
 pub fn move_alone(ticket: Ticket, from: Desk, to: Desk, plan: Plan? = none) -> MovedTicket {

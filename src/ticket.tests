@@ -1,9 +1,6 @@
-import ./minutes { timestamp_of }
-import ./samples { at, cutover, old_desk, ticket_json }
+import ./samples { at, cutover, old_desk, read_at_cutover, ticket_json, with_details }
 
-fn read(tickets: [Text]) -> List<Ticket> {
-  read_tickets("[{tickets.join(",")}]", old_desk(), timestamp_of(cutover))
-}
+fn read(tickets: [Text]) -> List<Ticket> { read_at_cutover(tickets, old_desk()) }
 
 fn refusals(tickets: [Text]) -> List<Text> {
   _ = read(tickets) catch InvalidTickets(e) { return e.reasons }
@@ -72,11 +69,6 @@ fn buried(value: Str, layers: [Layer]) -> Text {
   openings.join("") + value + closings.reversed().join("")
 }
 
-// Its details come before its id.
-fn with_details(id: Str, details: Str) -> Text {
-  "\{\"details\": {details}, " + ticket_json(id, "P1", ["2027-01-07 10:00 open"])[1..]
-}
-
 test "every ticket whose details repeat a name is given, with that name" (
   details: List<(Text?, List<Layer>)>,
 ) {
@@ -88,7 +80,8 @@ test "every ticket whose details repeat a name is given, with that name" (
       expected.push("ticket \"T{index}\": its details repeat the name {json.quote(name)}")
     }
 
-    tickets.push(with_details("T{index}", buried(value, layers)))
+    ticket = ticket_json("T{index}", "P1", ["2027-01-07 10:00 open"])
+    tickets.push(with_details(ticket, buried(value, layers)))
   }
 
   expect refusals(tickets) == expected
@@ -96,6 +89,7 @@ test "every ticket whose details repeat a name is given, with that name" (
 
 test "a repeated name is found at any depth, however it's spelled" {
   layers = List.filled(each(0, 100, 9_990), each(Layer.all))
-  expect refusals([with_details("A", buried(`{"tag": 1, "t\u0061g": 2, "tag": 3}`, layers))])
+  ticket = ticket_json("A", "P1", ["2027-01-07 10:00 open"])
+  expect refusals([with_details(ticket, buried(`{"tag": 1, "t\u0061g": 2, "tag": 3}`, layers))])
     == [`ticket "A": its details repeat the name "tag"`]
 }
