@@ -4,7 +4,7 @@ import server/scenarios {
 }
 import ./samples {
   always_json, answered_on, friday, new_desk_json, office_json, old_desk_json, thursday,
-  ticket_json, ticket_on, with_details,
+  ticket_json, ticket_on, tickets_json, with_details,
 }
 
 const command = "tickets --from old --to new --at 2027-01-08T18:00:00Z --out moved"
@@ -18,10 +18,44 @@ fn with_tickets(tickets: [Text], scene: fn()) {
   })
 }
 
+// Runs the scene on a machine that has the files "old", "new" and "tickets".
+pub fn with_inputs(from: Desk, to: Desk, tickets: [Text], scene: fn()) {
+  scenarios.run(main, autostart: false, () => {
+    write_file("old", json.pretty(json.encode(from)))
+    write_file("new", json.pretty(json.encode(to)))
+    write_file("tickets", tickets_json(tickets))
+    scene()
+  })
+}
+
+// The command that moves those tickets to the file "moved", with a cutover at this time in UTC.
+pub fn command_at(day: Str, time: Str) -> Text {
+  "tickets --from old --to new --at {day}T{time}:00Z --out moved"
+}
+
+pub fn move_at(day: Str, time: Str, plan: Str? = none, tolerance: Int? = none) -> CommandResult {
+  var arguments = command_at(day, time)
+  if plan is some(source) {
+    write_file("plan", source)
+    arguments += " --plan plan"
+  }
+
+  if tolerance is some(minutes) { arguments += " --tolerance {minutes}" }
+  run_command(arguments)
+}
+
 // Returns a ticket that was written, with no white space.
-fn written(index: Int) -> Text {
+pub fn written(index: Int) -> Text {
   moved = json.parse(scenarios.read_file("moved") else panic("the tickets were written"))
   moved.at("tickets").item(index).json().words().list().join("")
+}
+
+// Returns each written ticket's priority and resolution credit.
+pub fn placements() -> List<Text> {
+  moved = json.parse(scenarios.read_file("moved") else panic("the tickets were written"))
+  moved.at("tickets").items().map(ticket => {
+    "{ticket.at("priority").text()} {ticket.at("resolution").at("credit_minutes").int()}"
+  })
 }
 
 fn refusal(message: Str) -> CommandResult {
@@ -75,15 +109,6 @@ test "a deadline after the year 9999 is refused" with scenarios {
   with_tickets([ticket_json("A", "P1", ["9999-12-31 22:00 open"])], () => {
     expect run_command(command.replace("2027-01-08T18", "9999-12-31T23"))
       == refusal(`ticket "A": a deadline is outside the years 0 to 9999`)
-  })
-}
-
-test "a deadline in the last minute of the year 9999 is rounded like any other" with scenarios {
-  opened = each("9999-12-31 19:59", "9999-12-31 19:59:01", "9999-12-31 19:59:59")
-  with_tickets([ticket_json("A", "P1", ["{opened} open"], responded: opened)], () => {
-    write_file("new", old_desk_json)
-    expect run_command(command.replace("2027-01-08T18", "9999-12-31T23")).exit_code == 0
-    expect written(0).contains(`"deadline":"9999-12-31T23:59:00Z"`)
   })
 }
 
@@ -149,18 +174,6 @@ test "a report with notes exits with 1, and one that's lost with 3" with scenari
   })
 }
 
-test "of two policies with the same targets, a ticket takes the one with its hours" with scenarios {
-  ticket = ticket_json("A", "P1", ["2027-01-08 16:00 open"], responded: "2027-01-08 16:10")
-  with_tickets([ticket], () => {
-    // Normal now differs from Urgent only in working all day, as P1 does.
-    write_file("new", new_desk_json.replace("90,", "30,").replace("600", "240"))
-    expect run_command(command) == CommandResult {
-      stdout: "Moved 1 ticket: 1 exactly, 0 with notes.\nOverdue: 0 before the move, 0 after.\n"
-        + "\nPolicies\n  P1  ->  Normal  1 ticket\n",
-    }
-  })
-}
-
 test "tickets that aren't JSON are refused, by name" with scenarios {
   with_tickets(["["], () => {
     expect run_command(command) == refusal("the tickets: must be JSON, but ends too soon")
@@ -187,123 +200,6 @@ test "whichever input is damaged, and wherever, the refusal names it" (
     )
     outcome = run_command(command)
     expect outcome.exit_code == 2 and outcome.stderr.starts_with("keep-clocks: {input.label}: ")
-  })
-}
-
-// A desk that allows an hour, in office hours, and doesn't time responses.
-const hour_desk = `{"calendars": {"office": ` + office_json + `
-  }, "policies": [{"priority": "P1", "calendar": "office", "resolution_minutes": 60}],
-  "statuses": [{"name": "open"}, {"name": "waiting", "pauses": ["response", "resolution"]}]}
-  `
-
-fn move_at(time: Str, from: Str = hour_desk, to: Str = hour_desk) -> CommandResult {
-  write_file("old", from)
-  write_file("new", to)
-  run_command(command.replace("18:00", time))
-}
-
-// What's written for a resolution clock on that desk. One with no deadline is paused.
-fn resolution(credit: Int, due: Str? = none) -> Text {
-  (state, deadline) = match due {
-    some(time) => ("running", `,"deadline":"2027-01-08T` + time + `:00Z"`)
-    none => ("paused", "")
-  }
-
-  `"resolution":{"state":"`
-    + state
-    + `","target_minutes":60,`
-    + "\"credit_minutes\":{credit},\"minutes_left\":{60 - credit}{deadline}}"
-}
-
-// The report on one ticket that had one clock rounded, and wasn't overdue before the move.
-fn noted(overdue_after: Int, section: Str, rows: [Str]) -> CommandResult {
-  CommandResult {
-    exit_code: 1,
-    stdout: "Moved 1 ticket: 0 exactly, 1 with notes.\n"
-      + "Overdue: 0 before the move, {overdue_after} after.\n"
-      + "Rounded down to a whole minute: 1 clock.\n\nPolicies\n  P1  ->  P1  1 ticket\n"
-      + "\n{section}\n{rows.map(row => "  A  {row}\n").join("")}",
-  }
-}
-
-test "the seconds of each stretch add up, and can make a ticket overdue" with scenarios {
-  history = ["09:00 open", "09:29:59 waiting", "10:00 open", "10:20:59 waiting", "11:50 open"]
-  with_tickets([ticket_on(friday, "A", "P1", history)], () => {
-    expect move_at("12:00") == CommandResult {
-      stdout: "Moved 1 ticket: 1 exactly, 0 with notes.\nOverdue: 1 before the move, 1 after.\n"
-        + "Rounded down to a whole minute: 1 clock.\n\nPolicies\n  P1  ->  P1  1 ticket\n",
-    }
-
-    expect written(0).contains(`"overdue":true,` + resolution(61, due: "11:59"))
-  })
-}
-
-test "a paused clock with 30 seconds left arrives overdue" with scenarios {
-  with_tickets([ticket_on(friday, "A", "P1", ["09:00 open", "09:59:30 waiting"])], () => {
-    expect move_at("12:00")
-      == noted(1, "Promises", ["resolution has under a minute left, and is NOW OVERDUE"])
-    expect written(0).contains(`"overdue":true,` + resolution(60))
-  })
-}
-
-test "a running clock with 20 seconds left arrives overdue" with scenarios {
-  with_tickets([ticket_on(friday, "A", "P1", ["11:00:20 open"])], () => {
-    expect move_at("12:00")
-      == noted(1, "Promises", ["resolution has under a minute left, and is NOW OVERDUE"])
-    expect written(0).contains(`"overdue":true,` + resolution(60, due: "12:00"))
-  })
-}
-
-test "a deadline 30 seconds after opening time moves back to closing time" with scenarios {
-  with_tickets([ticket_on(friday, "A", "P1", ["16:00:30 open"])], () => {
-    row = "resolution moves from Mon 2027-01-11 09:00 GMT, outside the new hours, to Fri 2027-01-08 17:00 GMT"
-    expect move_at("16:30") == noted(0, "Promises", [row])
-    expect written(0).contains(`"overdue":false,` + resolution(30, due: "17:00"))
-  })
-}
-
-test "fractions, and seconds outside working hours, leave nothing to round" with scenarios {
-  tickets = [
-    ticket_on(friday, "A", "P1", ["09:00:40.900 open", "09:20:40.100 waiting"]),
-    ticket_on(friday, "B", "P1", ["08:59:30 open", "09:10 waiting"]),
-  ]
-
-  with_tickets(tickets, () => {
-    expect move_at("12:00") == CommandResult {
-      stdout: "Moved 2 tickets: 2 exactly, 0 with notes.\nOverdue: 0 before the move, 0 after.\n"
-        + "\nPolicies\n  P1  ->  P1  2 tickets\n",
-    }
-
-    expect written(0).contains(resolution(20)) and written(1).contains(resolution(10))
-  })
-}
-
-test "a response at its deadline is met, and one a second later is missed" with scenarios {
-  timed = hour_desk.replace(`"resolution_minutes"`, `"response_minutes": 30, "resolution_minutes"`)
-  tickets = [
-    ticket_on(friday, "A", "P1", ["11:10:30 open"], responded: "11:40:30"),
-    ticket_on(friday, "B", "P1", ["11:10:30 open"], responded: "11:40:31"),
-  ]
-
-  with_tickets(tickets, () => {
-    expect move_at("12:00", from: timed, to: timed) == CommandResult {
-      stdout: "Moved 2 tickets: 2 exactly, 0 with notes.\nOverdue: 0 before the move, 0 after.\n"
-        + "Rounded down to a whole minute: 2 clocks.\n\nPolicies\n  P1  ->  P1  2 tickets\n",
-    }
-
-    expect written(0).contains(`"response":{"state":"met"},` + resolution(50, due: "12:10"))
-    expect written(1).contains(`"response":{"state":"missed"},` + resolution(50, due: "12:10"))
-  })
-}
-
-test "a clock that loses its pause runs on with its whole minutes" with scenarios {
-  with_tickets([ticket_on(friday, "A", "P1", ["09:00 open", "09:20:01 waiting"])], () => {
-    no_pauses = hour_desk.replace(`, {"name": "waiting", "pauses": ["response", "resolution"]}`, "")
-    expect move_at("12:00", to: no_pauses) == noted(0, "Pauses", [
-      `status is "open", since nothing replaces "waiting"`,
-      "resolution is no longer paused: it has 0h39m left, and is due Fri 2027-01-08 12:39 GMT",
-    ])
-    expect written(0).contains(resolution(21, due: "12:39"))
   })
 }
 
@@ -350,14 +246,6 @@ fn move_by(plan: Str, to: Str = five_policy_desk) -> CommandResult {
 const ticket_a = ticket_on(thursday, "A", "P2", ["12:00 open"], responded: "12:10")
 const ticket_b = ticket_on(thursday, "B", "P2", ["07:00 open"], responded: "07:10")
 const ticket_g = ticket_on(thursday, "G", "P3", ["09:00 open"], responded: "09:30")
-
-// Returns each written ticket's priority and resolution credit.
-fn placements() -> List<Text> {
-  moved = json.parse(scenarios.read_file("moved") else panic("the tickets were written"))
-  moved.at("tickets").items().map(ticket => {
-    "{ticket.at("priority").text()} {ticket.at("resolution").at("credit_minutes").int()}"
-  })
-}
 
 test "a ticket takes its first entry, unless a later one saves a promise" with scenarios {
   ticket_c = ticket_on(thursday, "C", "P2", ["17:30 open"], responded: "17:40")
@@ -881,62 +769,6 @@ const customers_tickets: List<Text> = [
   ticket_json("Z", "Zenith", ["2027-01-08 16:00 open"]),
 ]
 
-const two_exactly =
-  "Moved 2 tickets: 2 exactly, 0 with notes.\nOverdue: 0 before the move, 0 after.\n"
-
-test "a customer keeps their policy, however its calendar is written" with scenarios {
-  halves = festive_json.replace(`"09:00-17:00"`, `"09:00-13:00", "13:00-17:00"`)
-  holidays = `"2026-12-25", "2027-01-01"`
-  acme = each(
-    festive_json.replace(holidays, `"2027-01-01", "2026-12-25"`),
-    festive_json.replace(holidays, holidays + `, "2026-12-25"`),
-    festive_json.replace(holidays, ""),
-    festive_json.replace("Europe/London", "GB"),
-    halves,
-    halves.replace("Europe/London", "GB").replace(`"holidays": [` + holidays + "],", ""),
-  )
-
-  with_tickets(customers_tickets, () => {
-    expect move_at("18:00", from: customers_desk(), to: customers_desk(acme)) == CommandResult {
-      stdout: two_exactly
-        + "\nPolicies\n  Acme    ->  Acme    1 ticket\n  Zenith  ->  Zenith  1 ticket\n",
-    }
-
-    expect placements() == ["Acme 60", "Zenith 60"]
-  })
-}
-
-test "the same hours count for more than the same priority" with scenarios {
-  with_tickets(customers_tickets, () => {
-    shorter = customers_desk(festive_json.replace("17:00", "16:00"))
-    expect move_at("18:00", from: customers_desk(), to: shorter) == CommandResult {
-      stdout: two_exactly
-        + "\nPolicies\n  Acme    ->  Zenith  1 ticket\n  Zenith  ->  Zenith  1 ticket\n",
-    }
-
-    expect placements() == ["Zenith 60", "Zenith 60"]
-  })
-}
-
-test "of policies with the same working minutes and other names, the first is taken"
-    with scenarios {
-  halves = office_json.replace(`"09:00-17:00"`, `"09:00-13:00", "13:00-17:00"`)
-  from = desk_json([("office", office_json)], [policy_json("P1", "office")])
-  to = desk_json(
-    [("halves", halves), ("office", office_json)],
-    [policy_json("Gold", "halves"), policy_json("Silver", "office")],
-  )
-
-  with_tickets([ticket_on(friday, "A", "P1", ["16:00 open"])], () => {
-    expect move_at("18:00", from, to) == CommandResult {
-      stdout: "Moved 1 ticket: 1 exactly, 0 with notes.\nOverdue: 0 before the move, 0 after.\n"
-        + "\nPolicies\n  P1  ->  Gold  1 ticket\n",
-    }
-
-    expect placements() == ["Gold 60"]
-  })
-}
-
 test "advice goes by working minutes too, and by each ticket's own clocks" with scenarios {
   tickets = [
     ticket_on(friday, "A", "P1", ["17:30 open"]),
@@ -1028,7 +860,8 @@ test "a calendar with a bad zone is named" with scenarios {
   lisbon = office_json.replace("Europe/London", "Europe/Lisbn")
   with_tickets([], () => {
     to = desk_json([("acme", office_json), ("lisbon", lisbon)], [policy_json("Acme", "acme")])
-    expect move_at("18:00", to: to) == refusal(
+    write_file("new", to)
+    expect run_command(command) == refusal(
       `the new desk: "calendars.lisbon.zone, line 3": `
         + "must be a time zone, such as Europe/London or UTC"
     )

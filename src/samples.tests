@@ -36,9 +36,14 @@ pub const always_json = """
     "fri": ["00:00-24:00"], "sat": ["00:00-24:00"], "sun": ["00:00-24:00"]}}
   """
 
-pub fn office() -> Calendar { json.decode_strict<Calendar>(office_json) }
+// It works this shift from Monday to Friday.
+pub fn office(shift: Str = "09:00-17:00", zone: Str = "Europe/London") -> Calendar {
+  Calendar { ..json.decode_strict<Calendar>(office_json.replace("09:00-17:00", shift)), zone }
+}
 
-pub fn always_open() -> Calendar { json.decode_strict<Calendar>(always_json) }
+pub fn always_open(zone: Str = "Europe/London") -> Calendar {
+  Calendar { ..json.decode_strict<Calendar>(always_json), zone }
+}
 
 const calendars_json = `"calendars": {"office": ` + office_json + `, "always": ` + always_json + "}"
 
