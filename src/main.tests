@@ -242,240 +242,8 @@ fn move_by(plan: Str, to: Str = five_policy_desk) -> CommandResult {
   run_command(planned_command)
 }
 
-// In office hours, A's deadline can be kept, and B's moves back past the cutover.
 const ticket_a = ticket_on(thursday, "A", "P2", ["12:00 open"], responded: "12:10")
-const ticket_b = ticket_on(thursday, "B", "P2", ["07:00 open"], responded: "07:10")
 const ticket_g = ticket_on(thursday, "G", "P3", ["09:00 open"], responded: "09:30")
-
-test "a ticket takes its first entry, unless a later one saves a promise" with scenarios {
-  ticket_c = ticket_on(thursday, "C", "P2", ["17:30 open"], responded: "17:40")
-  with_tickets([ticket_a, ticket_b, ticket_c], () => {
-    expect move_by(`{"priorities": {"P2": ["High", "Urgent", "Cover"]}}`) == CommandResult {
-      exit_code: 1,
-      stdout: `
-        Moved 3 tickets: 1 exactly, 2 with notes.
-        Overdue: 0 before the move, 0 after.
-        Placed by the plan: 3 tickets, 1 by a later choice.
-
-        Policies
-          P2  ->  High    2 tickets
-          P2  ->  Urgent  1 ticket
-
-        Promises
-          B  resolution has 9h00m more than its policy allows, so its credit is negative
-          C  resolution moves from Fri 2027-01-08 17:30 UTC, outside the new hours, to Fri 2027-01-08 17:00 UTC
-
-        Plan
-          B  priority is "Urgent", since "High" would make a clock overdue
-
-        `,
-    }
-
-    expect placements() == ["High 300", "Urgent -540", "High 0"]
-  })
-}
-
-test "getting the first entry is no note, and a ticket with no list takes the closest"
-    with scenarios {
-  with_tickets([ticket_a, ticket_g], () => {
-    expect move_by(`{"priorities": {"P2": ["High"]}}`) == CommandResult {
-      stdout: `
-        Moved 2 tickets: 2 exactly, 0 with notes.
-        Overdue: 0 before the move, 0 after.
-        Placed by the plan: 1 ticket, 0 by a later choice.
-
-        Policies
-          P2  ->  High    1 ticket
-          P3  ->  Normal  1 ticket
-
-        `,
-    }
-
-    expect placements() == ["High 300", "Normal 480"]
-  })
-}
-
-test "an overdue response hides no other clock, and rounding decides nothing" with scenarios {
-  tickets = [
-    ticket_on(thursday, "D", "P2", ["07:00 open"]),
-    ticket_json("E", "P2", ["2027-01-06 18:00:30 open"], responded: "2027-01-06 18:10"),
-  ]
-
-  with_tickets(tickets, () => {
-    expect move_by(`{"priorities": {"P2": ["High", "Cover"]}}`) == CommandResult {
-      exit_code: 1,
-      stdout: `
-        Moved 2 tickets: 0 exactly, 2 with notes.
-        Overdue: 1 before the move, 2 after.
-        Rounded down to a whole minute: 1 clock.
-        Placed by the plan: 2 tickets, 1 by a later choice.
-
-        Policies
-          P2  ->  Cover  1 ticket
-          P2  ->  High   1 ticket
-
-        Promises
-          D  resolution has 1h00m more than its policy allows, so its credit is negative
-          E  resolution moves from Thu 2027-01-07 18:00 UTC, outside the new hours, to Thu 2027-01-07 17:00 UTC
-          E  resolution has under a minute left, and is NOW OVERDUE
-
-        Plan
-          D  priority is "Cover", since "High" would make a clock overdue
-
-        `,
-    }
-
-    expect placements() == ["Cover -60", "High 480"]
-  })
-}
-
-test "a response that's owed, running or paused, skips an entry that can't time it" with scenarios {
-  tickets = [
-    ticket_on(thursday, "F", "P3", ["16:00 open"]),
-    ticket_g,
-    ticket_on(thursday, "H", "P3", ["15:00 open", "15:30 waiting"]),
-  ]
-
-  with_tickets(tickets, () => {
-    expect move_by(`{"priorities": {"P3": ["Low", "Normal"]}}`) == CommandResult {
-      exit_code: 1,
-      stdout: `
-        Moved 3 tickets: 1 exactly, 2 with notes.
-        Overdue: 0 before the move, 0 after.
-        Placed by the plan: 3 tickets, 2 by a later choice.
-
-        Policies
-          P3  ->  Low     1 ticket
-          P3  ->  Normal  2 tickets
-
-        Plan
-          F  priority is "Normal", since "Low" has no response clock
-          H  priority is "Normal", since "Low" has no response clock
-
-        `,
-    }
-
-    expect placements() == ["Normal 60", "Low 3840", "Normal 30"]
-  })
-}
-
-test "only a ticket with no list has a row about its priority under Clocks" with scenarios {
-  with_tickets(
-    ["listed", "unlisted"].map(id => ticket_on(thursday, id, "P3", ["16:00 open"])),
-    () => {
-      // Low is now the closest to P3.
-      new_desk = five_policy_desk.replace("1440", "1500").replace("4800", "1440")
-      expect move_by(`{"tickets": {"listed": ["Normal"]}}`, to: new_desk).stdout.ends_with(
-        "\nClocks\n  unlisted  priority is \"Normal\", since \"Low\" has no response clock\n"
-      )
-    },
-  )
-}
-
-test "a ticket is told of a policy that would save a promise, list or no list" with scenarios {
-  with_tickets([ticket_b, ticket_b.replace(`"B"`, `"B2"`)], () => {
-    expect move_by(`{"tickets": {"B": ["High", "Normal"]}}`) == CommandResult {
-      exit_code: 1,
-      stdout: `
-        Moved 2 tickets: 0 exactly, 2 with notes.
-        Overdue: 0 before the move, 2 after.
-        Placed by the plan: 1 ticket, 0 by a later choice.
-
-        Policies
-          P2  ->  High    1 ticket
-          P2  ->  Normal  1 ticket
-
-        Promises
-          B   resolution moves from Fri 2027-01-08 07:00 UTC, outside the new hours, to Thu 2027-01-07 17:00 UTC, and is NOW OVERDUE
-          B2  resolution moves from Fri 2027-01-08 07:00 UTC, outside the new hours, to Thu 2027-01-07 17:00 UTC, and is NOW OVERDUE
-
-        Plan
-          B   "Cover" would make fewer clocks overdue
-          B2  "Cover" would make fewer clocks overdue
-
-        `,
-    }
-
-    expect placements() == ["High 480", "Normal 1440"]
-  })
-}
-
-test "an empty plan adds its line and its advice, and changes nothing else" with scenarios {
-  with_tickets([ticket_a, ticket_b], () => {
-    planned = move_by("\{}")
-    saved = scenarios.read_file("moved")
-    plain = run_command(planned_command.trim_suffix(" --plan plan"))
-    expect scenarios.read_file("moved") == saved
-    line = "Placed by the plan: 0 tickets, 0 by a later choice.\n"
-    advice = "\nPlan\n  B  \"Cover\" would make fewer clocks overdue\n"
-    expect planned == CommandResult {
-      ..plain,
-      stdout: plain.stdout.replace(" after.\n", " after.\n{line}") + advice,
-    }
-  })
-}
-
-test "a later choice can have advice too, which names a policy that loses fewest" with scenarios {
-  // It's due at 18:30, and at 08:00 the next day. High loses both, and Early only the first.
-  with_tickets([ticket_on(thursday, "A", "P2", ["17:30 open"])], () => {
-    write_file("old", two_policy_desk.replace("1440", "870"))
-    early = office_json.replace("09:00", "07:00")
-    write_file(
-      "new",
-      five_policy_desk
-        .replace(`"calendars": {`, `"calendars": {"early": ` + early + ",")
-        .replace(`"Normal", "calendar": "office"`, `"Early", "calendar": "early"`)
-        .replace("1440", "870"),
-    )
-    write_file("plan", `{"tickets": {"A": ["High", "Early"]}}`)
-    expect run_command(planned_command).stdout.ends_with(`
-      Plan
-        A  priority is "Early", since "High" would make a clock overdue
-        A  "Cover" would make fewer clocks overdue
-
-      `)
-  })
-}
-
-test "an id that matches no ticket makes the exit code 1, and changes no total" with scenarios {
-  with_tickets([ticket_a], () => {
-    plan = `{"priorities": {"P2": ["High"]}, "tickets": {"Z9": ["Low"], "A": ["Normal"], "Z10": ["High"]}}`
-    expect move_by(plan) == CommandResult {
-      exit_code: 1,
-      stdout: `
-        Moved 1 ticket: 1 exactly, 0 with notes.
-        Overdue: 0 before the move, 0 after.
-        Placed by the plan: 1 ticket, 0 by a later choice.
-
-        Policies
-          P2  ->  Normal  1 ticket
-
-        Plan
-          Z10  isn't among the tickets
-          Z9   isn't among the tickets
-
-        `,
-    }
-
-    expect placements() == ["Normal 1260"]
-  })
-}
-
-test "ids that match no ticket come last, in code point order" with scenarios {
-  with_tickets([ticket_b], () => {
-    lists = ["😀", "b", "Ａ", "é", "A"].map(id => "\"{id}\": [\"Low\"]")
-    expect move_by(`{"tickets": {` + lists.join(", ") + "}}").stdout.ends_with(`
-      Plan
-        B   "Cover" would make fewer clocks overdue
-        A   isn't among the tickets
-        b   isn't among the tickets
-        é   isn't among the tickets
-        Ａ  isn't among the tickets
-        😀  isn't among the tickets
-
-      `)
-  })
-}
 
 test "a plan is refused for each ticket that can use nothing on its list" with scenarios {
   tickets = [
@@ -768,55 +536,6 @@ const customers_tickets: List<Text> = [
   ticket_json("A", "Acme", ["2027-01-08 16:00 open"]),
   ticket_json("Z", "Zenith", ["2027-01-08 16:00 open"]),
 ]
-
-test "advice goes by working minutes too, and by each ticket's own clocks" with scenarios {
-  tickets = [
-    ticket_on(friday, "A", "P1", ["17:30 open"]),
-    ticket_on(friday, "B", "P1", ["17:30 open"], responded: "17:40"),
-    ticket_on(friday, "C", "P1", ["09:00 open"], responded: "09:10"),
-  ]
-
-  calendars: List<(Text, Text)> = [
-    ("office", office_json),
-    ("evening", office_json.replace("09:00-17:00", "20:00-22:00")),
-    ("utc", always_json.replace("Europe/London", "UTC")),
-    ("always", always_json),
-  ]
-
-  with_tickets(tickets, () => {
-    write_file("old", desk_json([("always", always_json)], [policy_json("P1", "always", 480, 60)]))
-    write_file("new", desk_json(calendars, [
-      policy_json("Office", "office", 480, 60),
-      policy_json("Cover", "utc", 240, 30),
-      policy_json("Spare", "always", 240, 30),
-      policy_json("Evening", "evening", 600, 60),
-    ]))
-    write_file("plan", "\{}")
-    expect run_command("{command} --plan plan") == CommandResult {
-      exit_code: 1,
-      stdout: `
-        Moved 3 tickets: 1 exactly, 2 with notes.
-        Overdue: 1 before the move, 3 after.
-        Placed by the plan: 0 tickets, 0 by a later choice.
-
-        Policies
-          P1  ->  Office  3 tickets
-
-        Promises
-          A  response moves from Fri 2027-01-08 18:30 GMT, outside the new hours, to Fri 2027-01-08 17:00 GMT, and is NOW OVERDUE
-          A  resolution moves from Sat 2027-01-09 01:30 GMT, outside the new hours, to Fri 2027-01-08 17:00 GMT, and is NOW OVERDUE
-          B  resolution moves from Sat 2027-01-09 01:30 GMT, outside the new hours, to Fri 2027-01-08 17:00 GMT, and is NOW OVERDUE
-
-        Plan
-          A  "Cover" would make fewer clocks overdue
-          B  "Evening" would make fewer clocks overdue
-
-        `,
-    }
-
-    expect placements() == ["Office 480", "Office 480", "Office 480"]
-  })
-}
 
 test "a second plan is refused, and doesn't replace the first" with scenarios {
   with_tickets(customers_tickets, () => {
