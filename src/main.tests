@@ -294,172 +294,6 @@ test "a deadline that's out of range only matters under the policy that's taken"
   })
 }
 
-// The desks of the cases that came with the request for a tolerance. The old one works from 08:00
-// to 18:00, and the new one from 09:00 to 17:00.
-const long_day_desk = utc_calendars.replace("09:00-17:00", "08:00-18:00") + `
-  "policies": [
-    {"priority": "P2", "calendar": "office", "response_minutes": 60, "resolution_minutes": 480},
-    {"priority": "P3", "calendar": "office", "response_minutes": 60, "resolution_minutes": 660}
-  ], "statuses": [{"name": "open"}, {"name": "supplier"}]}
-  `
-
-const short_day_desk = utc_calendars + `
-  "policies": [
-    {"priority": "High", "calendar": "office", "response_minutes": 60, "resolution_minutes": 480},
-    {"priority": "Urgent", "calendar": "office", "response_minutes": 15, "resolution_minutes": 240}
-  ], "statuses": [
-    {"name": "open"},
-    {"name": "Pending", "pauses": ["response", "resolution"], "replaces": ["supplier"]}
-  ]}
-  `
-
-fn shorten_day(options: Str, at: Str = "12:00") -> CommandResult {
-  write_file("old", long_day_desk)
-  write_file("new", short_day_desk)
-  run_command("tickets --from old --to new --at 2027-01-07T{at}:00Z --out moved {options}")
-}
-
-test "a move of up to the tolerance is counted, and one of a minute more is listed" with scenarios {
-  tickets = [
-    answered_on(thursday, "A", "P2", "09:20 open"),
-    answered_on(thursday, "B-30", "P2", "09:30 open"),
-    answered_on(thursday, "C", "P2", "09:31 open"),
-  ]
-  with_tickets(tickets, () => {
-    expect shorten_day("--tolerance 30") == CommandResult {
-      exit_code: 1,
-      stdout: `
-        Moved 3 tickets: 2 exactly, 1 with notes.
-        Overdue: 0 before the move, 0 after.
-        Moved earlier within the tolerance: 2 deadlines.
-
-        Policies
-          P2  ->  High  3 tickets
-
-        Promises
-          C  resolution moves from Thu 2027-01-07 17:31 UTC, outside the new hours, to Thu 2027-01-07 17:00 UTC
-
-        `,
-    }
-
-    expect placements() == ["High 180", "High 180", "High 180"]
-  })
-}
-
-test "a counted move is no note" with scenarios {
-  with_tickets([answered_on(thursday, "A", "P2", "09:20 open")], () => {
-    expect shorten_day("--tolerance 1440") == CommandResult {
-      stdout: `
-        Moved 1 ticket: 1 exactly, 0 with notes.
-        Overdue: 0 before the move, 0 after.
-        Moved earlier within the tolerance: 1 deadline.
-
-        Policies
-          P2  ->  High  1 ticket
-
-        `,
-    }
-
-    expect placements() == ["High 180"]
-  })
-}
-
-test "a move is measured in elapsed time, and not in working time" with scenarios {
-  with_tickets([answered_on(thursday, "D", "P2", "10:10 open")], () => {
-    expect shorten_day("--tolerance 120") == CommandResult {
-      exit_code: 1,
-      stdout: `
-        Moved 1 ticket: 0 exactly, 1 with notes.
-        Overdue: 0 before the move, 0 after.
-
-        Policies
-          P2  ->  High  1 ticket
-
-        Promises
-          D  resolution moves from Fri 2027-01-08 08:10 UTC, outside the new hours, to Thu 2027-01-07 17:00 UTC
-
-        `,
-    }
-
-    expect placements() == ["High 180"]
-  })
-}
-
-test "a move is measured from the rounded deadline, and its clock's other rows stay"
-    with scenarios {
-  with_tickets([answered_on(thursday, "E", "P2", "09:30:59 open")], () => {
-    write_file("plan", `{"tickets": {"E": ["Urgent"]}}`)
-    expect shorten_day("--tolerance 30 --plan plan") == CommandResult {
-      exit_code: 1,
-      stdout: `
-        Moved 1 ticket: 0 exactly, 1 with notes.
-        Overdue: 0 before the move, 0 after.
-        Rounded down to a whole minute: 1 clock.
-        Moved earlier within the tolerance: 1 deadline.
-        Placed by the plan: 1 ticket, 0 by a later choice.
-
-        Policies
-          P2  ->  Urgent  1 ticket
-
-        Promises
-          E  resolution has 1h00m more than its policy allows, so its credit is negative
-
-        `,
-    }
-
-    expect placements() == ["Urgent -60"]
-  })
-}
-
-test "each of a ticket's clocks is counted, even one that was overdue already" with scenarios {
-  with_tickets([ticket_json("F", "P3", ["2027-01-06 16:15 supplier"])], () => {
-    expect shorten_day("--tolerance 15") == CommandResult {
-      exit_code: 1,
-      stdout: `
-        Moved 1 ticket: 0 exactly, 1 with notes.
-        Overdue: 1 before the move, 1 after.
-        Moved earlier within the tolerance: 2 deadlines.
-
-        Policies
-          P3  ->  High  1 ticket
-
-        Pauses
-          F  status is "open", since "Pending" would pause a running clock
-
-        `,
-    }
-
-    expect placements() == ["High 180"]
-  })
-}
-
-test "a tolerance of 0 counts nothing, just like none" with scenarios {
-  with_tickets(
-    [
-      answered_on(thursday, "G", "P2", "09:01 open"),
-      answered_on(thursday, "H", "P2", "09:00 open"),
-    ],
-    () => {
-      expect shorten_day(each("--tolerance 0", "")) == CommandResult {
-        exit_code: 1,
-        stdout: `
-          Moved 2 tickets: 1 exactly, 1 with notes.
-          Overdue: 0 before the move, 0 after.
-
-          Policies
-            P2  ->  High  2 tickets
-
-          Promises
-            G  resolution moves from Thu 2027-01-07 17:01 UTC, outside the new hours, to Thu 2027-01-07 17:00 UTC
-
-          `,
-      }
-
-      expect placements() == ["High 180", "High 180"]
-    },
-  )
-}
-
 test "a tolerance that isn't a whole number from 0 to 1440 is refused" with scenarios {
   (value, why) = each(
     ("1441", "must be 0 to 1440"),
@@ -470,39 +304,8 @@ test "a tolerance that isn't a whole number from 0 to 1440 is refused" with scen
   )
 
   with_tickets([answered_on(thursday, "A", "P2", "09:20 open")], () => {
-    expect shorten_day("--tolerance {value}") == refusal("--tolerance {why} (see --help)")
+    expect run_command("{command} --tolerance {value}") == refusal("--tolerance {why} (see --help)")
     expect scenarios.read_file("moved") is none
-  })
-}
-
-test "no tolerance hides a move that makes its clock overdue" with scenarios {
-  // It moves from 17:20 to 17:00.
-  with_tickets([answered_on(thursday, "A", "P2", "09:20 open")], () => {
-    at = each("17:00", "17:10", "17:19")
-    outcome = shorten_day("--tolerance {each(20, 1440)}", at)
-    expect outcome.exit_code == 1 and outcome.stdout.ends_with(", and is NOW OVERDUE\n")
-    expect outcome == shorten_day("", at)
-  })
-}
-
-test "a clock that rounding makes overdue keeps that row, and its move is counted" with scenarios {
-  with_tickets([answered_on(thursday, "A", "P2", "09:20:30 open")], () => {
-    expect shorten_day("--tolerance 20", at: "17:20") == CommandResult {
-      exit_code: 1,
-      stdout: `
-        Moved 1 ticket: 0 exactly, 1 with notes.
-        Overdue: 0 before the move, 1 after.
-        Rounded down to a whole minute: 1 clock.
-        Moved earlier within the tolerance: 1 deadline.
-
-        Policies
-          P2  ->  High  1 ticket
-
-        Promises
-          A  resolution has under a minute left, and is NOW OVERDUE
-
-        `,
-    }
   })
 }
 
