@@ -62,7 +62,7 @@ pub const old_desk_json = "\{" + calendars_json + `
 pub fn old_desk() -> Desk { read_desk(old_desk_json) }
 
 // Urgent and Normal are P1 and P2 with each other's calendars, and "vendor" now pauses the clocks.
-pub const new_desk_json = "\{" + calendars_json + `
+const new_desk_json = "\{" + calendars_json + `
   , "policies": [
     {"priority": "Urgent", "calendar": "office", "response_minutes": 30, "resolution_minutes": 240},
     {"priority": "Normal", "calendar": "always", "response_minutes": 90, "resolution_minutes": 600}
