@@ -8,7 +8,7 @@ import ../samples {
   answered_on, friday, new_desk, office_json, old_desk, thursday, ticket_json, ticket_on,
   with_details,
 }
-import ./desks { five_policy_desk, open_status, policy, two_policy_desk, with_policy }
+import ./desks { five_policy_desk, office_desk, open_status, policy, two_policy_desk, with_policy }
 
 const command = command_at(friday, "18:00")
 
@@ -76,6 +76,23 @@ test "files that can't be used" with scenarios {
     policies: Policies = [urgent, policy("Urgent", "always", response: 90, resolution: 600)]
     write_file("new", json.encode(Desk { ..new_desk(), policies }))
     expect run_command(command) == refusal(`the new desk: "Urgent" has more than one policy`)
+  })
+}
+
+test "an --out that's the tickets changes no file" with scenarios {
+  from = office_desk(response: 60, resolution: 480)
+  to = office_desk(response: none, resolution: 480)
+  tickets = [
+    ticket_on(friday, "A", "P1", ["15:00 open"]),
+    ticket_on(friday, "B", "P1", ["16:00 open", "16:20 waiting"]),
+  ]
+
+  with_inputs(from, to, tickets, () => {
+    names = ["tickets", "old", "new", "moved"]
+    before = names.map(name => scenarios.read_file(name))
+    expect run_command(command.replace("--out moved", "--out tickets"))
+      == refusal("--out is one of the inputs")
+    expect names.map(name => scenarios.read_file(name)) == before
   })
 }
 

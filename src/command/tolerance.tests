@@ -2,8 +2,8 @@
 import server/scenarios { CommandResult }
 import ../desk { Desk, Status }
 import ../main { move_at, placements, with_inputs }
-import ../samples { answered_on, thursday, ticket_json }
-import ./desks { open_status, policy, utc_desk }
+import ../samples { answered_on, friday, office, thursday, ticket_json, ticket_on }
+import ./desks { office_desk, open_status, policy, utc_desk }
 
 const long_day_desk = Desk {
   ..utc_desk(
@@ -206,6 +206,36 @@ test "no tolerance hides a move that makes its clock overdue" with scenarios {
       expect outcome == move_at(thursday, at)
     },
   )
+}
+
+test "of two small moves to closing time, only the one that passes the cutover is listed"
+    with scenarios {
+  from = office_desk(response: none, resolution: 480, hours: office("08:00-18:00"))
+  to = office_desk(response: none, resolution: 480, hours: office("09:00-17:00"))
+  tickets = [
+    ticket_on(friday, "A", "P1", ["09:20 open"]),
+    ticket_on(friday, "B", "P1", ["09:05 open"]),
+  ]
+
+  with_inputs(from, to, tickets, () => {
+    expect move_at(friday, "17:10", tolerance: 30) == CommandResult {
+      exit_code: 1,
+      stdout: `
+        Moved 2 tickets: 1 exactly, 1 with notes.
+        Overdue: 1 before the move, 2 after.
+        Moved earlier within the tolerance: 1 deadline.
+
+        Policies
+          P1  ->  P1  2 tickets
+
+        Promises
+          A  resolution moves from Fri 2027-01-08 17:20 GMT, outside the new hours, to Fri 2027-01-08 17:00 GMT, and is NOW OVERDUE
+
+        `,
+    }
+
+    expect placements() == ["P1 480", "P1 480"]
+  })
 }
 
 test "a clock that rounding makes overdue keeps that row, and its move is counted" with scenarios {
