@@ -121,3 +121,20 @@ pub fn Desk.has_priority(self, name: Str) -> Bool {
 pub fn Desk.calendar_of(self, policy: Policy) -> read Calendar {
   @calendars.get(policy.calendar) else panic("read_desk checks that a policy's calendar exists")
 }
+
+// A ticket that's still owed a response can only use a policy that has a response clock, if any
+// has, since its deadline would otherwise be lost.
+pub spec fn is_usable(policy: Policy, desk: Desk, is_owed_response: Bool) -> Bool {
+  not is_owed_response
+    or policy.response_minutes is not none
+    or every other in desk.policies { other.response_minutes is none }
+}
+
+pub fn usable_policies(desk: Desk, is_owed_response: Bool) -> Policies {
+  claim every policy: Policy {
+    result.has(policy) == (desk.policies.has(policy) and is_usable(policy, desk, is_owed_response))
+  }
+
+  timed = desk.policies.filter(policy => policy.response_minutes is not none)
+  if is_owed_response and not timed.is_empty() { timed } else { desk.policies }
+}

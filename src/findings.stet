@@ -1,10 +1,10 @@
 // Finds what a move couldn't carry over as it was.
-import ./desk { ClockKind, Desk }
+import ./desk { ClockKind, Desk, is_usable, usable_policies }
 import ./minutes { Minute, minutes_per_day }
 import ./moving { MovedClock, MovedTicket }
 import ./new_clock { credit_settles_deadline }
-import ./placement { counterpart, is_usable, usable_policies }
 import ./plan { Plan }
+import ./status_choice { counterpart }
 
 pub type Finding =
   | clock(ClockKind, ClockChange)

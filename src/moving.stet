@@ -1,13 +1,14 @@
 // Moves one ticket: reads its old clocks, places it on the new desk and carries the clocks over.
-import ./desk { ClockKind, Desk, Policy, Status }
+import ./advice { better_policy, is_right_advice }
+import ./closeness { closest_policy, is_closest }
+import ./desk { ClockKind, Desk, Policy, Status, is_usable }
+import ./forecast { Clocks, is_made_overdue, made_overdue }
 import ./minutes { Minute }
 import ./new_clock { NewClock, Terms, carry }
 import ./old_clock { ExactClock, OldClock, read_clocks, used_by }
-import ./placement {
-  Clocks, better_policy, choose_listed, choose_policy, choose_status, closest_policy, counterpart,
-  is_best_listed, is_closest, is_made_overdue, is_right_advice, is_usable, made_overdue,
-}
+import ./placement { choose_listed, choose_policy, is_best_listed }
 import ./plan { Plan }
+import ./status_choice { choose_status, counterpart }
 import ./survey { Survey }
 import ./ticket { Ticket }
 

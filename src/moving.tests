@@ -5,8 +5,8 @@ import time
 import ./calendar { Calendar, Hours, Shift }
 import ./desk { Policies }
 import ./findings { Finding, findings }
+import ./forecast { count_made_overdue }
 import ./minutes { moment_of, timestamp_of }
-import ./placement { count_made_overdue }
 import ./plan { InvalidPlan, read_plan }
 import ./samples { at, move_alone, ticket_json }
 import ./ticket { read_tickets }

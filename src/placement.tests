@@ -1,4 +1,6 @@
 import json
+import ./calendar { Calendar }
+import ./desk { Policies, Status }
 import ./samples { always_json, cutover, office, office_json }
 
 fn policy(priority: Str, response: Int?, resolution: Int) -> Policy {
@@ -89,27 +91,6 @@ test "of policies with the same targets, the one with the nearest hours is chose
 
   // They're listed in reverse, so the second wins its tie with the first.
   expect choose_on(desk, policy("old", 60, 480), is_owed_response).priority == "{max(nearest, 1)}"
-}
-
-fn status_for(name: Str, must_run: [ClockKind]) -> Text {
-  statuses: Statuses = [
-    Status { name: "pending", pauses: [:resolution], replaces: ["waiting"] },
-    Status { name: "open" },
-    Status { name: "waiting" },
-    Status { name: "review" },
-  ]
-
-  choose_status(Status { name }, statuses, must_run).name
-}
-
-test "a status goes to the one that replaces it, or else keeps its name" {
-  expect status_for("waiting", [:response]) == "pending"
-  expect status_for("review", [:response, :resolution]) == "review"
-}
-
-test "a status that's missing, or would pause a running clock, gives way to one that runs" {
-  expect status_for("parked", []) == "open"
-  expect status_for("waiting", [:response, :resolution]) == "open"
 }
 
 // With so few targets, policies often tie.

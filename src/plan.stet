@@ -1,13 +1,15 @@
 // Reads a plan, which says where tickets may go, and checks it against the desks and the tickets.
 import json { Json }
-import ./desk { Desk, has_no_repeats }
-import ./placement { Choices, is_usable, usable_policies }
+import ./desk { Desk, has_no_repeats, is_usable, usable_policies }
 import ./ticket { Ticket }
 
 pub data Plan {
   priorities: Map<Text, Choices> = Map(),  // By the old desk's priority.
   tickets: Map<Text, Choices> = Map(),     // By id.
 }
+
+// The new priorities that a ticket may take, best first.
+pub type Choices = List<Text> where it.size > 0, "can't be empty"
 
 Plan is Json
 

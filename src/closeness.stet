@@ -1,0 +1,88 @@
+// Finds the new policy that's closest to an old one.
+import ./calendar { Calendar }
+import ./desk { Desk, Policies, Policy }
+import ./survey { Survey }
+
+// How far a new policy's targets are from an old one's. The parts are compared in order, and the
+// last settles a tie in favor of the stricter policy.
+fn distance(from: Policy, to: Policy) -> (Int, Bool, Int, Int) {
+  resolution_gap = (from.resolution_minutes - to.resolution_minutes).abs()
+  (has_other_clocks, response_gap) = match (from.response_minutes, to.response_minutes) {
+    (some(before), some(after)) => (false, (before - after).abs())
+    (none, none) => (false, 0)
+    else => (true, 0)
+  }
+
+  (resolution_gap, has_other_clocks, response_gap, to.resolution_minutes)
+}
+
+// How far a new policy is from an old one: by its targets, then its working minutes, then its name.
+spec fn remoteness(
+  policy: Policy,
+  old_policy: Policy,
+  old_calendar: Calendar,
+  desk: Desk,
+  cutover: Int,
+) -> ((Int, Bool, Int, Int), Int, Bool) {
+  apart = desk.calendars.get(policy.calendar)?.count_apart(old_calendar, cutover) else 0
+  (distance(old_policy, policy), apart, policy.priority != old_policy.priority)
+}
+
+// The closest of these policies is the first of those that are least remote.
+pub spec fn is_closest(
+  policy: Policy,
+  policies: [Policy],
+  old_policy: Policy,
+  old_calendar: Calendar,
+  desk: Desk,
+  cutover: Int,
+) -> Bool {
+  place = policies.find(policy) else return false
+  every other_place, other in policies {
+    (remoteness(policy, old_policy, old_calendar, desk, cutover), place)
+      <= (remoteness(other, old_policy, old_calendar, desk, cutover), other_place)
+  }
+}
+
+pub fn places_in(policies: [Policy]) -> List<Int> {
+  claim result.size == policies.size
+  claim every place, _ in policies { result[place] == place }
+
+  List.filled_by(policies.size, place => place)
+}
+
+pub fn closest_policy(old_policy: Policy, edit survey: Survey) -> Policy {
+  desk = survey.new_desk
+  closest_of(desk.policies, old_policy, edit survey)
+}
+
+// Among the policies with the nearest targets, the closest is the one with the nearest hours.
+pub fn closest_of(policies: Policies, old_policy: Policy, edit survey: Survey) -> Policy {
+  spec desk = (old survey).new_desk
+  spec cutover = (old survey).cutover
+  claim policies.has(result)
+  claim every policy in policies { distance(old_policy, result) <= distance(old_policy, policy) }
+  claim if survey.old_desk.calendars.get(old_policy.calendar) is some(old_calendar) {
+    is_closest(result, policies, old_policy, old_calendar, desk, cutover)
+      and every policy in policies {
+        if desk.promises_the_same(policy, old_policy, old_calendar, cutover) {
+          desk.promises_the_same(result, old_policy, old_calendar, cutover)
+        }
+      }
+  }
+
+  nearest = policies.min_by(policy => distance(old_policy, policy)) else panic("there's a policy")
+  tied = policies.filter(policy => distance(old_policy, policy) == distance(old_policy, nearest))
+  if tied.size == 1 { return nearest }  // Comparing hours is slow.
+  gaps = tied.map(policy => survey.minutes_apart(old_policy, policy))
+  best = places_in(tied).min_by(place => (gaps[place], tied[place].priority != old_policy.priority))
+    else panic("the nearest ties with itself")
+  spec old_calendar = survey.old_desk.calendars[old_policy.calendar]
+  prove every place, policy in tied {
+    remoteness(policy, old_policy, old_calendar, desk, cutover)
+      == (distance(old_policy, nearest), gaps[place], policy.priority != old_policy.priority)
+  }
+
+  prove is_closest(tied[best], tied, old_policy, old_calendar, desk, cutover)
+  tied[best]
+}
