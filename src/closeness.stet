@@ -1,7 +1,7 @@
 // Finds the new policy that's closest to an old one.
 import ./calendar { Calendar }
-import ./desk { Desk, Policies, Policy }
-import ./survey { Survey }
+import ./desk { Policies, Policy }
+import ./survey { Destination, Survey }
 
 // How far a new policy's targets are from an old one's. The parts are compared in order, and the
 // last settles a tie in favor of the stricter policy.
@@ -21,10 +21,9 @@ spec fn remoteness(
   policy: Policy,
   old_policy: Policy,
   old_calendar: Calendar,
-  desk: Desk,
-  cutover: Int,
+  to: Destination,
 ) -> ((Int, Bool, Int, Int), Int, Bool) {
-  apart = desk.calendars.get(policy.calendar)?.count_apart(old_calendar, cutover) else 0
+  apart = to.desk.calendars.get(policy.calendar)?.count_apart(old_calendar, to.cutover) else 0
   (distance(old_policy, policy), apart, policy.priority != old_policy.priority)
 }
 
@@ -34,13 +33,12 @@ pub spec fn is_closest(
   policies: [Policy],
   old_policy: Policy,
   old_calendar: Calendar,
-  desk: Desk,
-  cutover: Int,
+  to: Destination,
 ) -> Bool {
   place = policies.find(policy) else return false
   every other_place, other in policies {
-    (remoteness(policy, old_policy, old_calendar, desk, cutover), place)
-      <= (remoteness(other, old_policy, old_calendar, desk, cutover), other_place)
+    (remoteness(policy, old_policy, old_calendar, to), place)
+      <= (remoteness(other, old_policy, old_calendar, to), other_place)
   }
 }
 
@@ -58,17 +56,15 @@ pub fn closest_policy(old_policy: Policy, edit survey: Survey) -> Policy {
 
 // Among the policies with the nearest targets, the closest is the one with the nearest hours.
 pub fn closest_of(policies: Policies, old_policy: Policy, edit survey: Survey) -> Policy {
-  spec desk = (old survey).new_desk
-  spec cutover = (old survey).cutover
+  spec to = (old survey).destination()
   claim policies.has(result)
   claim every policy in policies { distance(old_policy, result) <= distance(old_policy, policy) }
   claim if survey.old_desk.calendars.get(old_policy.calendar) is some(old_calendar) {
-    is_closest(result, policies, old_policy, old_calendar, desk, cutover)
-      and every policy in policies {
-        if desk.promises_the_same(policy, old_policy, old_calendar, cutover) {
-          desk.promises_the_same(result, old_policy, old_calendar, cutover)
-        }
+    is_closest(result, policies, old_policy, old_calendar, to) and every policy in policies {
+      if to.desk.promises_the_same(policy, old_policy, old_calendar, to.cutover) {
+        to.desk.promises_the_same(result, old_policy, old_calendar, to.cutover)
       }
+    }
   }
 
   nearest = policies.min_by(policy => distance(old_policy, policy)) else panic("there's a policy")
@@ -79,10 +75,10 @@ pub fn closest_of(policies: Policies, old_policy: Policy, edit survey: Survey) -
     else panic("the nearest ties with itself")
   spec old_calendar = survey.old_desk.calendars[old_policy.calendar]
   prove every place, policy in tied {
-    remoteness(policy, old_policy, old_calendar, desk, cutover)
+    remoteness(policy, old_policy, old_calendar, to)
       == (distance(old_policy, nearest), gaps[place], policy.priority != old_policy.priority)
   }
 
-  prove is_closest(tied[best], tied, old_policy, old_calendar, desk, cutover)
+  prove is_closest(tied[best], tied, old_policy, old_calendar, to)
   tied[best]
 }

@@ -2,14 +2,14 @@
 import ./advice { better_policy, is_right_advice }
 import ./closeness { closest_policy, is_closest }
 import ./desk { ClockKind, Desk, Policy, Status, is_usable }
-import ./forecast { Clocks, is_made_overdue, made_overdue }
+import ./forecast { is_made_overdue, made_overdue }
 import ./minutes { Minute }
 import ./new_clock { NewClock, Terms, carry }
-import ./old_clock { ExactClock, OldClock, read_clocks, used_by }
+import ./old_clock { Clocks, ExactClock, OldClock, read_clocks, used_by }
 import ./placement { choose_listed, choose_policy, is_best_listed }
 import ./plan { Plan }
 import ./status_choice { choose_status, counterpart }
-import ./survey { Survey }
+import ./survey { Destination, Survey }
 import ./ticket { Ticket }
 
 // `exact` is the clock on the old desk, and `before` is that clock once it's rounded.
@@ -71,7 +71,7 @@ pub spec fn MovedTicket.is_move_of(self, ticket: Ticket, old_desk: Desk, new_des
     and old_desk.calendars.get(ticket.policy.calendar) is some(old_calendar)
     and new_desk.calendars.get(@policy.calendar) is some(new_calendar)
     and (if @first_choice is :closest(first) {
-      is_closest(first, new_desk.policies, ticket.policy, old_calendar, new_desk, ticket.cutover())
+      is_closest(first, new_desk.policies, ticket.policy, old_calendar, @destination(new_desk))
     })
     and every kind: ClockKind {
       clock = @clock(kind)
@@ -86,18 +86,22 @@ pub spec fn MovedTicket.is_move_of(self, ticket: Ticket, old_desk: Desk, new_des
     }
 }
 
-pub spec fn MovedTicket.old_clocks(self) -> Clocks { (@response.exact, @resolution.exact) }
+pub spec fn MovedTicket.old_clocks(self) -> Clocks {
+  Clocks { response: @response.exact, resolution: @resolution.exact }
+}
+
+pub spec fn MovedTicket.destination(self, new_desk: Desk) -> Destination {
+  Destination { desk: new_desk, cutover: @ticket.cutover() }
+}
 
 // The ticket is placed by its list if it has one, and has advice only if there's a plan.
 pub spec fn MovedTicket.follows(self, plan: Plan?, new_desk: Desk) -> Bool {
   given = plan else return @first_choice is :closest(_) and @advice is none
-  (clocks, cutover, is_owed) = (@old_clocks(), @ticket.cutover(), @ticket.is_owed_response())
-  is_right_advice(@advice, @policy, clocks, new_desk, cutover, is_owed)
-    and match given.list_for(@ticket) {
-      some(list) => @first_choice == :listed(list[0])
-        and is_best_listed(@policy, list, clocks, new_desk, cutover, is_owed)
-      none => @first_choice is :closest(_)
-    }
+  (clocks, to) = (@old_clocks(), @destination(new_desk))
+  is_right_advice(@advice, @policy, clocks, to) and match given.list_for(@ticket) {
+    some(list) => @first_choice == :listed(list[0]) and is_best_listed(@policy, list, clocks, to)
+    none => @first_choice is :closest(_)
+  }
 }
 
 // Counts the clocks that weren't overdue on the old desk, and are on the new one.
@@ -111,7 +115,7 @@ pub spec fn MovedTicket.clocks_lost(self) -> Int {
 pub proof fn count_comes_true(moved: MovedTicket, old_desk: Desk, new_desk: Desk) {
   require moved.is_move_of(moved.ticket, old_desk, new_desk)
   claim moved.clocks_lost()
-    == made_overdue(moved.old_clocks(), moved.policy, new_desk, moved.ticket.cutover())
+    == made_overdue(moved.old_clocks(), moved.policy, moved.destination(new_desk))
 
   forecast_comes_true(moved, old_desk, new_desk, :response)
   forecast_comes_true(moved, old_desk, new_desk, :resolution)
@@ -123,7 +127,7 @@ proof fn forecast_comes_true(moved: MovedTicket, old_desk: Desk, new_desk: Desk,
   spec clock = moved.clock(kind)
   spec cutover = moved.ticket.cutover()
   claim (clock.is_overdue(cutover) and not clock.exact.is_overdue(cutover))
-    == is_made_overdue(clock.exact, kind, moved.policy, new_desk, cutover)
+    == is_made_overdue(clock.exact, kind, moved.policy, moved.destination(new_desk))
 
   calendar = new_desk.calendars[moved.policy.calendar]
   if clock.before is :running(promised) and clock.after is :running(_, due) {
@@ -303,15 +307,12 @@ pub fn move_ticket(ticket: Ticket, edit survey: Survey, plan: Plan?) -> MovedTic
   }
 
   cutover = ticket.cutover()
-  (exact_response, exact_resolution) =
-    read_clocks(ticket, survey.old_desk.calendar_of(ticket.policy))
-  (response, resolution) = (exact_response.rounded(), exact_resolution.rounded())
+  clocks = read_clocks(ticket, survey.old_desk.calendar_of(ticket.policy))
+  (response, resolution) = (clocks.response.rounded(), clocks.resolution.rounded())
 
-  clocks = (exact_response, exact_resolution)
   is_owed_response = ticket.is_owed_response()
   (policy, first_choice) = match plan?.list_for(ticket) {
-    some(list) =>
-      (choose_listed(list, clocks, edit survey, is_owed_response), FirstChoice.listed(list[0]))
+    some(list) => (choose_listed(list, clocks, edit survey), FirstChoice.listed(list[0]))
     none => (
       choose_policy(ticket.policy, edit survey, is_owed_response),
       FirstChoice.closest(closest_policy(ticket.policy, edit survey)),
@@ -321,7 +322,7 @@ pub fn move_ticket(ticket: Ticket, edit survey: Survey, plan: Plan?) -> MovedTic
   advice = if plan is none {
     none
   } else {
-    better_policy(policy, clocks, ticket.policy, edit survey, is_owed_response)
+    better_policy(policy, clocks, ticket.policy, edit survey)
   }
 
   var must_run = List<ClockKind>()
@@ -338,8 +339,8 @@ pub fn move_ticket(ticket: Ticket, edit survey: Survey, plan: Plan?) -> MovedTic
     first_choice,
     advice,
     status,
-    response: MovedClock { exact: exact_response, before: response, after: new_response },
-    resolution: MovedClock { exact: exact_resolution, before: resolution, after: new_resolution },
+    response: MovedClock { exact: clocks.response, before: response, after: new_response },
+    resolution: MovedClock { exact: clocks.resolution, before: resolution, after: new_resolution },
   }
 }
 

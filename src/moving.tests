@@ -264,7 +264,7 @@ test "the clocks that a move makes overdue can be counted without making it" (
   to: Setup,
 ) {
   moved = move_alone(life.ticket(from.desk()), from.desk(), to.desk())
-  clocks = (moved.response.exact, moved.resolution.exact)
+  clocks = Clocks { response: moved.response.exact, resolution: moved.resolution.exact }
   (old_desk, new_desk) = (from.desk(), to.desk())
   var survey = Survey(old_desk, new_desk, life.cutover())
   expect count_made_overdue(clocks, moved.policy, edit survey) == moved.newly_overdue()

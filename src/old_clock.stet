@@ -12,6 +12,11 @@ pub type ExactClock =
   | running(deadline: Second)
   | paused(seconds_left: Int)
 
+// Where a ticket's two clocks stand on the old desk.
+pub data Clocks { response: ExactClock, resolution: ExactClock }
+
+pub fn Clocks.is_owed_response(self) -> Bool { @response is :running(_) | :paused(_) }
+
 // The same clock in whole minutes, which is what's carried to the new desk.
 pub type OldClock =
   | absent
@@ -139,23 +144,22 @@ spec fn never_runs_out(ticket: Ticket, kind: ClockKind, calendar: Calendar) -> B
     and used_by(ticket, kind, calendar, end_of_time * 60 - 1) < target * 60
 }
 
-// Returns the response clock, and then the resolution clock.
-pub fn read_clocks(ticket: Ticket, calendar: Calendar) -> (ExactClock, ExactClock) {
+pub fn read_clocks(ticket: Ticket, calendar: Calendar) -> Clocks {
   claim fails
     == (never_runs_out(ticket, :response, calendar)
       or never_runs_out(ticket, :resolution, calendar))
   claim if succeeds {
-    result.0.is_read_from(ticket, :response, calendar)
-      and result.1.is_read_from(ticket, :resolution, calendar)
+    result.response.is_read_from(ticket, :response, calendar)
+      and result.resolution.is_read_from(ticket, :resolution, calendar)
   }
 
   longest = max(ticket.policy.resolution_minutes, ticket.policy.response_minutes else 0)
   timetable =
     calendar.timetable(ticket.opened().floor_div(60), ticket.cutover(), before: 0, after: longest)
-  (
-    read_clock(ticket, :response, timetable, proof_only(calendar)),
-    read_clock(ticket, :resolution, timetable, proof_only(calendar)),
-  )
+  Clocks {
+    response: read_clock(ticket, :response, timetable, proof_only(calendar)),
+    resolution: read_clock(ticket, :resolution, timetable, proof_only(calendar)),
+  }
 }
 
 fn read_clock(

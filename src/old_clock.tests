@@ -3,7 +3,7 @@ import ./samples { at, cutover, office, old_desk, read_at_cutover, ticket_json }
 // P2 has an hour for the response and eight for the resolution, in office hours.
 fn clock(kind: ClockKind, history: [Str], responded: Str? = none) -> OldClock {
   ticket = read_at_cutover([ticket_json("A", "P2", history, responded)], old_desk())[0]
-  (response, resolution) = read_clocks(ticket, office())
+  Clocks { response, resolution } = read_clocks(ticket, office())
   if kind == :response { response.rounded() } else { resolution.rounded() }
 }
 

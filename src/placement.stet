@@ -1,9 +1,10 @@
 // Chooses a ticket's policy on the new desk.
 import ./closeness { closest_of, closest_policy, places_in }
-import ./desk { Desk, Policy, is_usable, usable_policies }
-import ./forecast { Clocks, count_for_each, made_overdue }
+import ./desk { Policy, is_usable, usable_policies }
+import ./forecast { count_for_each, made_overdue }
+import ./old_clock { Clocks }
 import ./plan { Choices }
-import ./survey { Survey }
+import ./survey { Destination, Survey }
 
 // A ticket with no list takes the closest policy that it can use.
 pub fn choose_policy(old_policy: Policy, edit survey: Survey, is_owed_response: Bool) -> Policy {
@@ -27,36 +28,24 @@ pub fn choose_policy(old_policy: Policy, edit survey: Survey, is_owed_response: 
 
 // A ticket with a list takes the usable entry that makes the fewest of its clocks overdue, and the
 // first of those.
-pub spec fn is_best_listed(
-  policy: Policy,
-  list: Choices,
-  clocks: Clocks,
-  desk: Desk,
-  cutover: Int,
-  is_owed_response: Bool,
-) -> Bool {
+pub spec fn is_best_listed(policy: Policy, list: Choices, clocks: Clocks, to: Destination) -> Bool {
   place = list.find(policy.priority) else return false
-  lost = made_overdue(clocks, policy, desk, cutover)
-  desk.policies.has(policy)
-    and is_usable(policy, desk, is_owed_response)
-    and every other in desk.policies {
+  lost = made_overdue(clocks, policy, to)
+  to.desk.policies.has(policy)
+    and is_usable(policy, to.desk, clocks.is_owed_response())
+    and every other in to.desk.policies {
       if list.find(other.priority) is some(other_place)
-          and is_usable(other, desk, is_owed_response) {
-        lost < made_overdue(clocks, other, desk, cutover)
-          or (lost == made_overdue(clocks, other, desk, cutover) and place <= other_place)
+          and is_usable(other, to.desk, clocks.is_owed_response()) {
+        lost < made_overdue(clocks, other, to)
+          or (lost == made_overdue(clocks, other, to) and place <= other_place)
       }
     }
 }
 
-pub fn choose_listed(
-  list: Choices,
-  clocks: Clocks,
-  edit survey: Survey,
-  is_owed_response: Bool,
-) -> Policy {
-  claim is_best_listed(result, list, clocks, survey.new_desk, survey.cutover, is_owed_response)
+pub fn choose_listed(list: Choices, clocks: Clocks, edit survey: Survey) -> Policy {
+  claim is_best_listed(result, list, clocks, survey.destination())
 
-  usable = usable_policies(survey.new_desk, is_owed_response)
+  usable = usable_policies(survey.new_desk, clocks.is_owed_response())
   listed = usable.filter(policy => list.has(policy.priority))
   lost = count_for_each(listed, clocks, edit survey)
   best = places_in(listed).min_by(at => {

@@ -1,6 +1,6 @@
 import json
 import ./calendar { Calendar }
-import ./desk { Policies, Status }
+import ./desk { Desk, Policies, Status }
 import ./samples { always_json, cutover, office, office_json }
 
 fn policy(priority: Str, response: Int?, resolution: Int) -> Policy {

@@ -44,6 +44,14 @@ pub fn Survey.new(old_desk: Desk, new_desk: Desk, cutover: Minute) -> Survey {
   Survey { old_desk, new_desk, cutover }
 }
 
+// The desk that tickets move to, and when. The rules for choosing a policy speak of this and not of
+// a Survey, so that they can't depend on what one has kept.
+pub spec data Destination { desk: Desk, cutover: Int }
+
+pub spec fn Survey.destination(self) -> Destination {
+  Destination { desk: @new_desk, cutover: @cutover }
+}
+
 // Whether a new policy has a working minute from the cutover up to but not including `end`.
 pub fn Survey.works_before(edit self, policy: Policy, end: Minute) -> Bool {
   claim @new_desk.calendars.get(policy.calendar) is some(calendar)
