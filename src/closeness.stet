@@ -49,11 +49,6 @@ pub fn places_in(policies: [Policy]) -> List<Int> {
   List.filled_by(policies.size, place => place)
 }
 
-pub fn closest_policy(old_policy: Policy, edit survey: Survey) -> Policy {
-  desk = survey.new_desk
-  closest_of(desk.policies, old_policy, edit survey)
-}
-
 // Among the policies with the nearest targets, the closest is the one with the nearest hours.
 pub fn closest_of(policies: Policies, old_policy: Policy, edit survey: Survey) -> Policy {
   spec to = (old survey).destination()

@@ -1,12 +1,12 @@
 // Moves one ticket: reads its old clocks, places it on the new desk and carries the clocks over.
-import ./advice { better_policy, is_right_advice }
-import ./closeness { closest_policy, is_closest }
+import ./advice { is_right_advice }
+import ./closeness { is_closest }
 import ./desk { ClockKind, Desk, Policy, Status, is_usable }
 import ./forecast { is_made_overdue, made_overdue }
 import ./minutes { Minute }
 import ./new_clock { NewClock, Terms, carry }
 import ./old_clock { Clocks, ExactClock, OldClock, read_clocks, used_by }
-import ./placement { choose_listed, choose_policy, is_best_listed }
+import ./placement { FirstChoice, Placement, is_best_listed, place_ticket }
 import ./plan { Plan }
 import ./status_choice { choose_status, counterpart }
 import ./survey { Destination, Survey }
@@ -14,9 +14,6 @@ import ./ticket { Ticket }
 
 // `exact` is the clock on the old desk, and `before` is that clock once it's rounded.
 pub data MovedClock { exact: ExactClock, before: OldClock, after: NewClock }
-
-// Where a ticket goes if nothing stands in the way. That's the first entry if it has a list.
-pub type FirstChoice = closest(Policy) | listed(priority: Text)
 
 pub data MovedTicket {
   ticket: Ticket,
@@ -308,23 +305,9 @@ pub fn move_ticket(ticket: Ticket, edit survey: Survey, plan: Plan?) -> MovedTic
 
   cutover = ticket.cutover()
   clocks = read_clocks(ticket, survey.old_desk.calendar_of(ticket.policy))
+  Placement { policy, first_choice, advice } = place_ticket(ticket, clocks, plan, edit survey)
+
   (response, resolution) = (clocks.response.rounded(), clocks.resolution.rounded())
-
-  is_owed_response = ticket.is_owed_response()
-  (policy, first_choice) = match plan?.list_for(ticket) {
-    some(list) => (choose_listed(list, clocks, edit survey), FirstChoice.listed(list[0]))
-    none => (
-      choose_policy(ticket.policy, edit survey, is_owed_response),
-      FirstChoice.closest(closest_policy(ticket.policy, edit survey)),
-    )
-  }
-
-  advice = if plan is none {
-    none
-  } else {
-    better_policy(policy, clocks, ticket.policy, edit survey)
-  }
-
   var must_run = List<ClockKind>()
   if response is :running(_) and policy.response_minutes is not none { must_run.push(:response) }
   if resolution is :running(_) { must_run.push(:resolution) }

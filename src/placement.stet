@@ -1,29 +1,55 @@
-// Chooses a ticket's policy on the new desk.
-import ./closeness { closest_of, closest_policy, places_in }
+// Chooses a ticket's policy on the new desk, from its list in the plan or else by closeness.
+import ./advice { better_policy }
+import ./closeness { closest_of, places_in }
 import ./desk { Policy, is_usable, usable_policies }
 import ./forecast { count_for_each, made_overdue }
 import ./old_clock { Clocks }
-import ./plan { Choices }
+import ./plan { Choices, Plan }
 import ./survey { Destination, Survey }
+import ./ticket { Ticket }
+
+// Where a ticket goes if nothing stands in the way. That's the first entry if it has a list.
+pub type FirstChoice = closest(Policy) | listed(priority: Text)
+
+pub data Placement { policy: Policy, first_choice: FirstChoice, advice: Policy? = none }
+
+pub fn place_ticket(ticket: Ticket, clocks: Clocks, plan: Plan?, edit survey: Survey) -> Placement {
+  var placement = match plan?.list_for(ticket) {
+    some(list) => Placement {
+      policy: choose_listed(list, clocks, edit survey),
+      first_choice: :listed(list[0]),
+    }
+    none => place_by_closeness(ticket.policy, clocks, edit survey)
+  }
+
+  if plan is not none {
+    placement.advice = better_policy(placement.policy, clocks, ticket.policy, edit survey)
+  }
+
+  placement
+}
 
 // A ticket with no list takes the closest policy that it can use.
-pub fn choose_policy(old_policy: Policy, edit survey: Survey, is_owed_response: Bool) -> Policy {
+fn place_by_closeness(old_policy: Policy, clocks: Clocks, edit survey: Survey) -> Placement {
   spec desk = (old survey).new_desk
-  claim desk.policies.has(result)
-  claim if is_owed_response and result.response_minutes is none {
-    every policy in desk.policies { policy.response_minutes is none }
+  claim desk.policies.has(result.policy)
+    and is_usable(result.policy, desk, clocks.is_owed_response())
+  claim every other in desk.policies {
+    if is_usable(other, desk, clocks.is_owed_response()) {
+      (old_policy.resolution_minutes - result.policy.resolution_minutes).abs()
+        <= (old_policy.resolution_minutes - other.resolution_minutes).abs()
+    }
   }
 
-  claim every policy in desk.policies {
-    (is_owed_response and policy.response_minutes is none and result.response_minutes is not none)
-      or (old_policy.resolution_minutes - result.resolution_minutes).abs()
-        <= (old_policy.resolution_minutes - policy.resolution_minutes).abs()
+  new_desk = survey.new_desk
+  closest = closest_of(new_desk.policies, old_policy, edit survey)
+  var policy = closest
+  if clocks.is_owed_response() and closest.response_minutes is none {
+    usable = usable_policies(new_desk, is_owed_response: true)
+    if not usable.has(closest) { policy = closest_of(usable, old_policy, edit survey) }
   }
 
-  closest = closest_policy(old_policy, edit survey)
-  if not is_owed_response or closest.response_minutes is not none { return closest }
-  usable = usable_policies(survey.new_desk, is_owed_response)
-  if usable.has(closest) { closest } else { closest_of(usable, old_policy, edit survey) }
+  Placement { policy, first_choice: :closest(closest) }
 }
 
 // A ticket with a list takes the usable entry that makes the fewest of its clocks overdue, and the

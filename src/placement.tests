@@ -24,7 +24,8 @@ fn office_desk(policies: Policies) -> Desk {
 fn choose_on(desk: Desk, old_policy: Policy, is_owed_response: Bool) -> Policy {
   old_desk = office_desk([old_policy])
   var survey = Survey(old_desk, desk, cutover)
-  choose_policy(old_policy, edit survey, is_owed_response)
+  response: old_clock.ExactClock = if is_owed_response { :paused(60) } else { :finished(false) }
+  place_by_closeness(old_policy, Clocks { response, resolution: :paused(60) }, edit survey).policy
 }
 
 // Chooses among policies that all have the old one's calendar.
