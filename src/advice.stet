@@ -1,7 +1,7 @@
 // Finds a policy that would make fewer of a ticket's clocks overdue than the one that it got.
 import ./closeness { closest_of, places_in }
 import ./desk { Policy, is_usable, usable_policies }
-import ./forecast { count_for_each, count_made_overdue, made_overdue }
+import ./forecast { forecast_each, forecast_overdue, newly_overdue_under }
 import ./old_clock { Clocks }
 import ./survey { Destination, Survey }
 
@@ -13,16 +13,16 @@ pub spec fn is_right_advice(
   clocks: Clocks,
   to: Destination,
 ) -> Bool {
-  fewest = made_overdue(clocks, advice else taken, to)
+  fewest = newly_overdue_under(clocks, advice else taken, to)
   (every other in to.desk.policies {
     if is_usable(other, to.desk, clocks.is_owed_response()) {
-      fewest <= made_overdue(clocks, other, to)
+      fewest <= newly_overdue_under(clocks, other, to)
     }
   })
     and if advice is some(better) {
       to.desk.policies.has(better)
         and is_usable(better, to.desk, clocks.is_owed_response())
-        and fewest < made_overdue(clocks, taken, to)
+        and fewest < newly_overdue_under(clocks, taken, to)
     }
 }
 
@@ -35,10 +35,10 @@ pub fn better_policy(
 ) -> Policy? {
   claim is_right_advice(result, taken, clocks, survey.destination())
 
-  lost = count_made_overdue(clocks, taken, edit survey)
+  lost = forecast_overdue(clocks, taken, edit survey)
   if lost == 0 { return none }
   usable = usable_policies(survey.new_desk, clocks.is_owed_response())
-  counts = count_for_each(usable, clocks, edit survey)
+  counts = forecast_each(usable, clocks, edit survey)
   fewest = counts.min() else panic("there's a policy")
   if fewest >= lost { return none }
   tied = places_in(usable).filter(at => counts[at] == fewest).map(at => usable[at])

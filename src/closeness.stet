@@ -5,7 +5,7 @@ import ./survey { Destination, Survey }
 
 // How far a new policy's targets are from an old one's. The parts are compared in order, and the
 // last settles a tie in favor of the stricter policy.
-fn distance(from: Policy, to: Policy) -> (Int, Bool, Int, Int) {
+fn target_distance(from: Policy, to: Policy) -> (Int, Bool, Int, Int) {
   resolution_gap = (from.resolution_minutes - to.resolution_minutes).abs()
   (has_other_clocks, response_gap) = match (from.response_minutes, to.response_minutes) {
     (some(before), some(after)) => (false, (before - after).abs())
@@ -17,17 +17,17 @@ fn distance(from: Policy, to: Policy) -> (Int, Bool, Int, Int) {
 }
 
 // How far a new policy is from an old one: by its targets, then its working minutes, then its name.
-spec fn remoteness(
+spec fn overall_distance(
   policy: Policy,
   old_policy: Policy,
   old_calendar: Calendar,
   to: Destination,
 ) -> ((Int, Bool, Int, Int), Int, Bool) {
   apart = to.desk.calendars.get(policy.calendar)?.count_apart(old_calendar, to.cutover) else 0
-  (distance(old_policy, policy), apart, policy.priority != old_policy.priority)
+  (target_distance(old_policy, policy), apart, policy.priority != old_policy.priority)
 }
 
-// The closest of these policies is the first of those that are least remote.
+// The closest of these policies is the first of those at the least overall distance.
 pub spec fn is_closest(
   policy: Policy,
   policies: [Policy],
@@ -37,8 +37,8 @@ pub spec fn is_closest(
 ) -> Bool {
   place = policies.find(policy) else return false
   every other_place, other in policies {
-    (remoteness(policy, old_policy, old_calendar, to), place)
-      <= (remoteness(other, old_policy, old_calendar, to), other_place)
+    (overall_distance(policy, old_policy, old_calendar, to), place)
+      <= (overall_distance(other, old_policy, old_calendar, to), other_place)
   }
 }
 
@@ -53,7 +53,10 @@ pub fn places_in(policies: [Policy]) -> List<Int> {
 pub fn closest_of(policies: Policies, old_policy: Policy, edit survey: Survey) -> Policy {
   spec to = (old survey).destination()
   claim policies.has(result)
-  claim every policy in policies { distance(old_policy, result) <= distance(old_policy, policy) }
+  claim every policy in policies {
+    target_distance(old_policy, result) <= target_distance(old_policy, policy)
+  }
+
   claim if survey.old_desk.calendars.get(old_policy.calendar) is some(old_calendar) {
     is_closest(result, policies, old_policy, old_calendar, to) and every policy in policies {
       if to.desk.promises_the_same(policy, old_policy, old_calendar, to.cutover) {
@@ -62,16 +65,19 @@ pub fn closest_of(policies: Policies, old_policy: Policy, edit survey: Survey) -
     }
   }
 
-  nearest = policies.min_by(policy => distance(old_policy, policy)) else panic("there's a policy")
-  tied = policies.filter(policy => distance(old_policy, policy) == distance(old_policy, nearest))
+  nearest =
+    policies.min_by(policy => target_distance(old_policy, policy)) else panic("there's a policy")
+  tied = policies.filter(
+    policy => target_distance(old_policy, policy) == target_distance(old_policy, nearest)
+  )
   if tied.size == 1 { return nearest }  // Comparing hours is slow.
   gaps = tied.map(policy => survey.minutes_apart(old_policy, policy))
   best = places_in(tied).min_by(place => (gaps[place], tied[place].priority != old_policy.priority))
     else panic("the nearest ties with itself")
   spec old_calendar = survey.old_desk.calendars[old_policy.calendar]
   prove every place, policy in tied {
-    remoteness(policy, old_policy, old_calendar, to)
-      == (distance(old_policy, nearest), gaps[place], policy.priority != old_policy.priority)
+    overall_distance(policy, old_policy, old_calendar, to)
+      == (target_distance(old_policy, nearest), gaps[place], policy.priority != old_policy.priority)
   }
 
   prove is_closest(tied[best], tied, old_policy, old_calendar, to)

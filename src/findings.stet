@@ -39,8 +39,8 @@ pub fn Finding.is_tolerated(self, tolerance: Tolerance, cutover: Minute) -> Bool
 // A change is only true of a clock that's in the state that its row in the report speaks of.
 spec fn ClockChange.is_true_of(self, clock: MovedClock, cutover: Minute) -> Bool {
   match self {
-    :due_earlier(from, to) => clock.before == :running(from)
-      and clock.after is :running(_, due)
+    :due_earlier(from, to) => clock.rounded == :running(from)
+      and clock.carried is :running(_, due)
       and due == to
       and to != from
     :under_a_minute => match clock.exact {
@@ -49,13 +49,14 @@ spec fn ClockChange.is_true_of(self, clock: MovedClock, cutover: Minute) -> Bool
       :absent | :finished(_) => false
     }
     :negative_credit(credit) => credit < 0
-      and clock.after is :running(allowance, _) | :paused(allowance)
+      and clock.carried is :running(allowance, _) | :paused(allowance)
       and allowance.credit == credit
-    :pause_lost(minutes_left, deadline) =>
-      clock.before == :paused(minutes_left) and clock.after is :running(_, due) and due == deadline
-    :untracked => clock.after is :untracked
-    :added_running => clock.before is :absent and clock.after is :running(_, _)
-    :added_paused => clock.before is :absent and clock.after is :paused(_)
+    :pause_lost(minutes_left, deadline) => clock.rounded == :paused(minutes_left)
+      and clock.carried is :running(_, due)
+      and due == deadline
+    :untracked => clock.carried is :untracked
+    :added_running => clock.rounded is :absent and clock.carried is :running(_, _)
+    :added_paused => clock.rounded is :absent and clock.carried is :paused(_)
   }
 }
 
@@ -88,12 +89,12 @@ spec fn could_use(moved: MovedTicket, priority: Str, new_desk: Desk) -> Bool {
 }
 
 spec fn has_moved(clock: MovedClock) -> Bool {
-  clock.before is :running(from) and clock.after is :running(_, to) and from != to
+  clock.rounded is :running(from) and clock.carried is :running(_, to) and from != to
 }
 
 spec fn is_counted(clock: MovedClock, tolerance: Tolerance, cutover: Minute) -> Bool {
-  clock.before is :running(from)
-    and clock.after is :running(_, to)
+  clock.rounded is :running(from)
+    and clock.carried is :running(_, to)
     and to < from <= to + tolerance
     and (from <= cutover or cutover < to)
 }
@@ -125,13 +126,13 @@ pub spec fn Finding.needs_row(
 // Once it's rounded, the clock has the same deadline or one that's earlier within the tolerance, or
 // the same pause and minutes, and fits in its new policy.
 spec fn is_kept(clock: MovedClock, tolerance: Tolerance) -> Bool {
-  match clock.before {
-    :absent => clock.after is :absent
-    :finished(was_late) => clock.after == :finished(was_late)
-    :running(promised) => clock.after is :running(allowance, due)
+  match clock.rounded {
+    :absent => clock.carried is :absent
+    :finished(was_late) => clock.carried == :finished(was_late)
+    :running(promised) => clock.carried is :running(allowance, due)
       and 0 <= promised - due <= tolerance
       and allowance.credit >= 0
-    :paused(minutes_left) => clock.after is :paused(allowance)
+    :paused(minutes_left) => clock.carried is :paused(allowance)
       and allowance.target - allowance.credit == minutes_left
       and allowance.credit >= 0
   }
@@ -167,17 +168,17 @@ pub proof fn nothing_changes_unreported(
     prove not ClockChange.untracked.is_true_of(clock, cutover)
     prove not ClockChange.added_running.is_true_of(clock, cutover)
     prove not ClockChange.added_paused.is_true_of(clock, cutover)
-    if clock.after is :running(allowance, _) | :paused(allowance) {
+    if clock.carried is :running(allowance, _) | :paused(allowance) {
       prove not ClockChange.negative_credit(allowance.credit).is_true_of(clock, cutover)
     }
 
-    if clock.after is :running(_, due) {
-      prove if clock.before is :running(from) {
+    if clock.carried is :running(_, due) {
+      prove if clock.rounded is :running(from) {
         not ClockChange.due_earlier(from, due).is_true_of(clock, cutover)
           or is_counted(clock, tolerance, cutover)
       }
 
-      prove if clock.before is :paused(left) {
+      prove if clock.rounded is :paused(left) {
         not ClockChange.pause_lost(left, due).is_true_of(clock, cutover)
       }
     }
@@ -198,12 +199,12 @@ pub proof fn newly_overdue_is_found(
   spec cutover = moved.ticket.cutover()
   claim (clock.is_overdue(cutover) and not clock.exact.is_overdue(cutover))
     == (findings(moved, new_desk).has(:clock(kind, :under_a_minute))
-      or (clock.before is :running(from)
-        and clock.after is :running(_, to)
+      or (clock.rounded is :running(from)
+        and clock.carried is :running(_, to)
         and to <= cutover < from
         and findings(moved, new_desk).has(:clock(kind, :due_earlier(from, to)))))
 
-  if clock.after is :running(allowance, due) {
+  if clock.carried is :running(allowance, due) {
     credit_settles_deadline(allowance, due, new_desk.calendars[moved.policy.calendar], cutover)
   }
 }
@@ -289,16 +290,16 @@ fn changes(clock: MovedClock, cutover: Minute) -> List<ClockChange> {
   claim every change: ClockChange { result.has(change) == change.is_true_of(clock, cutover) }
 
   // A deadline is reported exactly when it moves, and so is a pause that ends.
-  claim if clock.before is :running(from) and clock.after is :running(_, to) {
+  claim if clock.rounded is :running(from) and clock.carried is :running(_, to) {
     result.has(:due_earlier(from, to)) == (from != to)
   }
 
   claim result.any(change => change is :pause_lost(_, _))
-    == (clock.before is :paused(_) and clock.after is :running(_, _))
-  claim result.has(:untracked) == (clock.after is :untracked)
+    == (clock.rounded is :paused(_) and clock.carried is :running(_, _))
+  claim result.has(:untracked) == (clock.carried is :untracked)
 
   var found = List<ClockChange>()
-  match (clock.before, clock.after) {
+  match (clock.rounded, clock.carried) {
     (:running(from), :running(_, to)) if from != to => found.push(:due_earlier(from, to))
     (:paused(left), :running(_, deadline)) => found.push(:pause_lost(left, deadline))
     (_, :untracked) => found.push(:untracked)
@@ -311,7 +312,7 @@ fn changes(clock: MovedClock, cutover: Minute) -> List<ClockChange> {
     found.push(:under_a_minute)
   }
 
-  if clock.after is :running(allowance, _) | :paused(allowance) and allowance.credit < 0 {
+  if clock.carried is :running(allowance, _) | :paused(allowance) and allowance.credit < 0 {
     found.push(:negative_credit(allowance.credit))
   }
 

@@ -5,7 +5,7 @@ import ./survey { Destination, Survey }
 
 // The clock isn't overdue yet, but it has under a minute left, or it's running and the new policy
 // has no working minute before it's due.
-pub spec fn is_made_overdue(
+pub spec fn would_become_overdue(
   clock: ExactClock,
   kind: ClockKind,
   policy: Policy,
@@ -22,36 +22,31 @@ pub spec fn is_made_overdue(
   }
 }
 
-pub spec fn made_overdue(clocks: Clocks, policy: Policy, to: Destination) -> Int {
-  Int(is_made_overdue(clocks.response, :response, policy, to))
-    + Int(is_made_overdue(clocks.resolution, :resolution, policy, to))
+pub spec fn newly_overdue_under(clocks: Clocks, policy: Policy, to: Destination) -> Int {
+  Int(would_become_overdue(clocks.response, :response, policy, to))
+    + Int(would_become_overdue(clocks.resolution, :resolution, policy, to))
 }
 
 // How many of these clocks a move to `policy` would make overdue. It doesn't try the move, since a
 // policy that the ticket never takes could make that slow, or put a deadline out of range.
-pub fn count_made_overdue(clocks: Clocks, policy: Policy, edit survey: Survey) -> Int {
-  claim result == made_overdue(clocks, policy, survey.destination())
+pub fn forecast_overdue(clocks: Clocks, policy: Policy, edit survey: Survey) -> Int {
+  claim result == newly_overdue_under(clocks, policy, survey.destination())
 
-  Int(would_make_overdue(clocks.response, :response, policy, edit survey))
-    + Int(would_make_overdue(clocks.resolution, :resolution, policy, edit survey))
+  Int(forecast_clock(clocks.response, :response, policy, edit survey))
+    + Int(forecast_clock(clocks.resolution, :resolution, policy, edit survey))
 }
 
-pub fn count_for_each(policies: [Policy], clocks: Clocks, edit survey: Survey) -> List<Int> {
+pub fn forecast_each(policies: [Policy], clocks: Clocks, edit survey: Survey) -> List<Int> {
   claim result.size == policies.size
   claim every place, policy in policies {
-    result[place] == made_overdue(clocks, policy, survey.destination())
+    result[place] == newly_overdue_under(clocks, policy, survey.destination())
   }
 
-  policies.map(policy => count_made_overdue(clocks, policy, edit survey))
+  policies.map(policy => forecast_overdue(clocks, policy, edit survey))
 }
 
-fn would_make_overdue(
-  clock: ExactClock,
-  kind: ClockKind,
-  policy: Policy,
-  edit survey: Survey,
-) -> Bool {
-  claim result == is_made_overdue(clock, kind, policy, survey.destination())
+fn forecast_clock(clock: ExactClock, kind: ClockKind, policy: Policy, edit survey: Survey) -> Bool {
+  claim result == would_become_overdue(clock, kind, policy, survey.destination())
 
   if clock.is_overdue(survey.cutover) { return false }
   rounded = clock.rounded()

@@ -166,7 +166,7 @@ fn run(options: Options) -> u8 {
     fail Failure.cannot_write("the tickets were written, but the report was lost: {e}")
   }
 
-  if outcome.has_findings { 1 } else { 0 }
+  if outcome.needs_attention { 1 } else { 0 }
 }
 
 fn complain(exit_code: u8, messages: [Text]) -> u8 {

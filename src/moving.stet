@@ -2,18 +2,18 @@
 import ./advice { is_right_advice }
 import ./closeness { is_closest }
 import ./desk { ClockKind, Desk, Policy, Status, is_usable }
-import ./forecast { is_made_overdue, made_overdue }
+import ./forecast { newly_overdue_under, would_become_overdue }
 import ./minutes { Minute }
 import ./new_clock { NewClock, Terms, carry }
-import ./old_clock { Clocks, ExactClock, OldClock, read_clocks, used_by }
+import ./old_clock { Clocks, ExactClock, RoundedClock, read_clocks, used_by }
 import ./placement { FirstChoice, Placement, is_best_listed, place_ticket }
 import ./plan { Plan }
 import ./status_choice { choose_status, counterpart }
 import ./survey { Destination, Survey }
 import ./ticket { Ticket }
 
-// `exact` is the clock on the old desk, and `before` is that clock once it's rounded.
-pub data MovedClock { exact: ExactClock, before: OldClock, after: NewClock }
+// A clock as the old desk has it, then rounded to whole minutes, and then carried to the new desk.
+pub data MovedClock { exact: ExactClock, rounded: RoundedClock, carried: NewClock }
 
 pub data MovedTicket {
   ticket: Ticket,
@@ -39,9 +39,9 @@ pub fn MovedTicket.missed_entry(self) -> Text? {
 
 // A clock that the new desk can't track still makes its ticket overdue.
 pub fn MovedClock.is_overdue(self, cutover: Minute) -> Bool {
-  match @after {
+  match @carried {
     :absent | :finished(_) => false
-    :untracked => @before.is_overdue(cutover)
+    :untracked => @rounded.is_overdue(cutover)
     :running(allowance, _) | :paused(allowance) => allowance.minutes_left() <= 0
   }
 }
@@ -74,10 +74,10 @@ pub spec fn MovedTicket.is_move_of(self, ticket: Ticket, old_desk: Desk, new_des
       clock = @clock(kind)
       new_terms = Terms { target: @policy.target(kind), is_paused: @status.pauses.has(kind) }
       clock.exact.is_read_from(ticket, kind, old_calendar)
-        and clock.before.is_rounded_from(clock.exact)
-        and clock.after.is_carried_from(clock.before, new_calendar)
-        and clock.after.fits(new_terms, new_calendar, ticket.cutover())
-        and if clock.after is :untracked {
+        and clock.rounded.is_rounded_from(clock.exact)
+        and clock.carried.is_carried_from(clock.rounded, new_calendar)
+        and clock.carried.fits(new_terms, new_calendar, ticket.cutover())
+        and if clock.carried is :untracked {
           every policy in new_desk.policies { policy.target(kind) is none }
         }
     }
@@ -112,7 +112,7 @@ pub spec fn MovedTicket.clocks_lost(self) -> Int {
 pub proof fn count_comes_true(moved: MovedTicket, old_desk: Desk, new_desk: Desk) {
   require moved.is_move_of(moved.ticket, old_desk, new_desk)
   claim moved.clocks_lost()
-    == made_overdue(moved.old_clocks(), moved.policy, moved.destination(new_desk))
+    == newly_overdue_under(moved.old_clocks(), moved.policy, moved.destination(new_desk))
 
   forecast_comes_true(moved, old_desk, new_desk, :response)
   forecast_comes_true(moved, old_desk, new_desk, :resolution)
@@ -124,10 +124,10 @@ proof fn forecast_comes_true(moved: MovedTicket, old_desk: Desk, new_desk: Desk,
   spec clock = moved.clock(kind)
   spec cutover = moved.ticket.cutover()
   claim (clock.is_overdue(cutover) and not clock.exact.is_overdue(cutover))
-    == is_made_overdue(clock.exact, kind, moved.policy, moved.destination(new_desk))
+    == would_become_overdue(clock.exact, kind, moved.policy, moved.destination(new_desk))
 
   calendar = new_desk.calendars[moved.policy.calendar]
-  if clock.before is :running(promised) and clock.after is :running(_, due) {
+  if clock.rounded is :running(promised) and clock.carried is :running(_, due) {
     // Moving a deadline back skips no working minute, so the same minutes come before both.
     prove calendar.minutes_between(due, promised) == 0
   }
@@ -176,7 +176,7 @@ pub proof fn no_promise_is_put_off(
       and moved.policy.target(kind) is some(new_target)
       and used_by(moved.ticket, kind, old_desk.calendars[moved.ticket.policy.calendar], time)
         >= old_target * 60 {
-    moved.clock(kind).after is :running(allowance, _)
+    moved.clock(kind).carried is :running(allowance, _)
       and not moved.status.pauses.has(kind)
       and allowance.credit + new_desk.calendars[moved.policy.calendar].minutes_between(
         moved.ticket.cutover(),
@@ -203,7 +203,7 @@ pub fn move_ticket(ticket: Ticket, edit survey: Survey, plan: Plan?) -> MovedTic
   claim if succeeds
       and ticket.is_owed_response()
       and new_desk.policies.any(policy => policy.response_minutes is not none) {
-    result.response.after is :running(_, _) | :paused(_)
+    result.response.carried is :running(_, _) | :paused(_)
   }
 
   // It's only refused for a deadline that's out of range.
@@ -213,7 +213,7 @@ pub fn move_ticket(ticket: Ticket, edit survey: Survey, plan: Plan?) -> MovedTic
   claim if succeeds {
     every kind: ClockKind {
       if result.clock(kind).exact is :running(promised) {
-        match result.clock(kind).after {
+        match result.clock(kind).carried {
           :running(_, deadline) => deadline * 60 <= promised and not result.status.pauses.has(kind)
           :untracked => every policy in new_desk.policies { policy.target(kind) is none }
           else => false
@@ -225,8 +225,8 @@ pub fn move_ticket(ticket: Ticket, edit survey: Survey, plan: Plan?) -> MovedTic
   // Once it's rounded, a deadline inside the new working hours doesn't move.
   claim if succeeds {
     every kind: ClockKind {
-      if result.clock(kind).before is :running(promised)
-          and result.clock(kind).after is :running(_, deadline) {
+      if result.clock(kind).rounded is :running(promised)
+          and result.clock(kind).carried is :running(_, deadline) {
         (deadline == promised)
           == new_desk.calendars[result.policy.calendar].is_working(promised - 1)
       }
@@ -237,7 +237,7 @@ pub fn move_ticket(ticket: Ticket, edit survey: Survey, plan: Plan?) -> MovedTic
   claim if succeeds {
     every kind: ClockKind {
       if result.clock(kind).exact is :paused(seconds_left) {
-        match result.clock(kind).after {
+        match result.clock(kind).carried {
           :paused(allowance) | :running(allowance, _) => result.policy.target(kind)
               == some(allowance.target)
             and 0 <= seconds_left - (allowance.target - allowance.credit) * 60 < 60
@@ -252,10 +252,10 @@ pub fn move_ticket(ticket: Ticket, edit survey: Survey, plan: Plan?) -> MovedTic
   claim if succeeds {
     every kind: ClockKind {
       if result.clock(kind).exact.is_overdue(ticket.cutover()) {
-        result.is_overdue() and match result.clock(kind).after {
+        result.is_overdue() and match result.clock(kind).carried {
           :paused(allowance) | :running(allowance, _) =>
             result.policy.target(kind) is some(target) and allowance.credit >= target
-          else => result.clock(kind).after is :untracked
+          else => result.clock(kind).carried is :untracked
         }
       }
     }
@@ -267,8 +267,8 @@ pub fn move_ticket(ticket: Ticket, edit survey: Survey, plan: Plan?) -> MovedTic
       and wanted != result.status {
     any kind: ClockKind {
       wanted.pauses.has(kind)
-        and result.clock(kind).before is :running(_)
-        and result.clock(kind).after is :running(_, _)
+        and result.clock(kind).rounded is :running(_)
+        and result.clock(kind).carried is :running(_, _)
     }
   }
 
@@ -279,7 +279,7 @@ pub fn move_ticket(ticket: Ticket, edit survey: Survey, plan: Plan?) -> MovedTic
     every other in new_desk.policies {
       (allowed - result.policy.resolution_minutes).abs()
           <= (allowed - other.resolution_minutes).abs()
-        or (result.response.before is :running(_) | :paused(_)
+        or (result.response.rounded is :running(_) | :paused(_)
           and other.response_minutes is none
           and result.policy.response_minutes is not none)
     }
@@ -298,7 +298,7 @@ pub fn move_ticket(ticket: Ticket, edit survey: Survey, plan: Plan?) -> MovedTic
 
   // The closest policy is only passed over to keep a clock for a response that's owed.
   claim if succeeds and result.first_choice is :closest(closest) and closest != result.policy {
-    result.response.before is :running(_) | :paused(_)
+    result.response.rounded is :running(_) | :paused(_)
       and closest.response_minutes is none
       and result.policy.response_minutes is not none
   }
@@ -322,8 +322,12 @@ pub fn move_ticket(ticket: Ticket, edit survey: Survey, plan: Plan?) -> MovedTic
     first_choice,
     advice,
     status,
-    response: MovedClock { exact: clocks.response, before: response, after: new_response },
-    resolution: MovedClock { exact: clocks.resolution, before: resolution, after: new_resolution },
+    response: MovedClock { exact: clocks.response, rounded: response, carried: new_response },
+    resolution: MovedClock {
+      exact: clocks.resolution,
+      rounded: resolution,
+      carried: new_resolution,
+    },
   }
 }
 

@@ -5,7 +5,7 @@ import time
 import ./calendar { Calendar, Hours, Shift }
 import ./desk { Policies }
 import ./findings { Finding, findings }
-import ./forecast { count_made_overdue }
+import ./forecast { forecast_overdue }
 import ./minutes { moment_of, timestamp_of }
 import ./plan { InvalidPlan, read_plan }
 import ./samples { at, move_alone, ticket_json }
@@ -160,17 +160,17 @@ test "by the old desk's seconds, a clock never gains time, and loses under a min
 ) {
   moved = move_alone(life.ticket(from.desk()), from.desk(), to.desk())
   for kind in ClockKind.all {
-    MovedClock { before, after, .. } = moved.clock(kind)
+    MovedClock { rounded, carried, .. } = moved.clock(kind)
     match model_old_clock(life, from, kind) {
-      :absent => expect before == :absent
-      :finished(was_late) => expect before == :finished(was_late)
+      :absent => expect rounded == :absent
+      :finished(was_late) => expect rounded == :finished(was_late)
       :running(promised) => {
-        expect before is :running(rounded) and 0 <= promised - rounded * 60 < 60
-        if after is :running(_, due) { expect due * 60 <= promised }
+        expect rounded is :running(minute) and 0 <= promised - minute * 60 < 60
+        if carried is :running(_, due) { expect due * 60 <= promised }
         if promised <= life.cutover() * 60 { expect moved.is_overdue() }
       }
       :paused(seconds_left) => {
-        expect before is :paused(minutes_left) and 0 <= seconds_left - minutes_left * 60 < 60
+        expect rounded is :paused(minutes_left) and 0 <= seconds_left - minutes_left * 60 < 60
         if seconds_left <= 0 { expect moved.is_overdue() }
       }
     }
@@ -182,26 +182,26 @@ test "a move keeps the rules, by clocks that tick" (life: Life, from: Setup, to:
   phase = Phase.from_name(moved.status.name) else panic("each status is a phase")
   cutover = life.cutover()
   for kind in ClockKind.all {
-    MovedClock { exact, before, after } = moved.clock(kind)
+    MovedClock { exact, rounded, carried } = moved.clock(kind)
     expect exact == model_old_clock(life, from, kind)
-    if before.is_overdue(cutover) { expect moved.is_overdue() }
-    match after {
-      :absent => expect before == :absent and to.target(kind) is none
-      :untracked => expect before is :running(_) | :paused(_) and to.target(kind) is none
-      :finished(was_late) => expect before == :finished(was_late)
+    if rounded.is_overdue(cutover) { expect moved.is_overdue() }
+    match carried {
+      :absent => expect rounded == :absent and to.target(kind) is none
+      :untracked => expect rounded is :running(_) | :paused(_) and to.target(kind) is none
+      :finished(was_late) => expect rounded == :finished(was_late)
       :paused(allowance) => {
         expect to.pauses(phase, kind) and allowance.target == to.target(kind)
-        expect before == :paused(allowance.target - allowance.credit)
-          or (before == :absent and allowance.credit == 0)
+        expect rounded == :paused(allowance.target - allowance.credit)
+          or (rounded == :absent and allowance.credit == 0)
       }
       :running(allowance, deadline) => {
         left = allowance.target - allowance.credit
         expect not to.pauses(phase, kind) and allowance.target == to.target(kind)
         expect deadline == tick_to_deadline(to.rota, cutover, left)
-        if before is :running(promised) {
+        if rounded is :running(promised) {
           expect deadline == tick_to_deadline(to.rota, promised, 0)
         } else {
-          expect before == :paused(left) or (before == :absent and allowance.credit == 0)
+          expect rounded == :paused(left) or (rounded == :absent and allowance.credit == 0)
         }
       }
     }
@@ -267,7 +267,7 @@ test "the clocks that a move makes overdue can be counted without making it" (
   clocks = Clocks { response: moved.response.exact, resolution: moved.resolution.exact }
   (old_desk, new_desk) = (from.desk(), to.desk())
   var survey = Survey(old_desk, new_desk, life.cutover())
-  expect count_made_overdue(clocks, moved.policy, edit survey) == moved.newly_overdue()
+  expect forecast_overdue(clocks, moved.policy, edit survey) == moved.newly_overdue()
 }
 
 // A new policy, and its rank on the ticket's list if it's there.

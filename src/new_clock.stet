@@ -6,7 +6,7 @@
 import ./calendar { Calendar, counts_each_minute }
 import ./desk { Target }
 import ./minutes { Minute, first_minute, last_minute }
-import ./old_clock { DeadlineOutOfRange, OldClock }
+import ./old_clock { DeadlineOutOfRange, RoundedClock }
 import ./timetable { Timetable }
 
 pub type NewClock =
@@ -71,8 +71,8 @@ pub spec fn NewClock.fits(self, terms: Terms, calendar: Calendar, cutover: Int) 
   }
 }
 
-pub spec fn NewClock.is_carried_from(self, old_clock: OldClock, calendar: Calendar) -> Bool {
-  match (old_clock, self) {
+pub spec fn NewClock.is_carried_from(self, rounded: RoundedClock, calendar: Calendar) -> Bool {
+  match (rounded, self) {
     (:finished(was_late), :finished(is_late)) => is_late == was_late
     (:absent, :absent) | (:running(_) | :paused(_), :untracked) => true
     (:absent, :paused(allowance) | :running(allowance, _)) => allowance.credit == 0
@@ -85,7 +85,7 @@ pub spec fn NewClock.is_carried_from(self, old_clock: OldClock, calendar: Calend
 
 // The new clock would have to be due before the year 0 or after the year 9999.
 pub spec fn is_out_of_range(
-  old_clock: OldClock,
+  rounded: RoundedClock,
   terms: Terms,
   calendar: Calendar,
   cutover: Int,
@@ -93,7 +93,7 @@ pub spec fn is_out_of_range(
   target = terms.target else return false
   earliest = 1 - calendar.minutes_between(first_minute, cutover)
   latest = calendar.minutes_between(cutover, last_minute)
-  match old_clock {
+  match rounded {
     :finished(_) => false
     :absent => not terms.is_paused and target > latest
     :paused(minutes_left) => not terms.is_paused and not (earliest <= minutes_left <= latest)
@@ -101,16 +101,16 @@ pub spec fn is_out_of_range(
   }
 }
 
-pub fn carry(old_clock: OldClock, terms: Terms, calendar: Calendar, cutover: Minute) -> NewClock {
+pub fn carry(rounded: RoundedClock, terms: Terms, calendar: Calendar, cutover: Minute) -> NewClock {
   // Pausing a running clock would put its deadline off for as long as the pause lasts.
-  proved require not (old_clock is :running(_) and terms.is_paused and terms.target is not none)
+  proved require not (rounded is :running(_) and terms.is_paused and terms.target is not none)
 
   // The new clock is the one that the new desk would make of its terms and its credit.
   claim if succeeds { result.fits(terms, calendar, cutover) }
-  claim if succeeds { result.is_carried_from(old_clock, calendar) }
-  claim fails == is_out_of_range(old_clock, terms, calendar, cutover)
+  claim if succeeds { result.is_carried_from(rounded, calendar) }
+  claim fails == is_out_of_range(rounded, terms, calendar, cutover)
 
-  match old_clock {
+  match rounded {
     :finished(was_late) => :finished(was_late)
     :absent => {
       target = terms.target else return :absent

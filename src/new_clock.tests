@@ -3,7 +3,7 @@ import ./samples { always_open, at, cutover, office }
 
 const running_terms = Terms { target: 480, is_paused: false }
 
-fn to_office(old_clock: OldClock) -> NewClock { carry(old_clock, running_terms, office(), cutover) }
+fn to_office(rounded: RoundedClock) -> NewClock { carry(rounded, running_terms, office(), cutover) }
 
 fn due(credit: Int, deadline: Str) -> NewClock {
   :running(Allowance { target: 480, credit }, at(deadline))

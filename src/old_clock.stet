@@ -18,7 +18,7 @@ pub data Clocks { response: ExactClock, resolution: ExactClock }
 pub fn Clocks.is_owed_response(self) -> Bool { @response is :running(_) | :paused(_) }
 
 // The same clock in whole minutes, which is what's carried to the new desk.
-pub type OldClock =
+pub type RoundedClock =
   | absent
   | finished(was_late: Bool)
   | running(deadline: Minute)
@@ -33,7 +33,7 @@ pub fn ExactClock.is_overdue(self, cutover: Minute) -> Bool {
   }
 }
 
-pub fn OldClock.is_overdue(self, cutover: Minute) -> Bool {
+pub fn RoundedClock.is_overdue(self, cutover: Minute) -> Bool {
   match self {
     :absent | :finished(_) => false
     :running(deadline) => deadline <= cutover
@@ -42,7 +42,7 @@ pub fn OldClock.is_overdue(self, cutover: Minute) -> Bool {
 }
 
 // Rounding gives a clock no time, takes less than a minute from it, and changes nothing else.
-pub spec fn OldClock.is_rounded_from(self, exact: ExactClock) -> Bool {
+pub spec fn RoundedClock.is_rounded_from(self, exact: ExactClock) -> Bool {
   match (exact, self) {
     (:absent, :absent) => true
     (:finished(was_late), :finished(is_late)) => is_late == was_late
@@ -52,7 +52,7 @@ pub spec fn OldClock.is_rounded_from(self, exact: ExactClock) -> Bool {
   }
 }
 
-pub fn ExactClock.rounded(self) -> OldClock {
+pub fn ExactClock.rounded(self) -> RoundedClock {
   claim result.is_rounded_from(self)
 
   match self {

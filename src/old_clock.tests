@@ -1,7 +1,7 @@
 import ./samples { at, cutover, office, old_desk, read_at_cutover, ticket_json }
 
 // P2 has an hour for the response and eight for the resolution, in office hours.
-fn clock(kind: ClockKind, history: [Str], responded: Str? = none) -> OldClock {
+fn clock(kind: ClockKind, history: [Str], responded: Str? = none) -> RoundedClock {
   ticket = read_at_cutover([ticket_json("A", "P2", history, responded)], old_desk())[0]
   Clocks { response, resolution } = read_clocks(ticket, office())
   if kind == :response { response.rounded() } else { resolution.rounded() }
@@ -56,9 +56,11 @@ test "a clock is rounded once, however often it was paused" {
   expect clock(:resolution, history.map(entry => entry[..])) == :paused(479)
 }
 
-expect OldClock.running(cutover).is_overdue(cutover) and OldClock.paused(0).is_overdue(cutover)
-expect not OldClock.running(cutover + 1).is_overdue(cutover)
-expect not OldClock.paused(1).is_overdue(cutover)
+expect RoundedClock.running(cutover).is_overdue(cutover)
+  and RoundedClock.paused(0).is_overdue(cutover)
+
+expect not RoundedClock.running(cutover + 1).is_overdue(cutover)
+expect not RoundedClock.paused(1).is_overdue(cutover)
 expect ExactClock.running(cutover * 60).is_overdue(cutover)
 expect ExactClock.paused(0).is_overdue(cutover)
 expect not ExactClock.running(cutover * 60 + 1).is_overdue(cutover)

@@ -40,8 +40,8 @@ spec fn WrittenTicket.says(self, moved: MovedTicket) -> Bool {
 }
 
 spec fn is_written_as(clock: MovedClock, entry: WrittenClock?) -> Bool {
-  written = entry else return clock.after is :absent
-  match clock.after {
+  written = entry else return clock.carried is :absent
+  match clock.carried {
     :absent => false
     :finished(was_late) => written == WrittenClock { state: if was_late { :missed } else { :met } }
     :paused(allowance) =>
@@ -50,7 +50,7 @@ spec fn is_written_as(clock: MovedClock, entry: WrittenClock?) -> Bool {
       written.state is :running and written.has(allowance) and written.deadline == timestamp_of(due)
     :untracked => written.state is :untracked
       and written.credit_minutes is none
-      and match clock.before {
+      and match clock.rounded {
         :running(due) => written.deadline == timestamp_of(due)
         :paused(minutes_left) => written.minutes_left == minutes_left
         :absent | :finished(_) => false
@@ -92,14 +92,14 @@ fn document(moves: [MovedTicket], cutover: Minute) -> Document {
 }
 
 fn written(clock: MovedClock) -> WrittenClock? {
-  match clock.after {
+  match clock.carried {
     :absent => none
     :finished(was_late) => WrittenClock { state: if was_late { :missed } else { :met } }
     :paused(allowance) => with_allowance(:paused, allowance, none)
     :running(allowance, deadline) => with_allowance(:running, allowance, timestamp_of(deadline))
 
     // The old clock is written, so that someone can watch it by hand.
-    :untracked => match clock.before {
+    :untracked => match clock.rounded {
       :running(deadline) => WrittenClock { state: :untracked, deadline: timestamp_of(deadline) }
       :paused(minutes_left) => WrittenClock { state: :untracked, minutes_left }
       :absent | :finished(_) => panic("only a running or paused clock is untracked")

@@ -2,7 +2,7 @@
 import ./advice { better_policy }
 import ./closeness { closest_of, places_in }
 import ./desk { Policy, is_usable, usable_policies }
-import ./forecast { count_for_each, made_overdue }
+import ./forecast { forecast_each, newly_overdue_under }
 import ./old_clock { Clocks }
 import ./plan { Choices, Plan }
 import ./survey { Destination, Survey }
@@ -56,14 +56,14 @@ fn place_by_closeness(old_policy: Policy, clocks: Clocks, edit survey: Survey) -
 // first of those.
 pub spec fn is_best_listed(policy: Policy, list: Choices, clocks: Clocks, to: Destination) -> Bool {
   place = list.find(policy.priority) else return false
-  lost = made_overdue(clocks, policy, to)
+  lost = newly_overdue_under(clocks, policy, to)
   to.desk.policies.has(policy)
     and is_usable(policy, to.desk, clocks.is_owed_response())
     and every other in to.desk.policies {
       if list.find(other.priority) is some(other_place)
           and is_usable(other, to.desk, clocks.is_owed_response()) {
-        lost < made_overdue(clocks, other, to)
-          or (lost == made_overdue(clocks, other, to) and place <= other_place)
+        lost < newly_overdue_under(clocks, other, to)
+          or (lost == newly_overdue_under(clocks, other, to) and place <= other_place)
       }
     }
 }
@@ -73,7 +73,7 @@ pub fn choose_listed(list: Choices, clocks: Clocks, edit survey: Survey) -> Poli
 
   usable = usable_policies(survey.new_desk, clocks.is_owed_response())
   listed = usable.filter(policy => list.has(policy.priority))
-  lost = count_for_each(listed, clocks, edit survey)
+  lost = forecast_each(listed, clocks, edit survey)
   best = places_in(listed).min_by(at => {
     (lost[at], list.find(listed[at].priority) else panic("it's on the list"))
   }) else panic("read_plan checks that a ticket's list has a usable policy")

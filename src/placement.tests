@@ -1,6 +1,7 @@
 import json
 import ./calendar { Calendar }
 import ./desk { Desk, Policies, Status }
+import ./old_clock { ExactClock }
 import ./samples { always_json, cutover, office, office_json }
 
 fn policy(priority: Str, response: Int?, resolution: Int) -> Policy {
@@ -24,7 +25,7 @@ fn office_desk(policies: Policies) -> Desk {
 fn choose_on(desk: Desk, old_policy: Policy, is_owed_response: Bool) -> Policy {
   old_desk = office_desk([old_policy])
   var survey = Survey(old_desk, desk, cutover)
-  response: old_clock.ExactClock = if is_owed_response { :paused(60) } else { :finished(false) }
+  response: ExactClock = if is_owed_response { :paused(60) } else { :finished(false) }
   place_by_closeness(old_policy, Clocks { response, resolution: :paused(60) }, edit survey).policy
 }
 

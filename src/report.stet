@@ -7,7 +7,8 @@ import ./minutes { Minute, moment_of }
 import ./moving { MovedClock, MovedTicket }
 import ./plan { Plan }
 
-pub data Report { text: Text, has_findings: Bool }
+// It needs attention if a ticket has a note, or an id in the plan matches no ticket.
+pub data Report { text: Text, needs_attention: Bool }
 
 table Section | heading: Str {
   promises    | "Promises"
@@ -54,7 +55,7 @@ pub fn report(
   plan: Plan? = none,
   tolerance: Tolerance = 0,
 ) -> Report {
-  claim result.has_findings == not has_nothing_to_report(moves, new_desk, plan, tolerance)
+  claim result.needs_attention == not has_nothing_to_report(moves, new_desk, plan, tolerance)
 
   // The text has a table for each section, which has all of that section's lines.
   claim every section in Section.all {
@@ -64,18 +65,17 @@ pub fn report(
   }
 
   notes = notes_on(moves, new_desk, plan, tolerance)
-  var text = summary(moves, notes.changed)
+  var text = summary(moves, notes.tickets_with_notes)
   text.add(tolerance_line(notes.tolerated))
   if plan is not none { text.add(plan_line(moves)) }
   text.add(block("Policies", policy_rows(moves)))
   for section in Section.all { text.add(block(section.heading, notes.rows(section))) }
 
-  Report { text, has_findings: notes.changed > 0 or not notes.missing_ids.is_empty() }
+  Report { text, needs_attention: notes.tickets_with_notes > 0 or not notes.missing_ids.is_empty() }
 }
 
-// `changed` counts the tickets that have a line, and `tolerated` the moved deadlines that have
-// none.
-data Notes { lines: List<Line>, changed: Int, tolerated: Int, missing_ids: List<Text> }
+// `tolerated` counts the moved deadlines that have no line.
+data Notes { lines: List<Line>, tickets_with_notes: Int, tolerated: Int, missing_ids: List<Text> }
 
 fn Notes.rows(self, section: Section) -> List<List<Text>> {
   claim every line in @lines {
@@ -93,7 +93,7 @@ fn Notes.rows(self, section: Section) -> List<List<Text>> {
   rows + @missing_ids.map(id => row([id, "isn't among the tickets"]))
 }
 
-spec fn makes_overdue(finding: Finding, moved: MovedTicket) -> Bool {
+spec fn needs_overdue_warning(finding: Finding, moved: MovedTicket) -> Bool {
   finding is :clock(_, :under_a_minute)
     or (finding is :clock(_, :due_earlier(from, to)) and to <= moved.ticket.cutover() < from)
 }
@@ -102,12 +102,12 @@ spec fn has_line(lines: [Line], moved: MovedTicket, finding: Finding) -> Bool {
   any line in lines {
     line.id == moved.ticket.id
       and line.finding == finding
-      and if makes_overdue(finding, moved) { line.message.ends_with("NOW OVERDUE") }
+      and if needs_overdue_warning(finding, moved) { line.message.ends_with("NOW OVERDUE") }
   }
 }
 
 fn notes_on(moves: [MovedTicket], new_desk: Desk, plan: Plan?, tolerance: Tolerance) -> Notes {
-  claim (result.changed > 0) == not has_no_notes(moves, new_desk, tolerance)
+  claim (result.tickets_with_notes > 0) == not has_no_notes(moves, new_desk, tolerance)
   claim every id: Text { result.missing_ids.has(id) == is_missing(id, moves, plan) }
   claim every moved in moves {
     every finding: Finding {
@@ -118,7 +118,7 @@ fn notes_on(moves: [MovedTicket], new_desk: Desk, plan: Plan?, tolerance: Tolera
   // No tolerance hides that a clock is now overdue.
   claim every moved in moves {
     every finding: Finding {
-      if finding.is_true_of(moved, new_desk) and makes_overdue(finding, moved) {
+      if finding.is_true_of(moved, new_desk) and needs_overdue_warning(finding, moved) {
         has_line(result.lines, moved, finding)
       }
     }
@@ -129,10 +129,10 @@ fn notes_on(moves: [MovedTicket], new_desk: Desk, plan: Plan?, tolerance: Tolera
   claim result.lines.count(line => line.finding.is_a_move()) + result.tolerated
     == moves.sum(moved => moved_deadlines(moved))
 
-  var lines = List<Line>(), changed = 0, tolerated = 0
+  var lines = List<Line>(), tickets_with_notes = 0, tolerated = 0
   for index, moved in moves {
-    invariant changed >= 0
-      and (changed > 0) == not has_no_notes(moves[..index], new_desk, tolerance)
+    invariant tickets_with_notes >= 0
+      and (tickets_with_notes > 0) == not has_no_notes(moves[..index], new_desk, tolerance)
     invariant every earlier in moves[..index] {
       every finding: Finding {
         if finding.needs_row(earlier, new_desk, tolerance) { has_line(lines, earlier, finding) }
@@ -149,7 +149,7 @@ fn notes_on(moves: [MovedTicket], new_desk: Desk, plan: Plan?, tolerance: Tolera
     prove listed.count(finding => finding.is_a_move())
       == moved_deadlines(moved) - counted_deadlines(moved, tolerance)
     if listed.is_empty() { continue }
-    changed += 1
+    tickets_with_notes += 1
     time_zone = new_desk.calendar_of(moved.policy).time_zone()
     lines.append(listed.map(finding => Line {
       finding,
@@ -159,14 +159,14 @@ fn notes_on(moves: [MovedTicket], new_desk: Desk, plan: Plan?, tolerance: Tolera
   }
 
   missing_ids = plan?.ids_missing_from(moves.map(moved => moved.ticket.id)) else List<Text>()
-  Notes { lines, changed, tolerated, missing_ids }
+  Notes { lines, tickets_with_notes, tolerated, missing_ids }
 }
 
-fn summary(moves: [MovedTicket], changed: Int) -> Text {
+fn summary(moves: [MovedTicket], tickets_with_notes: Int) -> Text {
   overdue_before = moves.count(moved => moved.was_overdue())
   overdue_after = moves.count(moved => moved.is_overdue())
-  "Moved {moves.size.with_noun("ticket", "tickets")}: {moves.size - changed} exactly, "
-    + "{changed} with notes.\nOverdue: {overdue_before} before the move, {overdue_after} after.\n"
+  "Moved {moves.size.with_noun("ticket", "tickets")}: {moves.size - tickets_with_notes} exactly, "
+    + "{tickets_with_notes} with notes.\nOverdue: {overdue_before} before the move, {overdue_after} after.\n"
     + rounding_line(moves)
 }
 
@@ -211,7 +211,7 @@ fn block(heading: Str, rows: [List<Text>]) -> Text {
 }
 
 fn describe(finding: Finding, moved: MovedTicket, time_zone: zone.Zone) -> Text {
-  claim if makes_overdue(finding, moved) { result.ends_with("NOW OVERDUE") }
+  claim if needs_overdue_warning(finding, moved) { result.ends_with("NOW OVERDUE") }
 
   (old_status, new_status) = (moved.ticket.status().name, moved.status.name)
   match finding {
@@ -245,7 +245,7 @@ fn describe_change(
     :pause_lost(minutes_left, deadline) => "is no longer paused: it has {remaining(minutes_left)}, and is due {local(deadline, time_zone)}"
     :added_running => "is timed from the cutover, since the old policy didn't time it"
     :added_paused => "is timed once its pause ends, since the old policy didn't time it"
-    :untracked => "isn't timed by any new policy: " + match clock.before {
+    :untracked => "isn't timed by any new policy: " + match clock.rounded {
       :running(deadline) => "it's due {local(deadline, time_zone)}"
       :paused(minutes_left) => "it has {remaining(minutes_left)}"
       :absent | :finished(_) => panic("only a running or paused clock is untracked")
