@@ -2,6 +2,7 @@
 import json { Json }
 import ./calendar { Calendar }
 import ./minutes { first_minute, last_minute }
+import ./refusal { Refusal }
 
 pub type ClockKind = response | resolution
 
@@ -43,8 +44,6 @@ pub type Statuses = List<Status>
 
 Desk is Json
 
-pub data InvalidDesk { reason: Text }
-
 pub spec fn has_no_repeats(names: [Text]) -> Bool {
   every i in 0..names.size {
     every j in 0..i { names[j] != names[i] }
@@ -59,10 +58,10 @@ pub fn read_desk(source: [u8]) -> Desk {
       and every policy in result.policies { result.calendars.has(policy.calendar) }
   }
 
-  desk = json.decode_strict<Desk>(source) catch e { fail InvalidDesk { reason: explain(e) } }
+  desk = json.decode_strict<Desk>(source) catch e { fail Refusal(:malformed(e)) }
   for policy in desk.policies {
     if not desk.calendars.has(policy.calendar) {
-      fail InvalidDesk { reason: "there's no calendar {json.quote(policy.calendar)}" }
+      fail Refusal(:in_file("there's no calendar {json.quote(policy.calendar)}"))
     }
   }
 
@@ -70,14 +69,6 @@ pub fn read_desk(source: [u8]) -> Desk {
   refuse_repeats(desk.statuses.map(status => status.name), "names more than one status")
   refuse_repeats(desk.statuses.flat_map(status => status.replaces), "is replaced more than once")
   desk
-}
-
-// The error's own text has a * in place of a calendar's name, and may add a line to that path.
-fn explain(error: json.Error) -> Text {
-  (shown_path, line) = error.logged_path().cut(',')
-  if not shown_path.starts_with("calendars.*") { return "{error}" }
-  place = if line is some(rest) { "{error.path},{rest}" } else { error.path }
-  "{json.quote(place)}: {error.reason}"
 }
 
 fn refuse_repeats(names: [Text], complaint: Str) {
@@ -89,9 +80,7 @@ fn refuse_repeats(names: [Text], complaint: Str) {
       seen.has(each) == any at in 0..index { names[at] == each }
     }
 
-    if seen.has(name) {
-      fail InvalidDesk { reason: "{json.quote(name)} {complaint}" }
-    }
+    if seen.has(name) { fail Refusal(:in_file("{json.quote(name)} {complaint}")) }
 
     seen.add(name)
   }

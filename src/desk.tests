@@ -9,20 +9,23 @@ test "a desk is read" {
 }
 
 // Says why the old desk is refused after this change to its file.
-fn refusal(before: Str, after: Str) -> Text {
-  _ = read_desk(old_desk_json.replace(before, after)) catch e { return e.reason }
+fn why_refused(before: Str, after: Str) -> Text {
+  _ = read_desk(old_desk_json.replace(before, after)) catch e {
+    return e.messages(:old_desk).join("\n").trim_prefix("the old desk: ")
+  }
+
   "accepted"
 }
 
 test "a desk that's unclear is refused" {
-  expect refusal(`"calendar": "office"`, `"calendar": "lab"`) == `there's no calendar "lab"`
-  expect refusal("P2", "P1") == `"P1" has more than one policy`
-  expect refusal("parked", "open") == `"open" names more than one status`
-  expect refusal(`"pauses"`, `"replaces": ["held"], "pauses"`)
+  expect why_refused(`"calendar": "office"`, `"calendar": "lab"`) == `there's no calendar "lab"`
+  expect why_refused("P2", "P1") == `"P1" has more than one policy`
+  expect why_refused("parked", "open") == `"open" names more than one status`
+  expect why_refused(`"pauses"`, `"replaces": ["held"], "pauses"`)
     == `"held" is replaced more than once`
-  expect refusal("240", "0").contains("policies[0].resolution_minutes")
-  expect refusal("pauses", "pause").contains("pause isn't allowed here")
-  expect refusal(`"}`, `", "pauses": ["response"]}`)
+  expect why_refused("240", "0").contains("policies[0].resolution_minutes")
+  expect why_refused("pauses", "pause").contains("pause isn't allowed here")
+  expect why_refused(`"}`, `", "pauses": ["response"]}`)
     == `"statuses": must have a status that pauses no clock`
 }
 
@@ -42,6 +45,6 @@ test "whatever is wrong in a calendar, the refusal names it" (slip: Slip, letter
   name = letters.map(letter => ["a", "Z", " ", ".", "*", "é", ","][letter]).join("")
   calendar = office_json.replace(slip.before, slip.after)
   next = each(`"office": `, `"always": `)
-  reason = refusal(next, "\"{name}\": {calendar}, {next}")
+  reason = why_refused(next, "\"{name}\": {calendar}, {next}")
   expect reason.starts_with("\"calendars.{name}.{slip.field}")
 }

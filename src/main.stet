@@ -3,7 +3,6 @@
 // This is the only module that touches files. It writes nothing unless every ticket can be moved.
 import cli
 import io
-import json
 import scan
 import system
 import ./desk { Desk, read_desk }
@@ -12,6 +11,7 @@ import ./minutes { Cutover, Minute, minute_of }
 import ./moving { MovedTicket, move_ticket }
 import ./output { write_tickets }
 import ./plan { Plan, read_plan }
+import ./refusal { Input, Refusal }
 import ./report { has_nothing_to_report, report }
 import ./survey { Survey }
 import ./ticket { Ticket, read_tickets }
@@ -39,28 +39,27 @@ Options is cli.Cli {
 
 type Failure = bad_input(List<Text>) | cannot_write(Text)
 
+fn refuse(input: Input, refusal: Refusal) -> Failure { :bad_input(refusal.messages(input)) }
+
 // Every input is JSON, whose reader wouldn't say where a byte isn't UTF-8.
-fn read_file(file: cli.File, label: Str) -> List<u8> {
+fn read_file(file: cli.File, input: Input) -> List<u8> {
   source = io.read(file.path()) catch e { fail Failure.bad_input(["{e}"]) }
   at = source.find_invalid_utf8() else return source
   before = source[..at].utf8() else panic("what's before the first invalid byte is valid")
   visible = before.trim_prefix("\u{feff}")  // An editor gives a byte-order mark no column.
   scan.Position { line, column } = scan.position(visible, visible.size)
-  fail Failure.bad_input([
-    "{label}: must be JSON in UTF-8, but has an invalid byte at line {line}, column {column}",
-  ])
+  reason = "must be JSON in UTF-8, but has an invalid byte at line {line}, column {column}"
+  fail refuse(input, Refusal(:in_file(reason)))
 }
 
-fn load_desk(file: cli.File, label: Str) -> Desk {
-  source = read_file(file, label)
-  read_desk(source) catch e { fail Failure.bad_input(["{label}: {e.reason}"]) }
+fn load_desk(file: cli.File, input: Input) -> Desk {
+  source = read_file(file, input)
+  read_desk(source) catch e { fail refuse(input, e) }
 }
 
 fn load_plan(file: cli.File, old_desk: Desk, new_desk: Desk, tickets: [Ticket]) -> Plan {
-  source = read_file(file, "the plan")
-  read_plan(source, old_desk, new_desk, tickets) catch e {
-    fail Failure.bad_input(e.reasons.map(reason => "the plan: {reason}"))
-  }
+  source = read_file(file, :plan)
+  read_plan(source, old_desk, new_desk, tickets) catch e { fail refuse(:plan, e) }
 }
 
 fn is_same_file(first: cli.File, second: cli.File) -> Bool {
@@ -100,8 +99,8 @@ fn move_all(
 
   var survey = Survey(old_desk, new_desk, cutover)
   tickets.map(ticket => move_ticket(ticket, edit survey, plan) catch _ {
-    reason = "ticket {json.quote(ticket.id)}: a deadline is outside the years 0 to 9999"
-    fail Failure.bad_input([reason])
+    reason = "a deadline is outside the years 0 to 9999"
+    fail refuse(:tickets, Refusal(:in_ticket(ticket.id, reason)))
   })
 }
 
@@ -148,12 +147,10 @@ fn run(options: Options) -> u8 {
   }
 
   refuse_to_overwrite_input(options)
-  old_desk = load_desk(options.old_desk, "the old desk")
-  new_desk = load_desk(options.new_desk, "the new desk")
-  source = read_file(options.tickets, "the tickets")
-  tickets = read_tickets(source, old_desk, options.cutover) catch e {
-    fail Failure.bad_input(e.reasons)
-  }
+  old_desk = load_desk(options.old_desk, :old_desk)
+  new_desk = load_desk(options.new_desk, :new_desk)
+  source = read_file(options.tickets, :tickets)
+  tickets = read_tickets(source, old_desk, options.cutover) catch e { fail refuse(:tickets, e) }
 
   plan = options.plan.map(file => load_plan(file, old_desk, new_desk, tickets))
   moves = move_all(tickets, old_desk, new_desk, plan, minute_of(options.cutover))

@@ -1,5 +1,6 @@
 // These tests run the real main on a simulated machine, and check what it writes and how it exits.
 // The tests in command/ run it in the same way, and have a file for each other subject.
+import json
 import server/scenarios {
   CommandResult, check_all_or_nothing, start_command, run_command, write_file,
 }

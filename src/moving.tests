@@ -7,7 +7,8 @@ import ./desk { Policies }
 import ./findings { Finding, findings }
 import ./forecast { forecast_overdue }
 import ./minutes { moment_of, timestamp_of }
-import ./plan { InvalidPlan, read_plan }
+import ./plan { read_plan }
+import ./refusal { Refusal }
 import ./samples { at, move_alone, ticket_json }
 import ./ticket { read_tickets }
 
@@ -316,7 +317,7 @@ test "a ticket with a list gets the first of the trial moves that make fewest cl
   }
 
   expected = best else {
-    expect read_plan(source, from.desk(), new_desk, [ticket]) fails InvalidPlan { .. }
+    expect read_plan(source, from.desk(), new_desk, [ticket]) fails Refusal { .. }
     return
   }
 

@@ -1,6 +1,7 @@
 // Reads a plan, which says where tickets may go, and checks it against the desks and the tickets.
 import json { Json }
 import ./desk { Desk, has_no_repeats, is_usable, usable_policies }
+import ./refusal { Fault, Refusal }
 import ./ticket { Ticket }
 
 pub data Plan {
@@ -33,8 +34,6 @@ pub fn Plan.ids_missing_from(self, ids: [Text]) -> List<Text> {
   @tickets.keys().filter(id => not present.has(id)).sorted()
 }
 
-pub data InvalidPlan { reasons: List<Text> }
-
 spec fn is_valid_list(list: [Text], new_desk: Desk) -> Bool {
   has_no_repeats(list) and every name in list { new_desk.has_priority(name) }
 }
@@ -65,7 +64,7 @@ pub fn read_plan(source: [u8], old_desk: Desk, new_desk: Desk, tickets: [Ticket]
         and every ticket in tickets { decoded.can_place(ticket, new_desk) })
   }
 
-  plan = json.decode_strict<Plan>(source) catch e { fail InvalidPlan { reasons: [explain(e)] } }
+  plan = json.decode_strict<Plan>(source) catch e { fail Refusal(:malformed(e)) }
 
   // Names come first, since one that's misspelled could leave every ticket with nowhere to go.
   refuse(plan.wrong_names(old_desk, new_desk))
@@ -76,13 +75,10 @@ pub fn read_plan(source: [u8], old_desk: Desk, new_desk: Desk, tickets: [Ticket]
   plan
 }
 
-// The error's own text hides the names in its path, and those say which list or field is at fault.
-fn explain(error: json.Error) -> Text {
-  if error.path.is_empty() { "{error}" } else { "{json.quote(error.path)}: {error.reason}" }
-}
-
 fn refuse(reasons: [Text]) {
-  if not reasons.is_empty() { fail InvalidPlan { reasons } }
+  if not reasons.is_empty() {
+    fail Refusal { faults: reasons.map(reason => Fault.in_file(reason)) }
+  }
 }
 
 fn Plan.wrong_names(self, old_desk: Desk, new_desk: Desk) -> List<Text> {

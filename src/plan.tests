@@ -14,7 +14,9 @@ fn tickets() -> List<Ticket> {
 
 // Says why a plan is refused, if it is.
 fn refusals(source: Str, to: Desk = new_desk()) -> List<Text> {
-  _ = read_plan(source, old_desk(), to, tickets()) catch InvalidPlan(e) { return e.reasons }
+  _ = read_plan(source, old_desk(), to, tickets()) catch Refusal(e) {
+    return e.messages(:plan).map(message => "{message.trim_prefix("the plan: ")}")
+  }
 
   []
 }

@@ -3,6 +3,7 @@ import json { Json }
 import time
 import ./desk { Desk, Policy, Status }
 import ./minutes { Cutover, Minute, Second, minute_of, second_of }
+import ./refusal { Fault, Refusal }
 
 // A ticket as it's exported. Unknown fields are refused, since a misspelled `responded` would
 // restart a clock. Whatever else has to travel with the ticket goes in `details`.
@@ -45,10 +46,6 @@ pub fn Ticket.is_owed_response(self) -> Bool {
   @policy.response_minutes is not none and @responded is none
 }
 
-// If the file has the right shape, there's a line for each ticket at fault, so that one run finds
-// them all.
-pub data InvalidTickets { reasons: List<Text> }
-
 data Flaw { reason: Text }
 
 // The ticket says what the export does, with the old desk's own policy and statuses.
@@ -84,6 +81,8 @@ spec fn are_valid(exports: [Exported], desk: Desk, cutover: Cutover) -> Bool {
   }
 }
 
+// If the file has the right shape, a refusal names each ticket at fault, so that one run finds them
+// all.
 pub fn read_tickets(source: [u8], desk: Desk, cutover: Cutover) -> List<Ticket> {
   // Every ticket in the file is read, in order, or else none is.
   claim if succeeds {
@@ -106,50 +105,50 @@ pub fn read_tickets(source: [u8], desk: Desk, cutover: Cutover) -> List<Ticket> 
     json.decode_strict<List<Exported>>(source),
     json.decode_strict<List<json.RawJson>>(source),
   ) catch e {
-    fail InvalidTickets { reasons: explain(e, source) }
+    fail Refusal { faults: faults_behind(e, source) }
   }
 
-  var tickets = List<Ticket>(), reasons = List<Text>(), ids = Set<Text>()
+  var tickets = List<Ticket>(), faults = List<Fault>(), ids = Set<Text>()
   for index, exported in exports {
     invariant every id: Text {
       ids.has(id) == any at in 0..index { exports[at].id == id }
     }
 
-    invariant reasons.is_empty() == are_valid(exports[..index], desk, cutover)
-    invariant if reasons.is_empty() {
+    invariant faults.is_empty() == are_valid(exports[..index], desk, cutover)
+    invariant if faults.is_empty() {
       tickets.size == index and every at, ticket in tickets {
         ticket.is_read_from(exports[at], desk, cutover) and originals.get(at) == ticket.original
       }
     }
 
-    name = "ticket {json.quote(exported.id)}"
-    if ids.has(exported.id) { reasons.push("{name}: it's listed more than once") }
+    if ids.has(exported.id) {
+      faults.push(:in_ticket(exported.id, "it's listed more than once"))
+    }
+
     ids.add(exported.id)
     tickets.push(exported.checked(originals[index], desk, cutover) catch flaw {
-      reasons.push("{name}: {flaw.reason}")
+      faults.push(:in_ticket(exported.id, flaw.reason))
       continue
     })
   }
 
-  if not reasons.is_empty() { fail InvalidTickets { reasons } }
+  if not faults.is_empty() { fail Refusal { faults } }
   tickets
 }
 
 // The error for a name that's repeated inside `details` says neither which nor where. So this reads
 // the tickets again, with a reader that doesn't look inside them.
-fn explain(error: json.Error, source: [u8]) -> List<Text> {
-  if error.cause != :duplicate_name or not error.path.is_empty() { return ["the tickets: {error}"] }
-  exports = json.decode<List<Exported>>(source) catch e { return ["the tickets: {e}"] }
-  var reasons = List<Text>()
+fn faults_behind(error: json.Error, source: [u8]) -> List<Fault> {
+  if error.cause != :duplicate_name or not error.path.is_empty() { return [:malformed(error)] }
+  exports = json.decode<List<Exported>>(source) catch e { return [:malformed(e)] }
+  var faults = List<Fault>()
   for exported in exports {
     for name in repeated_names(exported.details else continue) {
-      reasons.push(
-        "ticket {json.quote(exported.id)}: its details repeat the name {json.quote(name)}"
-      )
+      faults.push(:in_ticket(exported.id, "its details repeat the name {json.quote(name)}"))
     }
   }
 
-  reasons
+  faults
 }
 
 // Returns each name that any one object in this value has more than once.

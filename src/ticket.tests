@@ -3,7 +3,7 @@ import ./samples { at, cutover, old_desk, read_at_cutover, ticket_json, with_det
 fn read(tickets: [Text]) -> List<Ticket> { read_at_cutover(tickets, old_desk()) }
 
 fn refusals(tickets: [Text]) -> List<Text> {
-  _ = read(tickets) catch InvalidTickets(e) { return e.reasons }
+  _ = read(tickets) catch Refusal(e) { return e.messages(:tickets) }
   []
 }
 
