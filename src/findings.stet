@@ -2,7 +2,7 @@
 import ./desk { ClockKind, Desk, is_usable, usable_policies }
 import ./minutes { Minute, minutes_per_day }
 import ./moving { MovedClock, MovedTicket }
-import ./new_clock { credit_settles_deadline }
+import ./new_clock { UntrackedClock, credit_settles_deadline }
 import ./plan { Plan }
 import ./status_choice { counterpart }
 
@@ -21,7 +21,7 @@ pub type ClockChange =
   | under_a_minute  // It wasn't overdue, and is once it's rounded.
   | negative_credit(Int)
   | pause_lost(minutes_left: Int, deadline: Minute)
-  | untracked
+  | untracked(UntrackedClock)
   | added_running
   | added_paused
 
@@ -54,7 +54,7 @@ spec fn ClockChange.is_true_of(self, clock: MovedClock, cutover: Minute) -> Bool
     :pause_lost(minutes_left, deadline) => clock.rounded == :paused(minutes_left)
       and clock.carried is :running(_, due)
       and due == deadline
-    :untracked => clock.carried is :untracked
+    :untracked(stood) => clock.carried == :untracked(stood)
     :added_running => clock.rounded is :absent and clock.carried is :running(_, _)
     :added_paused => clock.rounded is :absent and clock.carried is :paused(_)
   }
@@ -165,7 +165,10 @@ pub proof fn nothing_changes_unreported(
       prove not Finding.clock(kind, change).needs_row(moved, new_desk, tolerance)
     }
 
-    prove not ClockChange.untracked.is_true_of(clock, cutover)
+    if clock.carried is :untracked(stood) {
+      prove not ClockChange.untracked(stood).is_true_of(clock, cutover)
+    }
+
     prove not ClockChange.added_running.is_true_of(clock, cutover)
     prove not ClockChange.added_paused.is_true_of(clock, cutover)
     if clock.carried is :running(allowance, _) | :paused(allowance) {
@@ -296,13 +299,13 @@ fn changes(clock: MovedClock, cutover: Minute) -> List<ClockChange> {
 
   claim result.any(change => change is :pause_lost(_, _))
     == (clock.rounded is :paused(_) and clock.carried is :running(_, _))
-  claim result.has(:untracked) == (clock.carried is :untracked)
+  claim result.any(change => change is :untracked(_)) == (clock.carried is :untracked(_))
 
   var found = List<ClockChange>()
   match (clock.rounded, clock.carried) {
     (:running(from), :running(_, to)) if from != to => found.push(:due_earlier(from, to))
     (:paused(left), :running(_, deadline)) => found.push(:pause_lost(left, deadline))
-    (_, :untracked) => found.push(:untracked)
+    (_, :untracked(stood)) => found.push(:untracked(stood))
     (:absent, :running(_, _)) => found.push(:added_running)
     (:absent, :paused(_)) => found.push(:added_paused)
     else => {}

@@ -33,7 +33,7 @@ test "clocks: a response that only some policies time" {
   neither = without_response_targets(new_desk(), ["Urgent", "Normal"])
   untimed = without_response_targets(old_desk(), ["P1"])
   expect found(ticket, to: only_normal) == [:closest_has_no_response("Urgent")]
-  expect found(ticket, to: neither) == [:clock(:response, :untracked)]
+  expect found(ticket, to: neither) == [:clock(:response, :untracked(:paused(30)))]
   expect found(ticket, from: untimed) == [:clock(:response, :added_paused)]
   expect found(ticket.replace("waiting", "open"), from: untimed)
     == [:clock(:response, :added_running)]

@@ -41,7 +41,8 @@ pub fn MovedTicket.missed_entry(self) -> Text? {
 pub fn MovedClock.is_overdue(self, cutover: Minute) -> Bool {
   match @carried {
     :absent | :finished(_) => false
-    :untracked => @rounded.is_overdue(cutover)
+    :untracked(:running(deadline)) => deadline <= cutover
+    :untracked(:paused(minutes_left)) => minutes_left <= 0
     :running(allowance, _) | :paused(allowance) => allowance.minutes_left() <= 0
   }
 }
@@ -77,7 +78,7 @@ pub spec fn MovedTicket.is_move_of(self, ticket: Ticket, old_desk: Desk, new_des
         and clock.rounded.is_rounded_from(clock.exact)
         and clock.carried.is_carried_from(clock.rounded, new_calendar)
         and clock.carried.fits(new_terms, new_calendar, ticket.cutover())
-        and if clock.carried is :untracked {
+        and if clock.carried is :untracked(_) {
           every policy in new_desk.policies { policy.target(kind) is none }
         }
     }
@@ -215,7 +216,7 @@ pub fn move_ticket(ticket: Ticket, edit survey: Survey, plan: Plan?) -> MovedTic
       if result.clock(kind).exact is :running(promised) {
         match result.clock(kind).carried {
           :running(_, deadline) => deadline * 60 <= promised and not result.status.pauses.has(kind)
-          :untracked => every policy in new_desk.policies { policy.target(kind) is none }
+          :untracked(_) => every policy in new_desk.policies { policy.target(kind) is none }
           else => false
         }
       }
@@ -241,7 +242,7 @@ pub fn move_ticket(ticket: Ticket, edit survey: Survey, plan: Plan?) -> MovedTic
           :paused(allowance) | :running(allowance, _) => result.policy.target(kind)
               == some(allowance.target)
             and 0 <= seconds_left - (allowance.target - allowance.credit) * 60 < 60
-          :untracked => every policy in new_desk.policies { policy.target(kind) is none }
+          :untracked(_) => every policy in new_desk.policies { policy.target(kind) is none }
           else => false
         }
       }
@@ -255,7 +256,7 @@ pub fn move_ticket(ticket: Ticket, edit survey: Survey, plan: Plan?) -> MovedTic
         result.is_overdue() and match result.clock(kind).carried {
           :paused(allowance) | :running(allowance, _) =>
             result.policy.target(kind) is some(target) and allowance.credit >= target
-          else => result.clock(kind).carried is :untracked
+          else => result.clock(kind).carried is :untracked(_)
         }
       }
     }

@@ -188,7 +188,8 @@ test "a move keeps the rules, by clocks that tick" (life: Life, from: Setup, to:
     if rounded.is_overdue(cutover) { expect moved.is_overdue() }
     match carried {
       :absent => expect rounded == :absent and to.target(kind) is none
-      :untracked => expect rounded is :running(_) | :paused(_) and to.target(kind) is none
+      :untracked(:running(due)) => expect rounded == :running(due) and to.target(kind) is none
+      :untracked(:paused(left)) => expect rounded == :paused(left) and to.target(kind) is none
       :finished(was_late) => expect rounded == :finished(was_late)
       :paused(allowance) => {
         expect to.pauses(phase, kind) and allowance.target == to.target(kind)

@@ -10,11 +10,14 @@ import ./old_clock { DeadlineOutOfRange, RoundedClock }
 import ./timetable { Timetable }
 
 pub type NewClock =
-  | absent     // Neither policy has such a clock.
-  | untracked  // Only the old policy has it.
+  | absent                     // Neither policy has such a clock.
+  | untracked(UntrackedClock)  // Only the old policy has it.
   | finished(was_late: Bool)
   | running(allowance: Allowance, deadline: Minute)
   | paused(allowance: Allowance)
+
+// Where a rounded clock stood on the old desk, so that someone can watch it by hand.
+pub type UntrackedClock = running(deadline: Minute) | paused(minutes_left: Int)
 
 // The credit is negative if the clock has more time left than the policy allows in all.
 pub data Allowance { target: Target, credit: Int }
@@ -63,7 +66,7 @@ pub data Terms { target: Target?, is_paused: Bool }
 pub spec fn NewClock.fits(self, terms: Terms, calendar: Calendar, cutover: Int) -> Bool {
   match self {
     :finished(_) => true
-    :absent | :untracked => terms.target is none
+    :absent | :untracked(_) => terms.target is none
     :paused(allowance) => terms.target == some(allowance.target) and terms.is_paused
     :running(allowance, due) => terms.target == some(allowance.target)
       and not terms.is_paused
@@ -74,7 +77,9 @@ pub spec fn NewClock.fits(self, terms: Terms, calendar: Calendar, cutover: Int) 
 pub spec fn NewClock.is_carried_from(self, rounded: RoundedClock, calendar: Calendar) -> Bool {
   match (rounded, self) {
     (:finished(was_late), :finished(is_late)) => is_late == was_late
-    (:absent, :absent) | (:running(_) | :paused(_), :untracked) => true
+    (:absent, :absent) => true
+    (:running(promised), :untracked(:running(due))) => due == promised
+    (:paused(minutes_left), :untracked(:paused(kept))) => kept == minutes_left
     (:absent, :paused(allowance) | :running(allowance, _)) => allowance.credit == 0
     (:paused(minutes_left), :paused(allowance) | :running(allowance, _)) =>
       allowance.target - allowance.credit == minutes_left
@@ -117,12 +122,12 @@ pub fn carry(rounded: RoundedClock, terms: Terms, calendar: Calendar, cutover: M
       keep_minutes(Allowance { target, credit: 0 }, terms.is_paused, calendar, cutover)
     }
     :paused(minutes_left) => {
-      target = terms.target else return :untracked
+      target = terms.target else return :untracked(:paused(minutes_left))
       allowance = Allowance { target, credit: target - minutes_left }
       keep_minutes(allowance, terms.is_paused, calendar, cutover)
     }
     :running(deadline) => {
-      target = terms.target else return :untracked
+      target = terms.target else return :untracked(:running(deadline))
 
       // One more minute is needed in case none is worked between the two times.
       timetable = calendar.timetable(min(deadline, cutover), max(deadline, cutover), 1, 0)

@@ -47,8 +47,8 @@ test "a paused clock that has to run starts with the same minutes" {
 test "a clock that only one policy has" {
   expect to_office(:absent) == due(0, "2027-01-11 17:00")
   no_clock = Terms { target: none, is_paused: false }
-  expect carry(:paused(5), no_clock, office(), cutover) == :untracked
-  expect carry(:running(cutover), no_clock, office(), cutover) == :untracked
+  expect carry(:paused(5), no_clock, office(), cutover) == :untracked(:paused(5))
+  expect carry(:running(cutover), no_clock, office(), cutover) == :untracked(:running(cutover))
   expect carry(:absent, no_clock, office(), cutover) == :absent
 }
 

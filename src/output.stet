@@ -2,8 +2,8 @@
 import json { Json }
 import time
 import ./minutes { Minute, timestamp_of }
-import ./moving { MovedClock, MovedTicket }
-import ./new_clock { Allowance }
+import ./moving { MovedTicket }
+import ./new_clock { Allowance, NewClock }
 
 data Document { cutover: time.Timestamp, tickets: List<WrittenTicket> }
 
@@ -35,25 +35,24 @@ spec fn WrittenTicket.says(self, moved: MovedTicket) -> Bool {
     and @status == moved.status.name
     and @original == moved.ticket.original
     and @overdue == moved.is_overdue()
-    and is_written_as(moved.response, @response)
-    and is_written_as(moved.resolution, @resolution)
+    and is_written_as(moved.response.carried, @response)
+    and is_written_as(moved.resolution.carried, @resolution)
 }
 
-spec fn is_written_as(clock: MovedClock, entry: WrittenClock?) -> Bool {
-  written = entry else return clock.carried is :absent
-  match clock.carried {
+spec fn is_written_as(clock: NewClock, entry: WrittenClock?) -> Bool {
+  written = entry else return clock is :absent
+  match clock {
     :absent => false
     :finished(was_late) => written == WrittenClock { state: if was_late { :missed } else { :met } }
     :paused(allowance) =>
       written.state is :paused and written.has(allowance) and written.deadline is none
     :running(allowance, due) =>
       written.state is :running and written.has(allowance) and written.deadline == timestamp_of(due)
-    :untracked => written.state is :untracked
+    :untracked(stood) => written.state is :untracked
       and written.credit_minutes is none
-      and match clock.rounded {
+      and match stood {
         :running(due) => written.deadline == timestamp_of(due)
         :paused(minutes_left) => written.minutes_left == minutes_left
-        :absent | :finished(_) => false
       }
   }
 }
@@ -83,27 +82,25 @@ fn document(moves: [MovedTicket], cutover: Minute) -> Document {
     priority: moved.policy.priority,
     status: moved.status.name,
     overdue: moved.is_overdue(),
-    response: written(moved.response),
-    resolution: written(moved.resolution),
+    response: written(moved.response.carried),
+    resolution: written(moved.resolution.carried),
     original: moved.ticket.original,
   })
 
   Document { cutover: timestamp_of(cutover), tickets }
 }
 
-fn written(clock: MovedClock) -> WrittenClock? {
-  match clock.carried {
+fn written(clock: NewClock) -> WrittenClock? {
+  match clock {
     :absent => none
     :finished(was_late) => WrittenClock { state: if was_late { :missed } else { :met } }
     :paused(allowance) => with_allowance(:paused, allowance, none)
     :running(allowance, deadline) => with_allowance(:running, allowance, timestamp_of(deadline))
-
-    // The old clock is written, so that someone can watch it by hand.
-    :untracked => match clock.rounded {
-      :running(deadline) => WrittenClock { state: :untracked, deadline: timestamp_of(deadline) }
-      :paused(minutes_left) => WrittenClock { state: :untracked, minutes_left }
-      :absent | :finished(_) => panic("only a running or paused clock is untracked")
+    :untracked(:running(deadline)) => WrittenClock {
+      state: :untracked,
+      deadline: timestamp_of(deadline),
     }
+    :untracked(:paused(minutes_left)) => WrittenClock { state: :untracked, minutes_left }
   }
 }
 

@@ -4,7 +4,7 @@ import zone
 import ./desk { ClockKind, Desk }
 import ./findings { ClockChange, Finding, Tolerance, counted_deadlines, findings, moved_deadlines }
 import ./minutes { Minute, moment_of }
-import ./moving { MovedClock, MovedTicket }
+import ./moving { MovedTicket }
 import ./plan { Plan }
 
 // It needs attention if a ticket has a note, or an id in the plan matches no ticket.
@@ -21,7 +21,8 @@ fn section_of(finding: Finding) -> Section {
   match finding {
     :clock(_, :due_earlier(_, _) | :under_a_minute | :negative_credit(_)) => :promises
     :clock(_, :pause_lost(_, _)) | :no_such_status | :status_would_pause(_) => :pauses
-    :clock(_, :untracked | :added_running | :added_paused) | :closest_has_no_response(_) => :clocks
+    :clock(_, :untracked(_) | :added_running | :added_paused) | :closest_has_no_response(_) =>
+      :clocks
     :first_entry_has_no_response(_) | :first_entry_makes_overdue(_) | :fewer_overdue_under(_) =>
       :plan
   }
@@ -216,7 +217,7 @@ fn describe(finding: Finding, moved: MovedTicket, time_zone: zone.Zone) -> Text 
   (old_status, new_status) = (moved.ticket.status().name, moved.status.name)
   match finding {
     :clock(kind, change) =>
-      "{kind.name} {describe_change(change, moved.clock(kind), moved.ticket.cutover(), time_zone)}"
+      "{kind.name} {describe_change(change, moved.ticket.cutover(), time_zone)}"
     :no_such_status => "status is \"{new_status}\", since nothing replaces \"{old_status}\""
     :status_would_pause(counterpart) =>
       "status is \"{new_status}\", since \"{counterpart}\" would pause a running clock"
@@ -228,12 +229,7 @@ fn describe(finding: Finding, moved: MovedTicket, time_zone: zone.Zone) -> Text 
   }
 }
 
-fn describe_change(
-  change: ClockChange,
-  clock: MovedClock,
-  cutover: Minute,
-  time_zone: zone.Zone,
-) -> Text {
+fn describe_change(change: ClockChange, cutover: Minute, time_zone: zone.Zone) -> Text {
   match change {
     :due_earlier(from, to) => {
       warning = if to <= cutover < from { ", and is NOW OVERDUE" } else { "" }
@@ -245,10 +241,9 @@ fn describe_change(
     :pause_lost(minutes_left, deadline) => "is no longer paused: it has {remaining(minutes_left)}, and is due {local(deadline, time_zone)}"
     :added_running => "is timed from the cutover, since the old policy didn't time it"
     :added_paused => "is timed once its pause ends, since the old policy didn't time it"
-    :untracked => "isn't timed by any new policy: " + match clock.rounded {
+    :untracked(stood) => "isn't timed by any new policy: " + match stood {
       :running(deadline) => "it's due {local(deadline, time_zone)}"
       :paused(minutes_left) => "it has {remaining(minutes_left)}"
-      :absent | :finished(_) => panic("only a running or paused clock is untracked")
     }
   }
 }
