@@ -25,15 +25,21 @@ pub type ClockChange =
   | added_running
   | added_paused
 
+// The clock wasn't overdue until this change, and now it is.
+pub fn ClockChange.makes_clock_overdue(self, cutover: Minute) -> Bool {
+  self is :under_a_minute or (self is :due_earlier(from, to) and to <= cutover < from)
+}
+
 // How many elapsed minutes earlier a deadline may move, and be counted instead of listed.
 pub type Tolerance = Int where 0 <= it <= minutes_per_day
 
 // A move back past the cutover is never tolerated, since only its row says that the clock is now
 // overdue.
 pub fn Finding.is_tolerated(self, tolerance: Tolerance, cutover: Minute) -> Bool {
-  self is :clock(_, :due_earlier(from, to))
+  self is :clock(_, change)
+    and change is :due_earlier(from, to)
     and 0 < from - to <= tolerance
-    and not (to <= cutover < from)
+    and not change.makes_clock_overdue(cutover)
 }
 
 // A change is only true of a clock that's in the state that its row in the report speaks of.

@@ -216,8 +216,11 @@ fn describe(finding: Finding, moved: MovedTicket, time_zone: zone.Zone) -> Text 
 
   (old_status, new_status) = (moved.ticket.status().name, moved.status.name)
   match finding {
-    :clock(kind, change) =>
-      "{kind.name} {describe_change(change, moved.ticket.cutover(), time_zone)}"
+    :clock(kind, change) => {
+      is_now_overdue = change.makes_clock_overdue(moved.ticket.cutover())
+      warning = if is_now_overdue { ", and is NOW OVERDUE" } else { "" }
+      "{kind.name} {describe_change(change, time_zone)}{warning}"
+    }
     :no_such_status => "status is \"{new_status}\", since nothing replaces \"{old_status}\""
     :status_would_pause(counterpart) =>
       "status is \"{new_status}\", since \"{counterpart}\" would pause a running clock"
@@ -229,13 +232,11 @@ fn describe(finding: Finding, moved: MovedTicket, time_zone: zone.Zone) -> Text 
   }
 }
 
-fn describe_change(change: ClockChange, cutover: Minute, time_zone: zone.Zone) -> Text {
+fn describe_change(change: ClockChange, time_zone: zone.Zone) -> Text {
   match change {
-    :due_earlier(from, to) => {
-      warning = if to <= cutover < from { ", and is NOW OVERDUE" } else { "" }
-      "moves from {local(from, time_zone)}, outside the new hours, to {local(to, time_zone)}{warning}"
-    }
-    :under_a_minute => "has under a minute left, and is NOW OVERDUE"
+    :due_earlier(from, to) =>
+      "moves from {local(from, time_zone)}, outside the new hours, to {local(to, time_zone)}"
+    :under_a_minute => "has under a minute left"
     :negative_credit(credit) =>
       "has {length(-credit)} more than its policy allows, so its credit is negative"
     :pause_lost(minutes_left, deadline) => "is no longer paused: it has {remaining(minutes_left)}, and is due {local(deadline, time_zone)}"
