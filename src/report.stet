@@ -17,7 +17,13 @@ table Section | heading: Str {
   plan        | "Plan"
 }
 
-fn section_of(finding: Finding) -> Section {
+// A line is about a finding on a ticket, or about an id in the plan that matches no ticket.
+type Topic = finding(Finding) | missing_ticket
+
+spec fn Topic.is_a_move(self) -> Bool { self is :finding(finding) and finding.is_a_move() }
+
+fn section_of(topic: Topic) -> Section {
+  :finding(finding) = topic else return :plan
   match finding {
     :clock(_, :due_earlier(_, _) | :under_a_minute | :negative_credit(_)) => :promises
     :clock(_, :pause_lost(_, _)) | :no_such_status | :status_would_pause(_) => :pauses
@@ -28,7 +34,11 @@ fn section_of(finding: Finding) -> Section {
   }
 }
 
-data Line { finding: Finding, id: Text, message: Text }
+data Line { topic: Topic, id: Text, message: Text }
+
+fn missing_ticket_line(id: Text) -> Line {
+  Line { topic: :missing_ticket, id, message: "isn't among the tickets" }
+}
 
 spec fn has_no_notes(moves: [MovedTicket], new_desk: Desk, tolerance: Tolerance) -> Bool {
   every moved in moves {
@@ -72,26 +82,18 @@ pub fn report(
   text.add(block("Policies", policy_rows(moves)))
   for section in Section.all { text.add(block(section.heading, notes.rows(section))) }
 
-  Report { text, needs_attention: notes.tickets_with_notes > 0 or not notes.missing_ids.is_empty() }
+  Report { text, needs_attention: not notes.lines.is_empty() }
 }
 
 // `tolerated` counts the moved deadlines that have no line.
-data Notes { lines: List<Line>, tickets_with_notes: Int, tolerated: Int, missing_ids: List<Text> }
+data Notes { lines: List<Line>, tickets_with_notes: Int, tolerated: Int }
 
 fn Notes.rows(self, section: Section) -> List<List<Text>> {
   claim every line in @lines {
-    if section_of(line.finding) == section { result.has(["", line.id, line.message]) }
+    if section_of(line.topic) == section { result.has(["", line.id, line.message]) }
   }
 
-  claim every id in @missing_ids {
-    if section == :plan { result.has(["", id, "isn't among the tickets"]) }
-  }
-
-  rows = @lines
-    .filter(line => section_of(line.finding) == section)
-    .map(line => row([line.id, line.message]))
-  if section != :plan { return rows }
-  rows + @missing_ids.map(id => row([id, "isn't among the tickets"]))
+  @lines.filter(line => section_of(line.topic) == section).map(line => row([line.id, line.message]))
 }
 
 spec fn needs_overdue_warning(finding: Finding, moved: MovedTicket) -> Bool {
@@ -102,14 +104,19 @@ spec fn needs_overdue_warning(finding: Finding, moved: MovedTicket) -> Bool {
 spec fn has_line(lines: [Line], moved: MovedTicket, finding: Finding) -> Bool {
   any line in lines {
     line.id == moved.ticket.id
-      and line.finding == finding
+      and line.topic == :finding(finding)
       and if needs_overdue_warning(finding, moved) { line.message.ends_with("NOW OVERDUE") }
   }
 }
 
 fn notes_on(moves: [MovedTicket], new_desk: Desk, plan: Plan?, tolerance: Tolerance) -> Notes {
   claim (result.tickets_with_notes > 0) == not has_no_notes(moves, new_desk, tolerance)
-  claim every id: Text { result.missing_ids.has(id) == is_missing(id, moves, plan) }
+  claim result.lines.is_empty() == has_nothing_to_report(moves, new_desk, plan, tolerance)
+  claim every id: Text {
+    result.lines.has(Line { topic: :missing_ticket, id, message: "isn't among the tickets" })
+      == is_missing(id, moves, plan)
+  }
+
   claim every moved in moves {
     every finding: Finding {
       if finding.needs_row(moved, new_desk, tolerance) { has_line(result.lines, moved, finding) }
@@ -127,13 +134,15 @@ fn notes_on(moves: [MovedTicket], new_desk: Desk, plan: Plan?, tolerance: Tolera
 
   // Every deadline that moves is either listed or counted, and never both.
   claim result.tolerated == moves.sum(moved => counted_deadlines(moved, tolerance))
-  claim result.lines.count(line => line.finding.is_a_move()) + result.tolerated
+  claim result.lines.count(line => line.topic.is_a_move()) + result.tolerated
     == moves.sum(moved => moved_deadlines(moved))
 
   var lines = List<Line>(), tickets_with_notes = 0, tolerated = 0
   for index, moved in moves {
     invariant tickets_with_notes >= 0
       and (tickets_with_notes > 0) == not has_no_notes(moves[..index], new_desk, tolerance)
+    invariant lines.is_empty() == (tickets_with_notes == 0)
+    invariant every line in lines { line.topic is :finding(_) }
     invariant every earlier in moves[..index] {
       every finding: Finding {
         if finding.needs_row(earlier, new_desk, tolerance) { has_line(lines, earlier, finding) }
@@ -141,7 +150,7 @@ fn notes_on(moves: [MovedTicket], new_desk: Desk, plan: Plan?, tolerance: Tolera
     }
 
     invariant tolerated == moves[..index].sum(earlier => counted_deadlines(earlier, tolerance))
-    invariant lines.count(line => line.finding.is_a_move()) + tolerated
+    invariant lines.count(line => line.topic.is_a_move()) + tolerated
       == moves[..index].sum(earlier => moved_deadlines(earlier))
 
     found = findings(moved, new_desk)
@@ -153,14 +162,15 @@ fn notes_on(moves: [MovedTicket], new_desk: Desk, plan: Plan?, tolerance: Tolera
     tickets_with_notes += 1
     time_zone = new_desk.calendar_of(moved.policy).time_zone()
     lines.append(listed.map(finding => Line {
-      finding,
+      topic: :finding(finding),
       id: moved.ticket.id,
       message: describe(finding, moved, time_zone),
     }))
   }
 
   missing_ids = plan?.ids_missing_from(moves.map(moved => moved.ticket.id)) else List<Text>()
-  Notes { lines, tickets_with_notes, tolerated, missing_ids }
+  lines.append(missing_ids.map(id => missing_ticket_line(id)))
+  Notes { lines, tickets_with_notes, tolerated }
 }
 
 fn summary(moves: [MovedTicket], tickets_with_notes: Int) -> Text {
