@@ -298,15 +298,6 @@ pub fn findings(moved: MovedTicket, new_desk: Desk) -> List<Finding> {
 fn changes(clock: MovedClock, cutover: Minute) -> List<ClockChange> {
   claim every change: ClockChange { result.has(change) == change.is_true_of(clock, cutover) }
 
-  // A deadline is reported exactly when it moves, and so is a pause that ends.
-  claim if clock.rounded is :running(from) and clock.carried is :running(_, to) {
-    result.has(:due_earlier(from, to)) == (from != to)
-  }
-
-  claim result.any(change => change is :pause_lost(_, _))
-    == (clock.rounded is :paused(_) and clock.carried is :running(_, _))
-  claim result.any(change => change is :untracked(_)) == (clock.carried is :untracked(_))
-
   var found = List<ClockChange>()
   match (clock.rounded, clock.carried) {
     (:running(from), :running(_, to)) if from != to => found.push(:due_earlier(from, to))

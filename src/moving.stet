@@ -134,9 +134,9 @@ proof fn forecast_comes_true(moved: MovedTicket, old_desk: Desk, new_desk: Desk,
   }
 }
 
-// This is rule 10 by what happens to the clocks, with no word of how policies are chosen. No other
-// move of the ticket to a usable policy on its list makes fewer clocks overdue, and one that's
-// listed earlier makes more.
+// A list is judged here by what happens to the clocks, with no word of how policies are chosen. No
+// other move of the ticket to a usable policy on its list makes fewer clocks overdue, and one
+// that's listed earlier makes more.
 pub proof fn no_listed_move_does_better(
   moved: MovedTicket,
   other: MovedTicket,
@@ -160,9 +160,9 @@ pub proof fn no_listed_move_does_better(
   prove moved.old_clocks() == other.old_clocks()
 }
 
-// This is rule 1 from the requester's side, with no word of the deadlines that the program works
-// out. At any second when the old desk would have found a running clock out of time, so does the
-// new one, counting whole minutes on from its credit.
+// No running deadline moves later. This says so from the requester's side, with no word of the
+// deadlines that the program works out. At any second when the old desk would have found a running
+// clock out of time, so does the new one, counting whole minutes on from its credit.
 pub proof fn no_promise_is_put_off(
   moved: MovedTicket,
   old_desk: Desk,

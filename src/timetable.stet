@@ -119,9 +119,3 @@ pub proof fn counts_shared_minutes(ours: Timetable, theirs: Timetable, minute: I
 
   counts_working_minutes(theirs, minute)
 }
-
-pub proof fn count_never_falls(timetable: Timetable, earlier: Int, later: Int) {
-  claim if earlier <= later {
-    timetable.count_before(earlier) <= timetable.count_before(later)
-  }
-}
