@@ -1,5 +1,5 @@
 // Finds a policy that would make fewer of a ticket's clocks overdue than the one that it got.
-import ./closeness { closest_of, places_in }
+import ./closeness { closest_of }
 import ./desk { Policy, is_usable, usable_policies }
 import ./forecast { forecast_each, forecast_overdue, newly_overdue_under }
 import ./old_clock { Clocks }
@@ -41,6 +41,10 @@ pub fn better_policy(
   counts = forecast_each(usable, clocks, edit survey)
   fewest = counts.min() else panic("there's a policy")
   if fewest >= lost { return none }
-  tied = places_in(usable).filter(at => counts[at] == fewest).map(at => usable[at])
+  var tied = List<Policy>()
+  for place, policy in usable {
+    if counts[place] == fewest { tied.push(policy) }
+  }
+
   closest_of(tied, old_policy, edit survey)
 }

@@ -42,13 +42,6 @@ pub spec fn is_closest(
   }
 }
 
-pub fn places_in(policies: [Policy]) -> List<Int> {
-  claim result.size == policies.size
-  claim every place, _ in policies { result[place] == place }
-
-  List.filled_by(policies.size, place => place)
-}
-
 // Among the policies with the nearest targets, the closest is the one with the nearest hours.
 pub fn closest_of(policies: Policies, old_policy: Policy, edit survey: Survey) -> Policy {
   spec to = (old survey).destination()
@@ -71,13 +64,15 @@ pub fn closest_of(policies: Policies, old_policy: Policy, edit survey: Survey) -
     policy => target_distance(old_policy, policy) == target_distance(old_policy, nearest)
   )
   if tied.size == 1 { return nearest }  // Comparing hours is slow.
-  gaps = tied.map(policy => survey.minutes_apart(old_policy, policy))
-  best = places_in(tied).min_by(place => (gaps[place], tied[place].priority != old_policy.priority))
-    else panic("the nearest ties with itself")
+  ranks = tied.map(policy => {
+    (survey.minutes_apart(old_policy, policy), policy.priority != old_policy.priority)
+  })
+
+  best = ranks.find_min_by(rank => rank) else panic("the nearest ties with itself")
   spec old_calendar = survey.old_desk.calendars[old_policy.calendar]
   prove every place, policy in tied {
     overall_distance(policy, old_policy, old_calendar, to)
-      == (target_distance(old_policy, nearest), gaps[place], policy.priority != old_policy.priority)
+      == (target_distance(old_policy, nearest), ranks[place].0, ranks[place].1)
   }
 
   prove is_closest(tied[best], tied, old_policy, old_calendar, to)

@@ -1,6 +1,6 @@
 // Chooses a ticket's policy on the new desk, from its list in the plan or else by closeness.
 import ./advice { better_policy }
-import ./closeness { closest_of, places_in }
+import ./closeness { closest_of }
 import ./desk { Policy, is_usable, usable_policies }
 import ./forecast { forecast_each, newly_overdue_under }
 import ./old_clock { Clocks }
@@ -68,15 +68,17 @@ pub spec fn is_best_listed(policy: Policy, list: Choices, clocks: Clocks, to: De
     }
 }
 
-pub fn choose_listed(list: Choices, clocks: Clocks, edit survey: Survey) -> Policy {
+fn choose_listed(list: Choices, clocks: Clocks, edit survey: Survey) -> Policy {
   claim is_best_listed(result, list, clocks, survey.destination())
 
   usable = usable_policies(survey.new_desk, clocks.is_owed_response())
   listed = usable.filter(policy => list.has(policy.priority))
   lost = forecast_each(listed, clocks, edit survey)
-  best = places_in(listed).min_by(at => {
+  ranks = List.filled_by(listed.size, at => {
     (lost[at], list.find(listed[at].priority) else panic("it's on the list"))
-  }) else panic("read_plan checks that a ticket's list has a usable policy")
+  })
 
+  best = ranks.find_min_by(rank => rank)
+    else panic("read_plan checks that a ticket's list has a usable policy")
   listed[best]
 }
