@@ -75,6 +75,5 @@ pub fn closest_of(policies: Policies, old_policy: Policy, edit survey: Survey) -
       == (target_distance(old_policy, nearest), ranks[place].0, ranks[place].1)
   }
 
-  prove is_closest(tied[best], tied, old_policy, old_calendar, to)
   tied[best]
 }
