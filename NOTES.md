@@ -46,7 +46,7 @@ These are the ones that neither SPEC.md nor README.md gives.
   response clock just if the old one has, then to the nearest response target, and then to the
   shorter resolution target.
 - A ticket is owed a response if its old policy times one and it has had none, even if that clock is
-  overdue. With no list, such a ticket takes the closest of the usable policies.
+  overdue.
 - A clock that rounding makes overdue counts alike under every policy, so it never decides a choice.
 - A deadline outside the years 0 to 9999 plays no part in a choice or in advice. It only stops the
   move if it's under the policy that the ticket gets.
