@@ -23,6 +23,8 @@ type Topic = finding(Finding) | missing_ticket
 spec fn Topic.is_a_move(self) -> Bool { self is :finding(finding) and finding.is_a_move() }
 
 fn section_of(topic: Topic) -> Section {
+  claim if topic is :missing_ticket { result == :plan }
+
   :finding(finding) = topic else return :plan
   match finding {
     :clock(_, :due_earlier(_, _) | :under_a_minute | :negative_credit(_)) => :promises
